@@ -123,7 +123,7 @@ pub fn Game.choices(self) -> List<Move> {
 
 // The game after one of its `choices`.
 pub fn Game.after(self, move: Move) -> Game {
-  var next = self
+  var next = copy self
   next.play(move) catch _ { panic("every choice is legal") }
   next
 }

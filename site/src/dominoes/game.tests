@@ -1,6 +1,7 @@
 import random
 import ./deals
-import ./helpers { full_set, shuffled_deal }
+import ./helpers { shuffled_deal }
+import ./tiles { full_set }
 
 fn small_game() -> Game { Game(deals.written(["10 20", "66 53", "65 11", "44 21"])) }
 
@@ -38,7 +39,7 @@ test "the choices are just the legal moves, all through a game" (seed: u16) {
   while not game.is_over() {
     choices = game.choices()
     expect choices.all(move => game.allows(move))
-    for tile in full_set() {
+    for tile in full_set {
       ways = End.all.map(end => Move.lay(tile, end))
       expect ways.any(move => game.allows(move)) == ways.any(move => choices.has(move))
     }
