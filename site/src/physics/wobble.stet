@@ -1,0 +1,78 @@
+// A table with one short leg, and what a slam on it does to a cup. It's a toy, with constants that
+// were chosen to make a good story.
+import ../dominoes/players { Player }
+import ./plane { Point }
+
+pub table Leg | x: Int | y: Int {
+  front       | 1      | 1
+  right       | 1      | -1
+  back        | -1     | -1
+  left        | -1     | 1
+}
+
+pub const short_leg = Leg.front
+
+// Both are in millimeters. The napkin is too thick, which is why it never cures the table.
+pub const shortfall = 4
+pub const napkin_thickness = 12
+
+// It takes this many newton-millimeters to tip the top by a hundredth of a millimeter.
+const stiffness = 90
+
+// The larger these are, the less the cup is moved by a dip and by a slope.
+const dip_drag = 1500
+const slope_drag = 500
+
+// Each player slams a tile on a favorite spot, and then slides it to the line.
+pub table slam_spot(player: Player) -> Point {
+  :tata    => Point(120, -300)
+  :ramon   => Point(-190, 170)
+  :yesenia => Point(40, 230)
+  :fello   => Point(260, 90)
+}
+
+pub data Table { napkin: Leg?, missing: Int = shortfall }
+
+// How much taller than a sound leg this one stands.
+pub fn Table.height(self, leg: Leg) -> Int {
+  (if @napkin == leg { napkin_thickness } else { 0 })
+    - (if leg == short_leg { @missing } else { 0 })
+}
+
+fn Table.twist(self) -> Int {
+  @height(:front) + @height(:back) - @height(:left) - @height(:right)
+}
+
+// The gap under whichever leg is off the ground, in millimeters.
+pub fn Table.wobble(self) -> Int { @twist().abs() }
+
+// The table stands on its taller pair of opposite legs, and rocks on the line between them.
+pub fn Table.hinge(self) -> (Leg, Leg) {
+  if @twist() > 0 { (:front, :back) } else { (:left, :right) }
+}
+
+// How far a spot is from the hinge, which is a diagonal. The sign tells the two sides apart.
+pub fn Table.lever(self, spot: Point) -> Int {
+  (if @twist() > 0 { spot.x - spot.y } else { spot.x + spot.y }) * 707 / 1000
+}
+
+// This points downhill, and is longer when the slope is steeper.
+pub fn Table.downhill(self) -> Point {
+  Point(-Leg.all.sum(leg => leg.x * @height(leg)), -Leg.all.sum(leg => leg.y * @height(leg)))
+}
+
+// How far a slam tips the top, in hundredths of a millimeter. It stops when the loose leg lands.
+pub fn Table.dip(self, player: Player, force: Int) -> Int {
+  min(100 * @wobble(), force * @lever(slam_spot(player)).abs() / stiffness)
+}
+
+// The cup hops toward the side that dips, and rattles a little way downhill.
+pub fn Table.shove(self, player: Player, force: Int) -> Point {
+  // With four equal legs, nobody could have moved the cup.
+  claim if @napkin is none and @missing == 0 and force >= 0 { result == Point(0, 0) }
+
+  toward_slam = slam_spot(player).times(@dip(player, force), over: dip_drag)
+  toward_slam.plus(@downhill().times(force, over: slope_drag))
+}
+
+claim every leg: Leg { Table { napkin: leg }.wobble() > 0 }
