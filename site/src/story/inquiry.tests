@@ -1,0 +1,25 @@
+fn millimeters(napkin: Leg?) -> List<Int> { Inquiry(napkin).shares.map(share => share.millimeters) }
+
+// These figures come from a separate model of the table.
+test "the shares of blame, with no napkin and with each" {
+  expect millimeters(none) == [128, 46, 315, 288]
+  expect millimeters(:front) == [180, 652, 131, 87]
+  expect millimeters(:right) == [113, 100, 333, 289]
+  expect millimeters(:back) == [146, 513, 115, 80]
+  expect millimeters(:left) == [113, 17, 197, 256]
+  expect Inquiry(none).shares.map(share => share.percent) == [16, 6, 41, 37]
+}
+
+test "Ramón is always the loudest, and three verdicts of five clear him" {
+  inquiries = Leg.all.map(leg => Inquiry(leg)) + [Inquiry(none)]
+  expect inquiries.all(inquiry => inquiry.loudest().player == :ramon)
+  expect inquiries.map(inquiry => inquiry.culprit().player)
+    == [:ramon, :yesenia, :ramon, :fello, :yesenia]
+}
+
+test "a napkin leaves the game the same, as far as the spill" {
+  inquiry = Inquiry(Leg.all[each(0..4)])
+  expect inquiry.turns == Inquiry(none).turns[..inquiry.turns.size]
+  expect inquiry.turns[inquiry.turns.size - 1].slam == inquiry.last_hop().slam
+  expect not inquiry.last_hop().to.is_on_table()
+}
