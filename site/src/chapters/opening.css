@@ -1,0 +1,23 @@
+header { height: 190svh; background: var(--yellow) }
+.screen { position: sticky; top: 0; height: 100svh; overflow: hidden }
+.midair { position: absolute; right: 2vw; bottom: 0; width: min(52vw, 100svh); overflow: visible }
+
+.title {
+  position: relative;
+  display: grid;
+  align-content: center;
+  gap: 2.4svh;
+  width: 48vw;
+  height: 100%;
+  padding-left: 6vw;
+}
+h1 { --face: var(--red); --shade: var(--ink); max-width: 5.6em; font-size: min(7.4vw, 13svh) }
+.lede { max-width: 25em; font-size: clamp(1rem, min(1.75vw, 3.4svh), 1.8rem); line-height: 1.4 }
+.cue { justify-self: start; padding: .7em 1.1em; background: var(--ink); color: var(--paper); rotate: -2deg }
+
+@media (max-aspect-ratio: 1/1) {
+  .title { align-content: start; gap: 1.6svh; width: auto; padding: 3svh 6vw }
+  h1 { font-size: min(14vw, 6.4svh) }
+  .lede { font-size: clamp(1rem, 2.1svh, 1.5rem) }
+  .midair { width: min(96vw, 48svh) }
+}
