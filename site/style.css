@@ -33,3 +33,11 @@ svg text { fill: var(--ink); font-family: var(--font-sans); font-weight: 700 }
 
 /* Every drawing has the same dark outline. */
 .inked { stroke: var(--ink); stroke-width: var(--line, 3); stroke-linecap: round; stroke-linejoin: round }
+
+.standfirst { max-width: 36em; font-size: clamp(1.1rem, 2vw, 1.35rem); text-align: center }
+
+/* A player's color is the same on their shirt and in every chart. */
+.by-tata { --own: #9a34a8; --skin: #a9693f; --trousers: #5b2470; --shoes: #e9b13a }
+.by-ramon { --own: #d43d16; --skin: #8d5533; --trousers: #34507a; --shoes: #6b4226 }
+.by-yesenia { --own: #0a8058; --skin: #9c5f38; --trousers: #0a6446; --shoes: white }
+.by-fello { --own: #1f66d1; --skin: #b97d50; --trousers: #e6d5ae; --shoes: white; --toecaps: #2b1712 }

@@ -1,4 +1,5 @@
 import site
+import ./chapters/cast { Cast }
 import ./chapters/opening { Opening }
 import ./story/inquiry { Inquiry }
 
@@ -9,5 +10,6 @@ view Page() {
 
   <main class="light">
     <Opening inquiry={@original}/>
+    <Cast dealt={@original.turns[0].before}/>
   </main>
 }
