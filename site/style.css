@@ -41,3 +41,7 @@ svg text { fill: var(--ink); font-family: var(--font-sans); font-weight: 700 }
 .by-ramon { --own: #d43d16; --skin: #8d5533; --trousers: #34507a; --shoes: #6b4226 }
 .by-yesenia { --own: #0a8058; --skin: #9c5f38; --trousers: #0a6446; --shoes: white }
 .by-fello { --own: #1f66d1; --skin: #b97d50; --trousers: #e6d5ae; --shoes: white; --toecaps: #2b1712 }
+
+/* A step of the replay plays while it crosses this line. */
+#reading-line { position: fixed; top: 50svh }
+@media (max-aspect-ratio: 1/1) { #reading-line { top: 80svh } }

@@ -1,6 +1,7 @@
 import site
 import ./chapters/cast { Cast }
 import ./chapters/opening { Opening }
+import ./chapters/replay { Replay }
 import ./story/inquiry { Inquiry }
 
 const config = site.Config { base: "./" }
@@ -11,5 +12,7 @@ view Page() {
   <main class="light">
     <Opening inquiry={@original}/>
     <Cast dealt={@original.turns[0].before}/>
+    <article id="original"><Replay id="original" inquiry={@original}/></article>
+    <div id="reading-line"></div>
   </main>
 }

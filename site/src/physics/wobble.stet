@@ -56,6 +56,8 @@ pub fn Table.lever(self, spot: Point) -> Int {
   (if @twist() > 0 { spot.x - spot.y } else { spot.x + spot.y }) * 707 / 1000
 }
 
+pub fn Table.leverage(self, player: Player) -> Int { @lever(slam_spot(player)).abs() }
+
 // This points downhill, and is longer when the slope is steeper.
 pub fn Table.downhill(self) -> Point {
   Point(-Leg.all.sum(leg => leg.x * @height(leg)), -Leg.all.sum(leg => leg.y * @height(leg)))
@@ -63,7 +65,7 @@ pub fn Table.downhill(self) -> Point {
 
 // How far a slam tips the top, in hundredths of a millimeter. It stops when the loose leg lands.
 pub fn Table.dip(self, player: Player, force: Int) -> Int {
-  min(100 * @wobble(), force * @lever(slam_spot(player)).abs() / stiffness)
+  min(100 * @wobble(), force * @leverage(player) / stiffness)
 }
 
 // The cup hops toward the side that dips, and rattles a little way downhill.

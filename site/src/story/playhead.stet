@@ -18,10 +18,6 @@ pub fn Playhead.at(passed: F64, height: F64, steps: Int) -> Playhead {
 
 pub fn Playhead.step(self) -> Int { @ticks / ticks_per_step }
 
-pub fn Playhead.has_reached(self, step: Int, tick: Int) -> Bool {
-  @ticks >= step * ticks_per_step + tick
-}
-
 // The share of a stretch of one step that has gone by: 0 before it, and 1 after it.
 pub fn Playhead.through(self, step: Int, from: Int, to: Int) -> F64 {
   (F64(@ticks - step * ticks_per_step - from) / F64(to - from)).clamp(0.0, 1.0)

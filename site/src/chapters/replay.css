@@ -1,0 +1,71 @@
+.replay { --column: clamp(17rem, 32vw, 32rem); --stage: 100svh; --step: 62svh }
+
+.stage {
+  position: sticky;
+  top: 0;
+  display: grid;
+  grid-template: minmax(0, 1fr) auto / minmax(0, 1fr);
+  height: var(--stage);
+  padding-left: var(--column);
+  overflow: hidden;
+  background: var(--turquoise);
+}
+
+.tally {
+  position: relative;
+  grid-row: 2;
+  display: grid;
+  grid-template-columns: repeat(4, minmax(0, 12rem));
+  justify-content: center;
+  gap: .6vw;
+  padding: 0 1vw .6rem;
+  font: .85rem/1.2 var(--font-sans);
+}
+.tally li { display: flex; flex-wrap: wrap; justify-content: space-between; gap: 3px; padding: 5px 4%; border: 3px solid var(--ink); border-radius: 8px; background: var(--own); color: white }
+.tally b { font-variant-numeric: tabular-nums }
+.tally div { width: 100%; padding-right: 14% }
+
+/* Every step is the same height, since the playhead is read from the height of the whole list. */
+.steps { position: relative; box-sizing: content-box; width: var(--column); margin-top: -80svh }
+.steps > li { display: grid; align-content: center; height: var(--step); padding: 0 4% 0 8% }
+.replay::after { content: ""; display: block; height: 50svh }
+
+.placard {
+  position: relative;
+  display: grid;
+  gap: .45em;
+  padding: 1em 1.1em;
+  border: 4px solid var(--ink);
+  border-radius: 12px 8px 14px 9px;
+  background: var(--paper);
+  box-shadow: 7px 8px 0 var(--own, var(--red));
+  font-size: clamp(1rem, 1.45vw, 1.35rem);
+  line-height: 1.3;
+}
+.turn:not(.current) .placard { background: #eadfc6; box-shadow: none; scale: .92 }
+.played { position: absolute; top: -1.1em; right: 1em; width: 5em; rotate: 5deg }
+h2 { --face: var(--red); --shade: var(--yellow); font-size: 2em }
+h3 { color: var(--own); font: 700 1.2em/1.15 var(--font-sans) }
+dl { display: flex; justify-content: space-between; gap: .5em; margin: .2em 0 0; padding-top: .5em; border-top: 2px dotted; font-family: var(--font-sans) }
+dl div { display: block }
+dt { color: inherit; font-size: .72em }
+dd { margin: 0; font-size: .9em; font-weight: 700 }
+
+@media (max-width: 1000px) {
+  .tally { font-size: .75rem }
+  .tally li { flex-direction: column; gap: 1px; border-width: 2px }
+  .tally div { padding: 0 }
+}
+
+@media (max-height: 520px) {
+  .replay { --step: 90svh }
+}
+
+/* On a tall screen the stage has the top, and the cards pass under it. */
+@media (max-aspect-ratio: 1/1) {
+  .replay { --column: 0px; --stage: 60svh; --step: max(42svh, 18rem); background: var(--navy) }
+  .replay::after { height: 20svh }
+  .stage { z-index: 1; border-bottom: 4px solid var(--ink) }
+  .steps { width: min(100%, 34rem); margin: 0 auto }
+  .steps > li { padding: 0 5% }
+}

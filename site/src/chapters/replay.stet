@@ -1,0 +1,101 @@
+// The game, a turn at a time. The stage stays put while a card for each step scrolls past it.
+import page
+import ../dominoes/afternoon { Turn }
+import ../dominoes/players { Player }
+import ../paint/domino { Domino, Hand }
+import ../paint/lettering { Lettered }
+import ../story/blame
+import ../story/captions { centimeters }
+import ../story/inquiry { Inquiry }
+import ../story/playhead { Playhead }
+import ../story/script
+
+pub view Replay(id: Literal, inquiry: Inquiry) {
+  var now = Playhead {}
+  live step = @now.step()
+
+  task follow_scroll {
+    await page.watch_rect("#{id} .steps", rect => {
+      steps = rect else return
+      line = page.rect("#reading-line") else return
+      exact = Playhead.at(line.y - steps.y, steps.height, script.step_count(inquiry))
+      is_still = Window.matches_media("(prefers-reduced-motion: reduce)")
+      @now = if is_still { exact.settled() } else { exact }
+    })
+  }
+
+  <section class="replay" aria-label="The game">
+    <div class="stage">
+      <Tally inquiry={inquiry} now={@now}/>
+    </div>
+    <Steps inquiry={inquiry} step={@step}/>
+  </section>
+}
+
+view Tally(inquiry: Inquiry, now: Playhead) {
+  live game = script.game_at(inquiry, now, script.impact)
+  live hops = script.landed_hops(inquiry, now)
+
+  <ul class="tally" aria-label="Tiles in hand, and how far each player has moved the cup">
+    for player in Player.all {
+      <li class="by-{player.name}">
+        <span>{player.label}</span>
+        <b>{centimeters(blame.distance_by(@hops, player))}</b>
+        <div><Hand tiles={@game.hand(player)}/></div>
+      </li>
+    }
+  </ul>
+}
+
+view Steps(inquiry: Inquiry, step: Int) {
+  <ol class="steps">
+    <Notice kicker="And introducing" title="The table" words={captions.setting(inquiry.table)}/>
+    for i, turn in inquiry.turns key i {
+      <li class="turn by-{turn.before.turn.name}" class.current={step == i + 1}>
+        <TurnCard inquiry={inquiry} turn={turn}/>
+      </li>
+    }
+    <Notice kicker="The fall" title="¡Ay!" words={captions.fall(inquiry)}/>
+    <Notice kicker="The damage" title="¡El café!" words={captions.splash(inquiry)}/>
+    <Notice kicker="Exhibit A" title="The rings" words={captions.trail(inquiry)}/>
+    <Notice kicker="Exhibit A, continued" title="The seesaw" words={captions.hinge(inquiry)}/>
+  </ol>
+}
+
+view Notice(kicker: Str, title: Str, words: Str) {
+  <li class="notice">
+    <div class="placard">
+      <p class="kicker">{kicker}</p>
+      <h2><Lettered words={title}/></h2>
+      <p class="words">{words}</p>
+    </div>
+  </li>
+}
+
+view TurnCard(inquiry: Inquiry, turn: Turn) {
+  <div class="placard">
+    if turn.slam is some(slam) {
+      <p class="kicker">"Tile {slam.number}"</p>
+      <svg class="played" viewBox="-37 -19 74 38" aria-hidden="true">
+        <Domino first={slam.tile.high} second={slam.tile.low}/>
+      </svg>
+    } else {
+      <p class="kicker">"Pass"</p>
+    }
+    <h3>{captions.headline(turn)}</h3>
+    <p class="words">{captions.about_play(turn)}</p>
+    if inquiry.hop_in(turn) is some(hop) {
+      if captions.about_hop(inquiry, hop) is some(remark) { <p><em>{remark}</em></p> }
+      <dl>
+        <div><dt>"Slam"</dt><dd>"{hop.slam.force} newtons"</dd></div>
+        <div><dt>"Cup hops"</dt><dd>{centimeters(hop.length)}</dd></div>
+        <div>
+          <dt>"To the edge"</dt>
+          <dd>
+            if hop.to.is_on_table() { {centimeters(hop.to.margin())} } else { "Over it" }
+          </dd>
+        </div>
+      </dl>
+    }
+  </div>
+}

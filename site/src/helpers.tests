@@ -1,0 +1,8 @@
+import test_tabs { BrowserTab, css, wait }
+
+// Scrolls a replay to a number of steps from its start, in a window of the usual size.
+pub fn scroll_to_step(tab: BrowserTab, id: Str, step: F64) {
+  first = tab.bounding_box(css("#{id} .steps > li:first-child"))
+  tab.scroll_by(css("html"), 0.0, (first.y + step * first.height - 400.0).round())
+  wait(100ms)
+}

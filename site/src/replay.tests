@@ -1,0 +1,31 @@
+import test_tabs { css, open_tab }
+import ./helpers { scroll_to_step }
+
+with test_tabs
+
+test "a turn's card says what was played, why, and what the cup did" {
+  tab = open_tab("/")
+  scroll_to_step(tab, "original", 2.5)
+  expect tab.texts(css(".current h3")) == ["Yesenia slaps down the 6–5."]
+  expect tab.texts(css(".current dd")) == ["143 newtons", "4.8 cm", "31.6 cm"]
+
+  reasons = tab.texts(css(".turn .words"))
+  expect reasons.size == 28
+  expect reasons[1] == "Of 2 choices none was better, and one was 36 points worse."
+  expect reasons[8] == "The line wants a 6 or a 2, and no other tile will do."
+  expect reasons[16] == "That leaves Yesenia with nothing to play."
+  expect reasons[17].starts_with("The line wants a 1 or a 2, and there’s none")
+  expect reasons[27] == "It fits both ends: ¡capicúa! Doña Tata and Yesenia win 24 points."
+}
+
+test "the tally counts a hop once the cup has landed, and counts back down" {
+  tab = open_tab("/")
+  scroll_to_step(tab, "original", 29.5)
+  expect tab.texts(css(".tally b")) == ["12.8 cm", "4.6 cm", "31.5 cm", "28.8 cm"]
+  expect tab.name_of(css(".tally .by-tata .hand")) == "No tiles"
+  expect tab.name_of(css(".tally .by-ramon .hand")) == "5–5"
+  scroll_to_step(tab, "original", 2.7)
+  expect tab.texts(css(".tally b")) == ["0.0 cm", "0.9 cm", "4.8 cm", "0.0 cm"]
+  scroll_to_step(tab, "original", 2.5)
+  expect tab.texts(css(".tally b")) == ["0.0 cm", "0.9 cm", "0.0 cm", "0.0 cm"]
+}

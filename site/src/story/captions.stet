@@ -1,0 +1,111 @@
+// The words that go with the replay. Whatever they say about the game is read from the Inquiry.
+import ../dominoes/afternoon { Slam, Turn }
+import ../dominoes/game { Game }
+import ../dominoes/players { Player }
+import ../dominoes/tiles { Pips }
+import ../physics/journey { Hop, cup_radius }
+import ../physics/wobble { Table, napkin_thickness, short_leg, shortfall }
+import ./inquiry { Inquiry }
+
+// A tenth of a centimeter is exact, so the figures that a reader sees add up too.
+pub fn centimeters(millimeters: Size) -> Text { "{millimeters / 10}.{millimeters % 10} cm" }
+
+pub fn setting(table: Table) -> Text {
+  leg = table.napkin
+    else return "Its {short_leg.name} leg is {shortfall} mm short, and it has never apologized. Someone has left a coffee on it to go cold."
+
+  "With {napkin_thickness} mm of napkin under its {leg.name} leg, the table wobbles by {table.wobble()} mm and feels wonderful. Same deal, same slams."
+}
+
+pub fn headline(turn: Turn) -> Text {
+  slam = turn.slam else return "{turn.before.turn.label} knocks."
+  "{slam.player.label} {verb(slam.force)} the {slam.tile.label()}."
+}
+
+pub table verb(force: Int) -> Str {
+  0..=29    => "eases in"
+  30..=74   => "sets down"
+  75..=119  => "raps down"
+  120..=219 => "slaps down"
+  else      => "thunders down"
+}
+
+// Why the player did it.
+pub fn about_play(turn: Turn) -> Text {
+  slam = turn.slam
+    else return "The line wants {wanted(turn.before)}, and there’s none in that hand. The cup gets a rest."
+  match slam.occasion {
+    :opening => "The double six always opens."
+    :winning => about_win(turn, slam)
+    :squeeze => "That leaves {turn.after.turn.label} with nothing to play."
+    :double | :plain => about_choice(turn.before, slam)
+  }
+}
+
+fn about_choice(game: Game, slam: Slam) -> Text {
+  quality = slam.quality else return "The line wants {wanted(game)}, and no other tile will do."
+  choices = game.choices().size
+  if quality == 0 {
+    return "There were {choices} choices, and nothing between them."
+  }
+
+  "Of {choices} choices none was better, and one was {quality.with_noun("point", "points")} worse."
+}
+
+fn about_win(turn: Turn, slam: Slam) -> Text {
+  cry = if turn.before.choices().size == 2 { "It fits both ends: ¡capicúa!" } else { "¡Dominó!" }
+  "{cry} {slam.player.label} and {slam.player.partner().label} win {turn.after.points()} points."
+}
+
+fn wanted(game: Game) -> Text {
+  ends = game.ends() else return "the double six"
+  if ends.left == ends.right { suit(ends.left) } else { "{suit(ends.left)} or {suit(ends.right)}" }
+}
+
+fn suit(pips: Pips) -> Text {
+  if pips == 0 { "a blank" } else { "a {pips}" }
+}
+
+// Most hops need no remark.
+pub fn about_hop(inquiry: Inquiry, hop: Hop) -> Text? {
+  if not hop.to.is_on_table() { return "The cup has run out of table." }
+  if hop.to.margin() < cup_radius <= hop.from.margin() {
+    return "The cup is now looking over the edge."
+  }
+
+  if inquiry.hops.all(other => other.length <= hop.length) {
+    return "The longest hop of the day. The table takes a bow."
+  }
+
+  if hop.slam.force > 300 and hop.length < 15 {
+    return "The dog leaves the ground. The cup hardly stirs."
+  }
+
+  none
+}
+
+pub fn fall(inquiry: Inquiry) -> Text {
+  "After {inquiry.hops.size} hops and {centimeters(inquiry.distance())}, the cup steps off. The table looks the other way."
+}
+
+pub fn splash(inquiry: Inquiry) -> Text {
+  unplayed = afternoon.slams.size - inquiry.hops.size
+  timing = if unplayed == 0 {
+    "just as the game ends"
+  } else {
+    "with {unplayed.with_noun("tile", "tiles")} still to play"
+  }
+
+  "It lands on {inquiry.victim().label}, {timing}. Everyone has a theory."
+}
+
+pub fn trail(inquiry: Inquiry) -> Text {
+  longest = inquiry.hops.max_by(hop => hop.length) else panic("the cup has moved")
+  "The cup kept its own record. Each stroke is one hop, in the color of whoever slammed. The longest is {longest.slam.player.label}’s {longest.slam.tile.label()}, at {centimeters(longest.length)}."
+}
+
+pub fn hinge(inquiry: Inquiry) -> Text {
+  (one, other) = inquiry.table.hinge()
+  by_lever = Player.all.sorted_by(player => inquiry.table.leverage(player))
+  "The table is a seesaw on its {one.name} and {other.name} legs. {by_lever[0].label} slams closest to that line, where force is wasted. {by_lever[3].label} slams farthest out."
+}

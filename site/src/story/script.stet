@@ -1,0 +1,46 @@
+// When each thing happens in a replay. Its first step sets the scene, each turn has a step, and
+// then come the steps of the Ending.
+import ../dominoes/afternoon { Turn }
+import ../dominoes/game { Game }
+import ../physics/journey { Hop }
+import ./inquiry { Inquiry }
+import ./playhead { Playhead, ticks_per_step }
+
+pub type Ending = fall | splash | trail | hinge
+
+// The ticks of a turn's step at which the hand is highest, the tile hits, the cup comes down, and
+// the tile reaches the line.
+pub const windup = 250
+pub const impact = 340
+pub const landing = 620
+pub const joining = 800
+
+pub fn step_count(inquiry: Inquiry) -> Int { 1 + inquiry.turns.size + Ending.all.size }
+
+pub fn step_of(inquiry: Inquiry, ending: Ending) -> Int { 1 + inquiry.turns.size + Int(ending) }
+
+pub fn current_turn(inquiry: Inquiry, now: Playhead) -> Turn? { inquiry.turns.get(now.step() - 1) }
+
+// How many turns have got as far as this tick of their step.
+fn turns_past(now: Playhead, tick: Int, turns: Size) -> Size {
+  require 0 <= tick < ticks_per_step
+
+  // A turn counts just while the playhead is past its moment, so scrolling back takes the turns
+  // away in order, each at the very place where it was added.
+  claim result <= turns
+  claim every turn in 0..turns {
+    (turn < result) == (now.ticks >= (turn + 1) * ticks_per_step + tick)
+  }
+
+  (now.ticks - tick).floor_div(ticks_per_step).clamp(0, turns)
+}
+
+// The game after every turn that has got as far as this tick.
+pub fn game_at(inquiry: Inquiry, now: Playhead, tick: Int) -> Game {
+  played = turns_past(now, tick, inquiry.turns.size)
+  if played == 0 { inquiry.turns[0].before } else { inquiry.turns[played - 1].after }
+}
+
+pub fn landed_hops(inquiry: Inquiry, now: Playhead) -> List<Hop> {
+  inquiry.hops[..game_at(inquiry, now, landing).line.size]
+}
