@@ -29,3 +29,17 @@ test "the tally counts a hop once the cup has landed, and counts back down" {
   scroll_to_step(tab, "original", 2.5)
   expect tab.texts(css(".tally b")) == ["0.0 cm", "0.9 cm", "0.0 cm", "0.0 cm"]
 }
+
+test "a slam tips the top, and leaves a tile, a ring and the cup where they belong" {
+  tab = open_tab("/")
+  resting = tab.attribute(css(".top"), "transform")
+  scroll_to_step(tab, "original", 2.45)
+  expect tab.attribute(css(".top"), "transform") != resting
+  scroll_to_step(tab, "original", 2.98)
+  expect tab.attribute(css(".top"), "transform") == resting
+  expect tab.count(css(".top .laid")) == 2 and tab.count(css(".top .ring")) == 2
+  expect tab.count(css(`.top .ring[cx="42"][cy="37"]`)) == 1
+
+  // The cup is at (51, 84), so it's drawn 33 × 0.46 to the left and 135 × 0.2714 down.
+  expect tab.attribute(css(".cup"), "transform") == "translate(-15.2 36.6) rotate(0)"
+}

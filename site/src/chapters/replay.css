@@ -11,6 +11,8 @@
   background: var(--turquoise);
 }
 
+.scene { width: 100%; height: 100%; overflow: visible }
+
 .tally {
   position: relative;
   grid-row: 2;

@@ -4,6 +4,7 @@ import ../dominoes/afternoon { Turn }
 import ../dominoes/players { Player }
 import ../paint/domino { Domino, Hand }
 import ../paint/lettering { Lettered }
+import ../scene/street { Street }
 import ../story/blame
 import ../story/captions { centimeters }
 import ../story/inquiry { Inquiry }
@@ -26,6 +27,14 @@ pub view Replay(id: Literal, inquiry: Inquiry) {
 
   <section class="replay" aria-label="The game">
     <div class="stage">
+      <svg
+        class="scene"
+        viewBox="-500 -490 1000 1000"
+        role="img"
+        aria-label="Four neighbors play dominoes outside a colmado"
+      >
+        <Street inquiry={inquiry} now={@now}/>
+      </svg>
       <Tally inquiry={inquiry} now={@now}/>
     </div>
     <Steps inquiry={inquiry} step={@step}/>

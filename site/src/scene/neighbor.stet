@@ -4,8 +4,6 @@ import ../dominoes/players { Player }
 import ../paint/spot { Spot }
 import ./faces { Head, Mood }
 
-pub const resting_hand = Spot(112.0, -34.0)
-
 const shoulder = Spot(40.0, -126.0)
 const arm_bone = 72.0
 

@@ -1,0 +1,109 @@
+// The table, who is the clown of the piece.
+import ../paint/spot { Spot }
+import ../physics/journey { cup_radius }
+import ../physics/plane { Point, half_table }
+import ../physics/wobble { Leg, Table, short_leg }
+import ./camera { Camera }
+import ./motion
+
+const leg_length = 180.0
+const apron = 40.0
+
+// `gaze` is where its eyes look, from -1 for the left to 1 for the right.
+pub view Undercarriage(table: Table, camera: Camera, gaze: F64, is_wincing: Bool = false) {
+  (left, front, right) = (corner(camera, :left), corner(camera, :front), corner(camera, :right))
+
+  <g class="inked">
+    <path d="M-350 180 L0 -20 L350 180 L0 382 Z" fill="var(--ink)" stroke="none" opacity=".14"/>
+    for leg in Leg.all { <TableLeg table={table} camera={camera} leg={leg}/> }
+    <path
+      d="M{left.pair()} v{apron} L{front.raised(-apron - 26.0).pair()} L{right.raised(-apron).pair()} v-{apron} Z"
+      fill="var(--red)"
+    />
+    for side in [-1, 1] {
+      <g transform="translate({front.pair()}) translate({side * 36} 12)">
+        <circle r="19" fill="white"/>
+        if is_wincing {
+          <path d="M{side * 9} -8 L{side * -8} 1 L{side * 9} 8" fill="none" stroke-width="4"/>
+        } else {
+          <circle cx={gaze * 8.0} cy="-6" r="6" fill="var(--ink)"/>
+        }
+      </g>
+    }
+  </g>
+}
+
+fn corner(camera: Camera, leg: Leg, reach: Int = half_table) -> Spot {
+  camera.see(Point(leg.x, leg.y).times(reach))
+}
+
+// A leg lifts off the ground when its corner rises, and bows like rubber when it's pressed.
+view TableLeg(table: Table, camera: Camera, leg: Leg) {
+  top = corner(camera, leg, reach: 345)
+  ground = corner(Camera {}, leg, reach: 345).raised(-leg_length)
+  is_wedged = table.napkin == leg
+  gap = if leg == short_leg and not is_wedged { 22.0 } else { 0.0 }
+  pressed = top.y - corner(motion.table_at_rest(table), leg, reach: 345).y - gap
+  foot = ground.raised((if is_wedged { 30.0 } else { 8.0 }) + max(-pressed, 0.0))
+  knee = top.toward(foot, 0.7).plus(Spot(max(pressed, 0.0) * 1.6, 0.0))
+  bone = "M{top.pair()} Q{knee.pair()} {foot.pair()}"
+
+  <ellipse
+    cx={ground.x}
+    cy={ground.y + 4.0}
+    rx="22"
+    ry="8"
+    fill="var(--ink)"
+    stroke="none"
+    opacity=".35"
+  />
+  if is_wedged {
+    <g class="wedged" data-leg={leg.name} transform="translate({ground.pair()})"><Napkin/></g>
+  }
+  <path d={bone} fill="none" stroke-width="28"/>
+  <path
+    d={bone}
+    fill="none"
+    stroke-width="22"
+    stroke={if leg == short_leg { "var(--red)" } else { "var(--dark-red)" }}
+  />
+}
+
+pub view Napkin() {
+  <g class="inked" fill="white">
+    for layer in 0..3 {
+      <path d="M-44 0 L0 18 L44 0 L0 -18 Z" transform="translate(0 {layer * -8})"/>
+    }
+    <path d="M-26 -16 L0 -6 L26 -16" fill="none" stroke="var(--turquoise)"/>
+  </g>
+}
+
+// This and the Ring are drawn in the table's own millimeters.
+pub view Tabletop() {
+  <rect
+    class="inked"
+    x={-half_table}
+    y={-half_table}
+    width={2 * half_table}
+    height={2 * half_table}
+    fill="var(--tabletop)"
+    vector-effect="non-scaling-stroke"
+  />
+  <path d="M-378 -378 H378 V378 H-378 Z" fill="none" stroke="#eec777" stroke-width="9"/>
+}
+
+pub view Ring(place: Point) {
+  <circle
+    class="ring"
+    cx={place.x}
+    cy={place.y}
+    r={cup_radius * 2 / 3}
+    fill="#a8683020"
+    stroke="#7c4319"
+    stroke-opacity=".6"
+    stroke-width="4"
+    stroke-linecap="round"
+    stroke-dasharray="92 7 40 12"
+    stroke-dashoffset={place.x * 7}
+  />
+}
