@@ -41,5 +41,23 @@ test "a slam tips the top, and leaves a tile, a ring and the cup where they belo
   expect tab.count(css(`.top .ring[cx="42"][cy="37"]`)) == 1
 
   // The cup is at (51, 84), so it's drawn 33 × 0.46 to the left and 135 × 0.2714 down.
-  expect tab.attribute(css(".cup"), "transform") == "translate(-15.2 36.6) rotate(0)"
+  expect tab.attribute(css(".cup"), "transform") == "translate(-15.2 36.6) rotate(0) scale(1)"
+}
+
+test "the dog jumps at a hard slam, and stays down for a pass" {
+  tab = open_tab("/")
+  asleep = tab.attribute(css(".dog"), "transform")
+  scroll_to_step(tab, "original", 1.5)
+  expect tab.attribute(css(".dog"), "transform") != asleep
+  scroll_to_step(tab, "original", 18.5)
+  expect tab.attribute(css(".dog"), "transform") == asleep
+}
+
+test "the coffee lands on the hat, and scrolling back takes it off" {
+  tab = open_tab("/")
+  scroll_to_step(tab, "original", 30.5)
+  expect tab.attribute(css(".stain"), "transform") == "translate(116.0 366.0) scale(1)"
+  expect tab.has_text(css(".notice"), "It lands on Don Fello’s Sunday hat, just as the game ends.")
+  scroll_to_step(tab, "original", 29.5)
+  expect tab.count(css(".stain")) == 0
 }

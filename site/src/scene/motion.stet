@@ -8,6 +8,7 @@ import ../physics/wobble { Table, slam_spot }
 import ../story/inquiry { Inquiry }
 import ../story/playhead { Playhead }
 import ../story/script { impact, landing }
+import ./bystanders { landing_spot }
 import ./camera { Camera, flat }
 
 // How hard this step's slam is, from 0 to 1.
@@ -33,9 +34,32 @@ pub fn rocking_table(inquiry: Inquiry, now: Playhead) -> Camera {
   Camera { tilt: resting.tilt.plus(swing) }
 }
 
-pub data CupPose { place: Spot, lean: F64 = 0.0, slosh: F64 = 0.0 }
+pub data CupPose { place: Spot, lean: F64 = 0.0, slosh: F64 = 0.0, size: F64 = 1.0 }
 
-pub fn cup_on_table(inquiry: Inquiry, now: Playhead) -> CupPose {
+pub fn cup(inquiry: Inquiry, now: Playhead) -> CupPose {
+  standing = cup_on_table(inquiry, now)
+  fallen = now.through(script.step_of(inquiry, :fall), 100, 1000)
+  if fallen == 0.0 { return standing }
+
+  // It comes down beside the stain, with its mouth toward it.
+  stain = landing_spot(inquiry.victim())
+  side = (stain.x - standing.place.x).sign()
+  rest = stain.plus(Spot(side * -56.0, -34.0))
+  CupPose {
+    place: standing.place.toward(rest, fallen).raised(130.0 * arc(fallen)),
+    lean: side * 110.0 * fallen,
+    slosh: arc(fallen),
+    size: 1.0 + 0.8 * arc(fallen),
+  }
+}
+
+// The crash at the end is the worst fright of all.
+pub fn fright(inquiry: Inquiry, now: Playhead) -> F64 {
+  crash = arc(now.through(script.step_of(inquiry, :splash), 0, 450))
+  max(crash, violence(inquiry, now) * arc(aftermath(now).sqrt()))
+}
+
+fn cup_on_table(inquiry: Inquiry, now: Playhead) -> CupPose {
   camera = rocking_table(inquiry, now)
   landed = script.landed_hops(inquiry, now)
   slammed = script.game_at(inquiry, now, impact).line.size

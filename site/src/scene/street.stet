@@ -2,14 +2,18 @@
 import ../dominoes/players { Player }
 import ../paint/cup { Cup, Slosh }
 import ../paint/domino { Domino }
-import ../paint/easing { smooth }
+import ../paint/easing { arc, shudder, smooth }
+import ../paint/lettering { Painted }
 import ../paint/spot { Spot }
 import ../physics/line { Placed }
 import ../physics/wobble { slam_spot }
 import ../story/inquiry { Inquiry }
 import ../story/playhead { Playhead }
 import ../story/script { impact, joining }
+import ./bystanders { Bystanders, Stain }
 import ./camera { flat }
+import ./colmado { Colmado }
+import ./dog { Dog }
 import ./furniture { Ring, Tabletop, Undercarriage }
 import ./gestures { gesture, seat }
 import ./motion
@@ -17,9 +21,12 @@ import ./neighbor { Body, PlayingArm }
 
 pub view Street(inquiry: Inquiry, now: Playhead) {
   live rocking = motion.rocking_table(inquiry, now)
-  live pose = motion.cup_on_table(inquiry, now)
+  live pose = motion.cup(inquiry, now)
   live is_wincing = motion.violence(inquiry, now) > 0.2 and 0.0 < motion.aftermath(now) < 0.4
+  live rattle = motion.violence(inquiry, now) * shudder(motion.aftermath(now), 5.0)
+  live spread = now.through(script.step_of(inquiry, :splash), 0, 250).sqrt()
 
+  <Colmado rattle={@rattle}/>
   for player in [Player.tata, Player.ramon] {
     <Seated player={player} inquiry={inquiry} now={now}/>
   }
@@ -33,17 +40,51 @@ pub view Street(inquiry: Inquiry, now: Playhead) {
     <Tabletop/>
     <Traces inquiry={inquiry} now={now}/>
   </g>
+  <Bystanders rattle={@rattle}/>
+  <g transform="translate(-70 484)"><Dog fright={motion.fright(inquiry, now)}/></g>
   for player in [Player.yesenia, Player.fello] {
     <Seated player={player} inquiry={inquiry} now={now}/>
   }
   for player in Player.all {
     <Reaching player={player} inquiry={inquiry} now={now}/>
   }
-  <g class="cup" transform="translate({@pose.place.pair()}) rotate({@pose.lean})">
+  <Bang inquiry={inquiry} now={now}/>
+  if @spread > 0.0 { <Stain victim={inquiry.victim()} spread={@spread}/> }
+  <g
+    class="cup"
+    transform="translate({@pose.place.pair()}) rotate({@pose.lean}) scale({@pose.size})"
+  >
     <Cup/>
     <Slosh amount={@pose.slosh}/>
   </g>
 }
+
+table noise(force: Int) -> Str {
+  0..=29    => "tic"
+  30..=74   => "toc"
+  75..=119  => "¡tac!"
+  120..=219 => "¡plaf!"
+  else      => "¡pum!"
+}
+
+// The sound of a slam, which bursts out over the far corner of the table.
+view Bang(inquiry: Inquiry, now: Playhead) {
+  slam = script.current_turn(inquiry, now)?.slam else return
+  size = (0.45 + motion.violence(inquiry, now)) * min(arc(motion.aftermath(now)) * 3.0, 1.0)
+
+  <g
+    class="by-{slam.player.name}"
+    transform="translate(0 -282) rotate({slam.number % 3 * 6 - 7}) scale({size})"
+  >
+    <path class="inked" d={burst} fill="var(--paper)"/>
+    <Painted words={noise(slam.force)} x={2.0} y={0.0} size={36.0} face="var(--own)"/>
+  </g>
+}
+
+const burst = """
+  M-118 0 L-86 -16 L-102 -50 L-56 -40 L-44 -72 L-10 -46 L22 -74 L42 -42 L92 -56 L84 -20
+  L120 -2 L86 16 L100 50 L54 40 L40 70 L8 46 L-26 72 L-44 42 L-94 54 L-84 20 Z
+  """
 
 view Seated(player: Player, inquiry: Inquiry, now: Playhead) {
   live pose = gesture(player, inquiry, now)
