@@ -1,5 +1,7 @@
 import site
+import widgets/tooltips
 import ./chapters/cast { Cast }
+import ./chapters/evidence { Evidence }
 import ./chapters/opening { Opening }
 import ./chapters/replay { Replay }
 import ./story/inquiry { Inquiry }
@@ -12,7 +14,15 @@ view Page() {
   <main class="light">
     <Opening inquiry={@original}/>
     <Cast dealt={@original.turns[0].before}/>
-    <article id="original"><Replay id="original" inquiry={@original}/></article>
+    <Investigation id="original" inquiry={@original}/>
+    <tooltips.Tooltips delay={80ms}/>
     <div id="reading-line"></div>
   </main>
+}
+
+view Investigation(id: Literal, inquiry: Inquiry) {
+  <article id={id} tabindex="-1">
+    <Replay id={id} inquiry={inquiry}/>
+    <Evidence inquiry={inquiry}/>
+  </article>
 }

@@ -18,5 +18,5 @@ test "each neighbor is shown with their partner and their deal" {
   tab = open_tab("/")
   expect tab.texts(css(".cast h3")) == ["Doña Tata", "Ramón", "Yesenia", "Don Fello"]
   expect tab.texts(css(".cast li.by-ramon .kicker")) == ["With Don Fello"]
-  expect tab.name_of(css(".cast .by-ramon .hand")) == "4–0, 5–0, 6–0, 3–1, 3–2, 5–5, 6–6"
+  expect tab.name_of(css(".cast .by-ramon .hand")) == "4‑0, 5‑0, 6‑0, 3‑1, 3‑2, 5‑5, 6‑6"
 }

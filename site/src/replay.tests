@@ -6,7 +6,7 @@ with test_tabs
 test "a turn's card says what was played, why, and what the cup did" {
   tab = open_tab("/")
   scroll_to_step(tab, "original", 2.5)
-  expect tab.texts(css(".current h3")) == ["Yesenia slaps down the 6–5."]
+  expect tab.texts(css(".current h3")) == ["Yesenia slaps down the 6‑5."]
   expect tab.texts(css(".current dd")) == ["143 newtons", "4.8 cm", "31.6 cm"]
 
   reasons = tab.texts(css(".turn .words"))
@@ -23,7 +23,7 @@ test "the tally counts a hop once the cup has landed, and counts back down" {
   scroll_to_step(tab, "original", 29.5)
   expect tab.texts(css(".tally b")) == ["12.8 cm", "4.6 cm", "31.5 cm", "28.8 cm"]
   expect tab.name_of(css(".tally .by-tata .hand")) == "No tiles"
-  expect tab.name_of(css(".tally .by-ramon .hand")) == "5–5"
+  expect tab.name_of(css(".tally .by-ramon .hand")) == "5‑5"
   scroll_to_step(tab, "original", 2.7)
   expect tab.texts(css(".tally b")) == ["0.0 cm", "0.9 cm", "4.8 cm", "0.0 cm"]
   scroll_to_step(tab, "original", 2.5)
@@ -60,4 +60,19 @@ test "the coffee lands on the hat, and scrolling back takes it off" {
   expect tab.has_text(css(".notice"), "It lands on Don Fello’s Sunday hat, just as the game ends.")
   scroll_to_step(tab, "original", 29.5)
   expect tab.count(css(".stain")) == 0
+}
+
+test "the rings become a chart, with a stroke for each hop in its player's color" {
+  tab = open_tab("/")
+  scroll_to_step(tab, "original", 32.9)
+  expect tab.count(css(".ring-chart .ring")) == 25 and tab.count(css(".hop")) == 25
+  expect tab.count(css(".by-tata > .hop")) == 7
+
+  // The second hop is from (42, 37) to (51, 84), and the scale is 0.54.
+  expect tab.attribute(css(`.by-yesenia > .hop[data-tile="2"]`), "d") == "M2.7 42.7 L-17.8 72.9"
+  expect tab.attribute(css(".hinge"), "d") == "M-486.0 0.0 L486.0 0.0"
+  expect tab.attribute(css(".leverage.by-ramon [data-words]"), "data-words") == "1.4 cm"
+  expect tab.attribute(css(".leverage.by-fello [data-words]"), "data-words") == "24.7 cm"
+  expect tab.has_text(css(".notice"), "The longest is Yesenia’s 5‑4, at 6.3 cm.")
+  expect tab.has_text(css(".notice"), "left and right legs. Ramón slams closest")
 }

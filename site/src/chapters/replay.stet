@@ -1,5 +1,6 @@
 // The game, a turn at a time. The stage stays put while a card for each step scrolls past it.
 import page
+import ../charts/rings { RingChart }
 import ../dominoes/afternoon { Turn }
 import ../dominoes/players { Player }
 import ../paint/domino { Domino, Hand }
@@ -31,9 +32,16 @@ pub view Replay(id: Literal, inquiry: Inquiry) {
         class="scene"
         viewBox="-500 -490 1000 1000"
         role="img"
-        aria-label="Four neighbors play dominoes outside a colmado"
+        aria-label={
+          if @step < script.step_of(inquiry, :trail) {
+            "Four neighbors play dominoes outside a colmado"
+          } else {
+            "The cup’s trail, seen from above"
+          }
+        }
       >
         <Street inquiry={inquiry} now={@now}/>
+        <RingChart inquiry={inquiry} now={@now}/>
       </svg>
       <Tally inquiry={inquiry} now={@now}/>
     </div>

@@ -7,8 +7,8 @@ test "the deal is one full set, with seven tiles each" {
 
 test "the game runs to a win for Doña Tata and Yesenia" {
   expect turns.map(turn => turn.slam?.tile.label() else "pass").join(" ")
-    == "6–6 6–5 5–1 6–1 6–0 0–0 2–0 2–2 3–2 4–3 4–1 6–4 4–0 1–1 2–1 3–0 3–1 pass 5–2 5–3 pass "
-      + "6–3 1–0 6–2 5–0 5–4 pass 4–2"
+    == "6‑6 6‑5 5‑1 6‑1 6‑0 0‑0 2‑0 2‑2 3‑2 4‑3 4‑1 6‑4 4‑0 1‑1 2‑1 3‑0 3‑1 pass 5‑2 5‑3 pass "
+      + "6‑3 1‑0 6‑2 5‑0 5‑4 pass 4‑2"
   end = turns[turns.size - 1].after
   expect end.is_over() and end.is_won_by(:tata) and end.points() == 24
 }

@@ -30,4 +30,5 @@ pub fn Tile.other_half(self, pips: Pips) -> Pips {
   if @low == pips { @high } else { @low }
 }
 
-pub fn Tile.label(self) -> Text { "{@high}–{@low}" }
+// The hyphen is the kind that a line doesn't break at.
+pub fn Tile.label(self) -> Text { "{@high}‑{@low}" }

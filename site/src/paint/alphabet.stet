@@ -13,6 +13,7 @@ pub fn glyph(letter: Char) -> Glyph? {
 const acute = " M30 -24 L46 -36"
 
 table decomposed(letter: Char) -> (Char, Str) {
+  'Á' or 'á' => ('A', acute)
   'É' or 'é' => ('E', acute)
   'Í' or 'í' => ('I', " M6 -24 L22 -36")
   'Ó' or 'ó' => ('O', acute)

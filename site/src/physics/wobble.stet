@@ -10,6 +10,9 @@ pub table Leg | x: Int | y: Int {
   left        | -1     | 1
 }
 
+// The place over this leg that's `reach` from the middle along both edges.
+pub fn Leg.corner(self, reach: Int) -> Point { Point(@x, @y).times(reach) }
+
 pub const short_leg = Leg.front
 
 // Both are in millimeters. The napkin is too thick, which is why it never cures the table.

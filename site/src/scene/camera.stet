@@ -1,4 +1,5 @@
 // Takes places on the tabletop to places in the drawing.
+import ../paint/easing { mix }
 import ../paint/spot { Spot }
 import ../physics/plane { Point }
 
@@ -21,6 +22,15 @@ pub fn Camera.see(self, place: Point) -> Spot {
 pub fn Camera.matrix(self) -> Text {
   (x, y) = (@x_axis(), @y_axis())
   "matrix({x.x} {x.y} {y.x} {y.y} {@middle.pair()})"
+}
+
+pub fn Camera.toward(self, other: Camera, share: F64) -> Camera {
+  Camera {
+    across: mix(@across, other.across, share),
+    down: mix(@down, other.down, share),
+    middle: @middle.toward(other.middle, share),
+    tilt: @tilt.toward(other.tilt, share),
+  }
 }
 
 fn Camera.x_axis(self) -> Spot { Spot(@across, @down + @tilt.x) }

@@ -1,6 +1,6 @@
 // The table, who is the clown of the piece.
 import ../paint/spot { Spot }
-import ../physics/journey { cup_radius }
+import ../physics/journey { Hop, cup_radius }
 import ../physics/plane { Point, half_table }
 import ../physics/wobble { Leg, Table, short_leg }
 import ./camera { Camera }
@@ -34,7 +34,7 @@ pub view Undercarriage(table: Table, camera: Camera, gaze: F64, is_wincing: Bool
 }
 
 fn corner(camera: Camera, leg: Leg, reach: Int = half_table) -> Spot {
-  camera.see(Point(leg.x, leg.y).times(reach))
+  camera.see(leg.corner(reach))
 }
 
 // A leg lifts off the ground when its corner rises, and bows like rubber when it's pressed.
@@ -78,7 +78,7 @@ pub view Napkin() {
   </g>
 }
 
-// This and the Ring are drawn in the table's own millimeters.
+// This and the Rings are drawn in the table's own millimeters.
 pub view Tabletop() {
   <rect
     class="inked"
@@ -92,7 +92,14 @@ pub view Tabletop() {
   <path d="M-378 -378 H378 V378 H-378 Z" fill="none" stroke="#eec777" stroke-width="9"/>
 }
 
-pub view Ring(place: Point) {
+pub view Rings(hops: List<Hop>) {
+  // This cuts off the part of a ring that would hang over the edge.
+  <svg x="-400" y="-400" width="800" height="800" viewBox="-400 -400 800 800">
+    for hop in hops key hop.slam.number { <Ring place={hop.from}/> }
+  </svg>
+}
+
+view Ring(place: Point) {
   <circle
     class="ring"
     cx={place.x}

@@ -14,7 +14,7 @@ import ./bystanders { Bystanders, Stain }
 import ./camera { flat }
 import ./colmado { Colmado }
 import ./dog { Dog }
-import ./furniture { Ring, Tabletop, Undercarriage }
+import ./furniture { Rings, Tabletop, Undercarriage }
 import ./gestures { gesture, seat }
 import ./motion
 import ./neighbor { Body, PlayingArm }
@@ -114,10 +114,7 @@ view Traces(inquiry: Inquiry, now: Playhead) {
   live slammed = script.game_at(inquiry, now, impact).line.size
   live joined = script.game_at(inquiry, now, joining).line.size
 
-  // This cuts off the part of a ring that would hang over the edge.
-  <svg x="-400" y="-400" width="800" height="800" viewBox="-400 -400 800 800">
-    for i in 0..@slammed { <Ring place={inquiry.hops[i].from}/> }
-  </svg>
+  <Rings hops={inquiry.hops[..@slammed]}/>
   for i in 0..@joined {
     <Laid tile={line.placed[i]} middle={flat(line.placed[i].middle)}/>
   }

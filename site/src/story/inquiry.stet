@@ -47,3 +47,6 @@ pub fn Inquiry.average_force(self, player: Player) -> Int {
 pub fn Inquiry.loudest(self) -> Share {
   @shares.max_by(share => @average_force(share.player)) else panic("there are four shares")
 }
+
+// From the most to blame to the least.
+pub fn Inquiry.ranking(self) -> List<Share> { @shares.sorted_by(share => -share.millimeters) }

@@ -1,0 +1,70 @@
+// A price list of the rides that the cup took. Each bar is one player's hops, laid end to end.
+import ../paint/lettering { Painted }
+import ../scene/faces { Head }
+import ../story/blame
+import ../story/captions { centimeters }
+import ../story/inquiry { Inquiry }
+
+const longest_bar = 360.0
+
+pub view Distances(inquiry: Inquiry) {
+  live scale = longest_bar / F64(inquiry.culprit().millimeters)
+
+  <svg
+    viewBox="0 0 640 470"
+    role="img"
+    aria-label={
+      inquiry.ranking()
+        .map(share => "{share.player.label} {centimeters(share.millimeters)}")
+        .join(", ")
+    }
+  >
+    for row, share in inquiry.ranking() {
+      hops = inquiry.hops_by(share.player)
+      <g class="fare by-{share.player.name}" transform="translate(100 {row * 94 + 46})">
+        <g class="inked" transform="translate(-52 14) scale(.62)">
+          <Head player={share.player} mood={:calm}/>
+        </g>
+        <text y="-10" font-size="22">{share.player.label}</text>
+        for i, hop in hops key i {
+          <rect
+            x={F64(blame.distance(hops[..i])) * @scale}
+            width={F64(hop.length) * @scale}
+            height="42"
+            rx="4"
+            fill="var(--own)"
+            stroke="var(--paper)"
+            stroke-width="1.5"
+            data-tip="Tile {hop.slam.number}, the {hop.slam.tile.label()}: {centimeters(hop.length)}"
+          />
+        }
+        <Painted
+          words={centimeters(share.millimeters)}
+          x={452.0}
+          y={20.0}
+          size={30.0}
+          face="var(--own)"
+        />
+      </g>
+    }
+    <path class="inked" d="M20 396 Q320 390 626 395 M30 403 Q320 398 616 402" fill="none"/>
+    <Painted
+      words="Whole journey"
+      x={270.0}
+      y={438.0}
+      size={30.0}
+      face="var(--coffee)"
+      shade="var(--yellow)"
+    />
+    <g class="whole">
+      <Painted
+        words={centimeters(inquiry.distance())}
+        x={548.0}
+        y={438.0}
+        size={30.0}
+        face="var(--coffee)"
+        shade="var(--yellow)"
+      />
+    </g>
+  </svg>
+}

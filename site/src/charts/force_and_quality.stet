@@ -1,0 +1,75 @@
+// A dot for each tile. A play that was forced has no quality, so it goes on a shelf underneath.
+import ../dominoes/afternoon { Slam }
+import ../dominoes/players { Player }
+import ../paint/lettering { Painted }
+import ../paint/spot { Spot }
+import ../scene/faces { Head }
+import ../story/findings
+import ../story/inquiry { Inquiry }
+
+const dot_radius = 13.0
+
+fn across(force: Int) -> F64 { 60.0 + F64(force) * 1.4 }
+
+fn down(quality: Int) -> F64 { 300.0 - F64(quality) * 2.25 }
+
+// Dots on the shelf move down a row until they're clear of the others.
+fn place_dots(slams: [Slam]) -> List<Spot> {
+  var dots = List<Spot>()
+  for slam in slams {
+    var dot = Spot(across(slam.force), slam.quality.map(down) else 348.0)
+    while slam.quality is none and dots.any(other => other.minus(dot).length() < 2.0 * dot_radius) {
+      dot.y += 2.0 * dot_radius
+    }
+
+    dots.push(dot)
+  }
+
+  dots
+}
+
+pub view ForceAndQuality(inquiry: Inquiry) {
+  live slams = inquiry.hops.map(hop => hop.slam)
+
+  <svg
+    viewBox="0 0 640 484"
+    font-size="19"
+    role="img"
+    aria-label="The force of each slam against the quality of the play"
+  >
+    <Axes/>
+    for i, dot in place_dots(@slams) key i {
+      slam = @slams[i]
+      <g
+        class="dot by-{slam.player.name}"
+        transform="translate({dot.pair()})"
+        data-tip={findings.about_slam(slam)}
+      >
+        <circle r={dot_radius} fill="var(--own)" stroke="var(--paper)" stroke-width="1.5"/>
+        <text y="5" text-anchor="middle" font-size="14" style.fill="white">"{slam.number}"</text>
+      </g>
+    }
+    <rect x="448" y="76" width="176" height="184" fill="var(--paper)"/>
+    for i, player in Player.all key i {
+      <g class="by-{player.name}" transform="translate(480 {i * 44 + 100})">
+        <g class="inked" transform="scale(.32)"><Head player={player} mood={:calm}/></g>
+        <text x="30" y="6" style.fill="var(--own)">{player.label}</text>
+      </g>
+    }
+  </svg>
+}
+
+view Axes() {
+  <rect x="60" y="330" width="560" height="88" rx="10" fill="#f3dfae"/>
+  <text x="606" y="406" text-anchor="end">"No choice"</text>
+  for quality in [0, 50, 100] {
+    <path d="M60 {down(quality)} H620" stroke="#e3cd9a" stroke-width="3" stroke-linecap="round"/>
+    <text x="48" y={down(quality) + 6.0} text-anchor="end">"{quality}"</text>
+  }
+  for force in [0, 100, 200, 300, 400] {
+    <path class="inked" d="M{across(force)} 420 v7"/>
+    <text x={across(force)} y="447" text-anchor="middle">"{force}"</text>
+  }
+  <Painted words="Quality in points" x={128.0} y={28.0} size={17.0} face="var(--navy)"/>
+  <Painted words="Force in newtons" x={340.0} y={470.0} size={17.0} face="var(--navy)"/>
+}

@@ -1,0 +1,89 @@
+// Two rows of columns, a tile to each: how hard it was slammed, and how much table it left the cup.
+import ../paint/cup { Cup }
+import ../paint/domino { Domino }
+import ../paint/lettering { Painted }
+import ../physics/journey { Hop }
+import ../story/captions { centimeters }
+import ../story/findings
+import ../story/inquiry { Inquiry }
+
+const force_floor = 210.0
+const margin_floor = 420.0
+
+// A newton and a millimeter are both drawn this tall.
+const scale = 0.35
+
+pub view LastTile(inquiry: Inquiry) {
+  live pitch = 450.0 / F64(inquiry.hops.size)
+
+  <svg
+    viewBox="0 0 640 460"
+    font-size="19"
+    role="img"
+    aria-label="The force of each tile, and how far from the edge it left the cup"
+  >
+    <Painted words="Force in newtons" x={126.0} y={32.0} size={17.0} face="var(--navy)"/>
+    <Painted words="Centimeters to the edge" x={176.0} y={262.0} size={17.0} face="var(--navy)"/>
+    for level in [0, 100, 200, 300] {
+      <Gridline y={force_floor - F64(level) * scale} label={level}/>
+      <Gridline y={margin_floor - F64(level) * scale} label={level / 10}/>
+    }
+    for i, hop in inquiry.hops key i {
+      <g
+        class="tile-columns by-{hop.slam.player.name}"
+        transform="translate({60.0 + F64(i) * @pitch} 0)"
+      >
+        <Columns hop={hop} width={@pitch - 4.0}/>
+      </g>
+    }
+    <text x="60" y="448">"Tile 1"</text>
+    <text x="506" y="448" text-anchor="end">"Tile {inquiry.hops.size}"</text>
+    <Callout last={inquiry.last_hop()}/>
+  </svg>
+}
+
+view Gridline(y: F64, label: Int) {
+  <path d="M56 {y} H510" stroke="#e3cd9a" stroke-width="2"/>
+  <text x="48" y={y + 6.0} text-anchor="end">"{label}"</text>
+}
+
+view Columns(hop: Hop, width: F64) {
+  force = F64(hop.slam.force) * scale
+
+  <rect
+    class="force"
+    y={force_floor - force}
+    width={width}
+    height={force}
+    rx="3"
+    fill="var(--own)"
+    data-tip={findings.about_slam(hop.slam)}
+  />
+  if hop.to.is_on_table() {
+    margin = F64(hop.to.margin()) * scale
+    <rect
+      class="margin"
+      y={margin_floor - margin}
+      width={width}
+      height={margin}
+      rx="3"
+      fill="var(--coffee)"
+      data-tip="After tile {hop.slam.number}: {centimeters(hop.to.margin())}"
+    />
+  }
+}
+
+view Callout(last: Hop) {
+  top = force_floor - F64(last.slam.force) * scale
+
+  <g class="callout by-{last.slam.player.name}">
+    <g transform="translate(574 70) rotate(10) scale(1.6)">
+      <Domino first={last.slam.tile.high} second={last.slam.tile.low}/>
+    </g>
+    <Painted words="{last.slam.force} N" x={586.0} y={134.0} size={24.0} face="var(--own)"/>
+    <path class="inked" d="M574 158 Q540 204 510 {top}" fill="none"/>
+    <g transform="translate(530 420) rotate(38)"><Cup/></g>
+    <Painted words="{-last.to.margin()} mm" x={570.0} y={316.0} size={24.0} face="var(--coffee)"/>
+    <text x="568" y="354" text-anchor="middle">"too far"</text>
+  </g>
+}

@@ -1,0 +1,177 @@
+// The first chart. The tabletop lifts out of the street and turns to face the reader, first close
+// up on the rings, and then whole, to show the line that it rocks on.
+import ../dominoes/players { Player }
+import ../paint/easing { smooth }
+import ../paint/lettering { Painted }
+import ../paint/spot { Spot }
+import ../physics/journey { Hop, cup_start }
+import ../physics/plane { Point }
+import ../physics/wobble { Table, short_leg, slam_spot }
+import ../scene/camera { Camera }
+import ../scene/faces { Head }
+import ../scene/furniture { Rings, Tabletop }
+import ../scene/motion
+import ../story/captions { centimeters }
+import ../story/inquiry { Inquiry }
+import ../story/playhead { Playhead }
+import ../story/script
+import ../paint/domino { Domino }
+
+const whole_table = Camera { across: 0.54, down: 0.54 }
+
+// There's only room to label the hops that are this long.
+const shortest_labeled_hop = 40
+
+fn close_up(hops: [Hop]) -> Camera {
+  overhead = Camera { across: 1.0, down: 1.0 }
+  center = overhead.see(cup_start).toward(overhead.see(hops[hops.size - 1].to), 0.5)
+  radius = hops.map(hop => overhead.see(hop.to).minus(center).length()).max()
+    else panic("the cup has moved")
+  zoom = 380.0 / radius
+  Camera { across: zoom, down: zoom, middle: center.times(-zoom) }
+}
+
+pub view RingChart(inquiry: Inquiry, now: Playhead) {
+  live trail_step = script.step_of(inquiry, :trail)
+  live lifted = smooth(now.through(@trail_step, 0, 400))
+  live widened = smooth(now.through(script.step_of(inquiry, :hinge), 0, 350))
+  live camera = motion.table_at_rest(inquiry.table)
+    .toward(close_up(inquiry.hops), @lifted)
+    .toward(whole_table, @widened)
+
+  if @lifted == 0.0 { return }
+  <g class="ring-chart" opacity={min(@lifted * 3.0, 1.0)}>
+    <path d="M-3000 -1500 H3000 V1500 H-3000 Z" fill="var(--pink)"/>
+    <g transform={@camera.matrix()}>
+      <rect x="-416" y="-416" width="832" height="832" rx="14" fill="var(--red)"/>
+      <Tabletop/>
+      <Rings hops={inquiry.hops}/>
+    </g>
+    <g opacity={now.through(@trail_step, 300, 460)}>
+      <Strokes hops={inquiry.hops} camera={@camera}/>
+      <g opacity={1.0 - @widened}><TrailLabels inquiry={inquiry} camera={@camera}/></g>
+      <Ruler camera={@camera}/>
+    </g>
+    if @widened > 0.0 {
+      <g opacity={@widened}><Seesaw table={inquiry.table} camera={@camera}/></g>
+    }
+  </g>
+}
+
+view Strokes(hops: List<Hop>, camera: Camera) {
+  // The short hops are drawn last, so that a long one can't hide them.
+  for hop in hops.sorted_by(other => -other.length) key hop.slam.number {
+    stroke = "M{camera.see(hop.from).pair()} L{camera.see(hop.to).pair()}"
+    <g class="by-{hop.slam.player.name}" stroke-linecap="round">
+      <path d={stroke} stroke="var(--paper)" stroke-width={camera.across * 15.0}/>
+      <path
+        class="hop"
+        data-tile={hop.slam.number}
+        d={stroke}
+        stroke="var(--own)"
+        stroke-width={camera.across * 11.0}
+      />
+    </g>
+  }
+}
+
+// Each long hop is labeled with the tile that caused it, on alternate sides of the trail.
+view TrailLabels(inquiry: Inquiry, camera: Camera) {
+  (start, end) = (camera.see(cup_start), camera.see(inquiry.last_hop().to))
+  onward = end.minus(start).times(1.0 / end.minus(start).length())
+
+  for i, hop in inquiry.hops.filter(other => other.length >= shortest_labeled_hop) key i {
+    middle = camera.see(hop.from).toward(camera.see(hop.to), 0.5)
+    label = middle.plus(onward.rotated(if i % 2 == 0 { 90.0 } else { -90.0 }).times(190.0))
+    <g class="by-{hop.slam.player.name}">
+      <path d="M{middle.pair()} L{label.pair()}" stroke="var(--own)" stroke-width="2"/>
+      <g transform="translate({label.pair()})">
+        <rect x="-56" y="-40" width="112" height="80" rx="9" fill="var(--own)"/>
+        <g transform="translate(0 -15)">
+          <Domino first={hop.slam.tile.high} second={hop.slam.tile.low}/>
+        </g>
+        <text y="30" text-anchor="middle" font-size="25" style.fill="white">
+          {centimeters(hop.length)}
+        </text>
+      </g>
+    </g>
+  }
+  <Flag at={start} label={start.minus(onward.times(70.0)).raised(10.0)} words="Start"/>
+  <Flag at={end} label={end.raised(-80.0)} words="Over!"/>
+}
+
+view Flag(at: Spot, label: Spot, words: Str) {
+  <g class="inked">
+    <path d="M{at.pair()} L{label.pair()}"/>
+    <circle cx={at.x} cy={at.y} r="7" fill="white"/>
+    <rect
+      x={label.x - 78.0}
+      y={label.y - 25.0}
+      width="156"
+      height="50"
+      rx="8"
+      fill="var(--yellow)"
+    />
+  </g>
+  <Painted words={words} x={label.x} y={label.y} size={27.0} face="var(--ink)"/>
+}
+
+view Ruler(camera: Camera) {
+  length = camera.see(Point(100, 0)).minus(camera.middle).length()
+
+  <path class="inked" d="M-450 -420 v14 h{length} v-14" fill="none" style.--line="5"/>
+  <Painted words="10 cm" x={length / 2.0 - 450.0} y={-374.0} size={26.0} face="var(--ink)"/>
+}
+
+view Seesaw(table: Table, camera: Camera) {
+  (one, other) = table.hinge()
+  (from, to) = (camera.see(one.corner(450)), camera.see(other.corner(450)))
+
+  <path
+    class="hinge inked"
+    d="M{from.pair()} L{to.pair()}"
+    stroke-dasharray="18 16"
+    style.--line="6"
+  />
+
+  short = camera.see(short_leg.corner(400))
+
+  <Painted words="Short leg" x={short.x + 190.0} y={short.y} size={28.0} face="var(--ink)"/>
+  for player in Player.all {
+    spot = camera.see(slam_spot(player))
+    foot = if one == :left { Spot(spot.x, from.y) } else { Spot(from.x, spot.y) }
+    tag = name_tag(player)
+    <g class="leverage by-{player.name}">
+      <path d="M{spot.pair()} L{tag.pair()}" stroke="var(--own)" stroke-width="2"/>
+      <path
+        d="M{spot.pair()} L{foot.pair()}"
+        stroke="var(--own)"
+        stroke-width="7"
+        stroke-dasharray="0 13"
+        stroke-linecap="round"
+      />
+      <circle class="inked" cx={spot.x} cy={spot.y} r="17" fill="var(--own)"/>
+      <g transform="translate({tag.pair()})">
+        <rect class="inked" x="-112" y="-10" width="224" height="88" rx="10" fill="var(--own)"/>
+        <g class="inked" transform="translate(0 -52) scale({-tag.x.sign()} 1)">
+          <Head player={player} mood={:calm}/>
+        </g>
+        <Painted
+          words={centimeters(table.leverage(player))}
+          x={0.0}
+          y={24.0}
+          size={30.0}
+          face="white"
+        />
+        <text y="68" text-anchor="middle" font-size="24" style.fill="white">"from the line"</text>
+      </g>
+    </g>
+  }
+}
+
+table name_tag(player: Player) -> Spot {
+  :tata    => Spot(370.0, -310.0)
+  :ramon   => Spot(-370.0, -220.0)
+  :yesenia => Spot(-370.0, 300.0)
+  :fello   => Spot(370.0, 300.0)
+}
