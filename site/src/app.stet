@@ -2,8 +2,10 @@ import site
 import widgets/tooltips
 import ./chapters/cast { Cast }
 import ./chapters/evidence { Evidence }
+import ./chapters/ledger { Ledger }
 import ./chapters/opening { Opening }
 import ./chapters/replay { Replay }
+import ./chapters/verdict { Verdict }
 import ./story/inquiry { Inquiry }
 
 const config = site.Config { base: "./" }
@@ -24,5 +26,7 @@ view Investigation(id: Literal, inquiry: Inquiry) {
   <article id={id} tabindex="-1">
     <Replay id={id} inquiry={inquiry}/>
     <Evidence inquiry={inquiry}/>
+    <Verdict inquiry={inquiry}/>
+    <Ledger inquiry={inquiry}/>
   </article>
 }

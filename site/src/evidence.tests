@@ -53,3 +53,27 @@ test "the last sign shows the gentle tile that sent the cup over" {
   expect number(tab, `.margin[data-tip="After tile 2: 31.6 cm"]`, "height") == 110.6
   expect tab.count(css(`.callout [data-words="21 N"], .callout [data-words="1 mm"]`)) == 2
 }
+
+test "the verdict names Yesenia, clears Ramón, and fills the saucer" {
+  tab = open_tab("/")
+  expect tab.texts(css(".verdict :is(h2, h3)")) == ["It was Yesenia", "Cleared", "At large"]
+  expect tab.has_text(css(".verdict"), "Yesenia moved the cup 31.5 cm of its 77.7 cm")
+  expect tab.has_text(css(".verdict"), "Ramón, the loudest. But those slams land just 1.4 cm")
+  for (name, start, percent) in [
+    ("yesenia", 0, 41), ("fello", 41, 37), ("tata", 78, 16), ("ramon", 94, 6),
+  ] {
+    slice = ".slice.by-{name}"
+    expect tab.attribute(css("{slice} > circle"), "stroke-dasharray") == "{percent} 100"
+    expect tab.attribute(css("{slice} > circle"), "stroke-dashoffset") == "{-start}"
+    expect tab.attribute(css("{slice} [data-words]"), "data-words") == "{percent}%"
+  }
+}
+
+test "the notebook lists every slam, and its hops add up to the journey" {
+  tab = open_tab("/")
+  tab.click("Check the shopkeeper’s notebook")
+  rows = tab.texts(css(".ledger tbody tr"))
+  expect rows.size == 25 and rows[1] == "2 Yesenia 6‑5 143 36 48"
+  expect tab.texts(css(".ledger tbody td:last-child")).filter_map(cell => cell.to_int()).sum()
+    == 777
+}

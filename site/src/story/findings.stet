@@ -36,3 +36,18 @@ pub fn last_tile(inquiry: Inquiry) -> Text {
 
   "The cup stood {last.from.margin()} mm from falling when {last.slam.player.label} laid the {last.slam.tile.label()} with {last.slam.force} newtons. {comparison}"
 }
+
+pub fn sentence(inquiry: Inquiry) -> Text {
+  culprit = inquiry.culprit()
+  "{culprit.player.label} moved the cup {centimeters(culprit.millimeters)} of its {centimeters(inquiry.distance())}, and accepts with good grace the duty of buying the next pot."
+}
+
+pub fn about_loudest(inquiry: Inquiry) -> Text {
+  loudest = inquiry.loudest()
+  lever = centimeters(inquiry.table.leverage(loudest.player))
+  if inquiry.clears_loudest() {
+    "Everyone looked at {loudest.player.label}, the loudest. But those slams land just {lever} from the line that the table rocks on, and account for {loudest.percent}%."
+  } else {
+    "This time it really was the loudest. The table now rocks on a line {lever} from where {loudest.player.label} slams, which is the napkin’s doing, and so a little bit yours."
+  }
+}

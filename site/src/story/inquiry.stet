@@ -50,3 +50,5 @@ pub fn Inquiry.loudest(self) -> Share {
 
 // From the most to blame to the least.
 pub fn Inquiry.ranking(self) -> List<Share> { @shares.sorted_by(share => -share.millimeters) }
+
+pub fn Inquiry.clears_loudest(self) -> Bool { @loudest().player != @culprit().player }
