@@ -45,3 +45,6 @@ svg text { fill: var(--ink); font-family: var(--font-sans); font-weight: 700 }
 /* A step of the replay plays while it crosses this line. */
 #reading-line { position: fixed; top: 50svh }
 @media (max-aspect-ratio: 1/1) { #reading-line { top: 80svh } }
+
+footer { padding: 1.4rem 5vw; background: var(--ink); color: var(--paper); font: .9rem/1.4 var(--font-sans); text-align: center }
+article:focus { outline: none }

@@ -4,19 +4,46 @@ import ./chapters/cast { Cast }
 import ./chapters/evidence { Evidence }
 import ./chapters/ledger { Ledger }
 import ./chapters/opening { Opening }
+import ./chapters/repair { Outcomes, Repair }
 import ./chapters/replay { Replay }
 import ./chapters/verdict { Verdict }
+import ./physics/wobble { Leg, napkin_thickness, shortfall }
 import ./story/inquiry { Inquiry }
 
 const config = site.Config { base: "./" }
 
-view Page() {
-  live original = Inquiry(none)
+var napkin: Leg? = none
+var tried: List<Leg> = []
 
+live original = Inquiry(none)
+
+fn wedge(leg: Leg) {
+  @napkin = leg
+  if not @tried.has(leg) { @tried.push(leg) }
+  Window.focus("retrial")
+  Window.scroll_to("retrial")
+}
+
+view Page() {
   <main class="light">
     <Opening inquiry={@original}/>
     <Cast dealt={@original.turns[0].before}/>
     <Investigation id="original" inquiry={@original}/>
+    <Repair title="You fix it" napkin={@napkin} on.wedge={wedge(value)}>
+      <p>
+        "The leg is {shortfall} mm short. Here’s a napkin, folded with great confidence to {napkin_thickness} mm."
+      </p>
+      <p>"Wedge it under any leg you like, and they’ll play the very same game again."</p>
+    </Repair>
+    if @napkin is some(leg) {
+      <Investigation key={leg} id="retrial" inquiry={Inquiry(leg)}/>
+      <Repair title="Another leg?" napkin={leg} on.wedge={wedge(value)}>
+        <Outcomes tried={@tried}/>
+      </Repair>
+    }
+    <footer>
+      "The neighbors, the game and the physics are made up. Every figure is worked out from them."
+    </footer>
     <tooltips.Tooltips delay={80ms}/>
     <div id="reading-line"></div>
   </main>

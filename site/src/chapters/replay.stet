@@ -8,6 +8,7 @@ import ../paint/lettering { Lettered }
 import ../scene/street { Street }
 import ../story/blame
 import ../story/captions { centimeters }
+import ../story/findings
 import ../story/inquiry { Inquiry }
 import ../story/playhead { Playhead }
 import ../story/script
@@ -43,6 +44,9 @@ pub view Replay(id: Literal, inquiry: Inquiry) {
         <Street inquiry={inquiry} now={@now}/>
         <RingChart inquiry={inquiry} now={@now}/>
       </svg>
+      if inquiry.table.napkin is not none {
+        <p class="kicker reminder">{findings.napkin_label(inquiry)}</p>
+      }
       <Tally inquiry={inquiry} now={@now}/>
     </div>
     <Steps inquiry={inquiry} step={@step}/>

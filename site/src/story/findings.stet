@@ -51,3 +51,12 @@ pub fn about_loudest(inquiry: Inquiry) -> Text {
     "This time it really was the loudest. The table now rocks on a line {lever} from where {loudest.player.label} slams, which is the napkin’s doing, and so a little bit yours."
   }
 }
+
+pub fn napkin_label(inquiry: Inquiry) -> Text {
+  inquiry.table.napkin.map(leg => "Napkin under the {leg.name} leg") else "No napkin"
+}
+
+pub fn summary(inquiry: Inquiry) -> Text {
+  culprit = inquiry.culprit()
+  "Tile {inquiry.hops.size}, onto {inquiry.victim().label}. {culprit.player.label}, {culprit.percent}%."
+}

@@ -1,0 +1,46 @@
+.repair {
+  display: grid;
+  grid-template-columns: minmax(0, 29rem) minmax(0, clamp(22rem, 84svh, 50rem));
+  place-content: center;
+  align-items: center;
+  gap: 2rem 4vw;
+  min-height: 100svh;
+  padding: 3rem 5vw;
+  border-block: 5px solid var(--ink);
+  background: repeating-conic-gradient(at 70% 50%, #fff2 0 10deg, transparent 0 20deg), #6fd3c9;
+}
+.invitation { display: grid; gap: 1.2rem; font-size: clamp(1.2rem, 1.8vw, 1.5rem); line-height: 1.35 }
+h2 { --face: var(--navy); --shade: var(--paper); font-size: clamp(2.6rem, 5.2vw, 4.2rem) }
+
+.workbench { position: relative }
+button {
+  position: absolute;
+  display: flex;
+  align-items: center;
+  gap: .4em;
+  min-height: 44px;
+  padding: .4em .7em;
+  border: 3px solid var(--ink);
+  border-radius: 8px;
+  background: var(--yellow);
+  box-shadow: 4px 4px 0 var(--ink);
+  color: var(--ink);
+  font: 700 clamp(.75rem, 1.3vw, 1.05rem) var(--font-sans);
+  text-transform: uppercase;
+  white-space: nowrap;
+  cursor: pointer;
+}
+button:hover, button:focus-visible { background: var(--paper) }
+button[aria-pressed="true"] { background: var(--navy); color: white }
+button svg { width: 2.2em; height: auto }
+.at-front { bottom: 0; left: 50%; translate: -50% }
+.at-back { top: -2%; left: 50%; translate: -50% }
+.at-left { top: 67%; left: 0 }
+.at-right { top: 67%; right: 0 }
+
+.outcomes { display: grid; gap: .5rem; font-size: 1.05rem; line-height: 1.25 }
+.outcomes li { padding: .4rem .8rem .5rem; border: 3px solid var(--ink); border-radius: 8px; background: var(--own); color: white }
+
+@media (max-aspect-ratio: 1/1) {
+  .repair { grid-template-columns: minmax(0, 38rem) }
+}

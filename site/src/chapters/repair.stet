@@ -1,0 +1,74 @@
+// Where the reader wedges the napkin under a leg.
+import ../paint/cup { Cup }
+import ../paint/lettering { Lettered }
+import ../physics/journey { cup_start }
+import ../physics/wobble { Leg, Table, short_leg }
+import ../scene/furniture { Napkin, Tabletop, Undercarriage }
+import ../scene/motion
+import ../story/findings
+import ../story/inquiry { Inquiry }
+
+pub view Repair(title: Str, napkin: Leg?, on.wedge: Leg, children: view()) {
+  // The table tries on whichever leg is being pointed at.
+  var considered: Leg? = none
+
+  <section class="repair">
+    <div class="invitation">
+      <h2><Lettered words={title}/></h2>
+      children()
+    </div>
+    <div class="workbench" role="group" aria-label="Wedge the napkin under a leg">
+      <Patient table={Table { napkin: if @considered is none { napkin } else { @considered } }}/>
+      for leg in Leg.all {
+        <button
+          class="plain at-{leg.name}"
+          aria-pressed={napkin == leg}
+          on.click={on.wedge(leg)}
+          on.pointerenter={@considered = leg}
+          on.pointerleave={@considered = none}
+          on.focus={@considered = leg}
+          on.blur={@considered = none}
+        >
+          <svg viewBox="-48 -38 96 60" aria-hidden="true"><Napkin/></svg>
+          if leg == short_leg { "Short {leg.name} leg" } else { "{leg.name} leg" }
+        </button>
+      }
+    </div>
+  </section>
+}
+
+view Patient(table: Table) {
+  camera = motion.table_at_rest(table)
+
+  <svg viewBox="-430 -300 860 780" aria-hidden="true">
+    <Undercarriage
+      table={table}
+      camera={camera}
+      gaze={F64(table.napkin.map(leg => leg.x - leg.y) else 0) / 2.0}
+    />
+    <g transform={camera.matrix()}><Tabletop/></g>
+    <g transform="translate({camera.see(cup_start).pair()}) scale(1.4)"><Cup/></g>
+  </svg>
+}
+
+// How each afternoon that the reader has tried came out.
+pub view Outcomes(tried: List<Leg>) {
+  <ul class="outcomes">
+    <Outcome inquiry={Inquiry(none)}/>
+    for leg in tried { <Outcome inquiry={Inquiry(leg)}/> }
+  </ul>
+  <p>
+    if tried.size == Leg.all.size {
+      "That’s every leg. Nobody has suggested a new table, and they’ll all be back on Sunday."
+    } else {
+      "There’s more coffee, and you have {(Leg.all.size - tried.size).with_noun("leg", "legs")} left to try."
+    }
+  </p>
+}
+
+view Outcome(inquiry: Inquiry) {
+  <li class="by-{inquiry.culprit().player.name}">
+    <b class="kicker">{findings.napkin_label(inquiry)}</b>
+    <p>{findings.summary(inquiry)}</p>
+  </li>
+}

@@ -1,0 +1,49 @@
+import test_tabs { css, open_tab, wait }
+import ./helpers { scroll_to_step }
+
+with test_tabs
+
+test "each leg leads through the same game to an accident of its own" {
+  (leg, tiles, culprit, stain, tally) = each(
+    ("front", 17, "Ramón", "-208.0 206.0", "18.0 cm 65.2 cm 13.1 cm 8.7 cm"),
+    ("right", 24, "Yesenia", "-112.0 352.0", "11.3 cm 10.0 cm 33.3 cm 28.9 cm"),
+    ("back", 13, "Ramón", "-272.0 412.0", "14.6 cm 51.3 cm 11.5 cm 8.0 cm"),
+    ("left", 19, "Don Fello", "272.0 412.0", "11.3 cm 1.7 cm 19.7 cm 25.6 cm"),
+  )
+  tab = open_tab("/")
+  tab.click(css(".at-{leg}"))
+  wait(100ms)
+  expect tab.bounding_box(css("#retrial")).y.abs() < 1.0
+  expect tab.attribute(css("#retrial .wedged"), "data-leg") == leg
+
+  plays = tab.texts(css("#retrial .turn h3"))
+  expect plays == tab.texts(css("#original .turn h3"))[..plays.size]
+  scroll_to_step(tab, "retrial", F64(plays.size) + 4.9)
+  expect tab.count(css("#retrial .hop")) == tiles and tab.count(css("#retrial .dot")) == tiles
+  expect tab.attribute(css("#retrial .stain"), "transform") == "translate({stain}) scale(1)"
+  expect tab.texts(css("#retrial .tally b")).join(" ") == tally
+  expect tab.texts(css(".verdict h2")) == ["It was Yesenia", "It was {culprit}"]
+  expect tab.texts(css("#retrial .verdict h3"))[0]
+    == (if culprit == "Ramón" { "Caught" } else { "Cleared" })
+}
+
+test "moving the napkin starts the game over, and a leg that's tried twice is listed once" {
+  tab = open_tab("/")
+  tab.press_in(css(".at-left"), "enter")
+  expect tab.is_focused(css("#retrial"))
+  for leg in ["back", "back", "left"] {
+    scroll_to_step(tab, "retrial", 9.0)
+    expect tab.count(css("#retrial .laid")) == 8
+    tab.click(css("#retrial + .repair .at-{leg}"))
+    wait(100ms)
+    expect tab.bounding_box(css("#retrial")).y.abs() < 1.0
+    expect tab.count(css("#retrial .laid")) == 0
+  }
+
+  expect tab.texts(css(".outcomes p")) == [
+    "Tile 25, onto Don Fello’s Sunday hat. Yesenia, 41%.",
+    "Tile 19, onto Don Fello’s two-tone shoes. Don Fello, 44%.",
+    "Tile 13, onto Yesenia’s white sneakers. Ramón, 60%.",
+  ]
+  expect tab.has_text(css(".repair"), "you have 2 legs left to try")
+}
