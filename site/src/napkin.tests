@@ -18,6 +18,10 @@ test "each leg leads through the same game to an accident of its own" {
 
   plays = tab.texts(css("#retrial .turn h3"))
   expect plays == tab.texts(css("#original .turn h3"))[..plays.size]
+  scroll_to_step(tab, "retrial", F64(plays.size) + 3.9)
+  labels = tab.bounding_boxes(css("#retrial .hop-label"))
+  expect labels.all(label => labels.count(other => other.overlaps(label)) == 1)
+
   scroll_to_step(tab, "retrial", F64(plays.size) + 4.9)
   expect tab.count(css("#retrial .hop")) == tiles and tab.count(css("#retrial .dot")) == tiles
   expect tab.attribute(css("#retrial .stain"), "transform") == "translate({stain}) scale(1)"

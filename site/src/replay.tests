@@ -73,6 +73,6 @@ test "the rings become a chart, with a stroke for each hop in its player's color
   expect tab.attribute(css(".hinge"), "d") == "M-486.0 0.0 L486.0 0.0"
   expect tab.attribute(css(".leverage.by-ramon [data-words]"), "data-words") == "1.4 cm"
   expect tab.attribute(css(".leverage.by-fello [data-words]"), "data-words") == "24.7 cm"
-  expect tab.has_text(css(".notice"), "The longest is Yesenia’s 5‑4, at 6.3 cm.")
+  expect tab.has_text(css(".notice"), "None is longer than Yesenia’s 5‑4, at 6.3 cm.")
   expect tab.has_text(css(".notice"), "left and right legs. Ramón slams closest")
 }

@@ -19,5 +19,5 @@ h1 { --face: var(--red); --shade: var(--ink); max-width: 5.6em; font-size: min(7
   .title { align-content: start; gap: 1.6svh; width: auto; padding: 3svh 6vw }
   h1 { font-size: min(14vw, 6.4svh) }
   .lede { font-size: clamp(1rem, 2.1svh, 1.5rem) }
-  .midair { width: min(96vw, 48svh) }
+  .midair { width: min(96vw, 42svh) }
 }

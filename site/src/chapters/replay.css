@@ -13,7 +13,7 @@
 
 .scene { width: 100%; height: 100%; overflow: visible }
 
-.reminder { position: absolute; bottom: 1rem; left: 2.6vw; padding: .4em .7em; background: var(--ink); color: var(--paper) }
+.reminder { position: relative; grid-row: 3; justify-self: center; padding: .3em 1em; border-radius: 8px 8px 0 0; background: var(--ink); color: var(--paper) }
 
 .tally {
   position: relative;
@@ -69,7 +69,6 @@ dd { margin: 0; font-size: .9em; font-weight: 700 }
 @media (max-aspect-ratio: 1/1) {
   .replay { --column: 0px; --stage: 60svh; --step: max(42svh, 18rem); background: var(--navy) }
   .replay::after { height: 20svh }
-  .reminder { position: relative; inset: auto; grid-row: 3; text-align: center }
   .stage { z-index: 1; border-bottom: 4px solid var(--ink) }
   .steps { width: min(100%, 34rem); margin: 0 auto }
   .steps > li { padding: 0 5% }

@@ -19,7 +19,7 @@ pub view BlameCup(inquiry: Inquiry) {
       <Slice share={share} before={@ranking[..i].sum(other => other.percent)}/>
     }
     <g class="inked" fill="#fffdf6">
-      <rect x="-19" y="-184" width="38" height="80" rx="16"/>
+      <rect x="-19" y="-184" width="38" height="80" rx="16" transform="rotate(28)"/>
       <circle r="126"/>
       <circle r="108" fill="var(--coffee)" stroke="#c08a56" stroke-width="8"/>
     </g>
@@ -27,7 +27,7 @@ pub view BlameCup(inquiry: Inquiry) {
       words={centimeters(inquiry.distance())}
       x={3.0}
       y={0.0}
-      size={34.0}
+      size={31.0}
       face="var(--paper)"
     />
   </svg>
@@ -56,9 +56,9 @@ view Slice(share: Share, before: Int) {
     </g>
     <Painted
       words="{share.percent}%"
-      x={outward.x * 190.0}
-      y={outward.y * (if share.percent < 5 { 210.0 } else { 190.0 })}
-      size={min(F64(share.percent) * 2.0 + 10.0, 30.0)}
+      x={outward.x * 178.0}
+      y={outward.y * (if share.percent < 5 { 210.0 } else { 178.0 })}
+      size={min(F64(share.percent) * 2.0 + 12.0, 28.0)}
       face="white"
     />
   </g>

@@ -75,17 +75,38 @@ view Strokes(hops: List<Hop>, camera: Camera) {
   }
 }
 
-// Each long hop is labeled with the tile that caused it, on alternate sides of the trail.
+data Label { hop: Hop, anchor: Spot, place: Spot }
+
+// The labels go on alternate sides of the trail, and move outward until they're clear of the
+// others.
+fn place_labels(hops: [Hop], camera: Camera, onward: Spot) -> List<Label> {
+  var labels = List<Label>()
+  for i, hop in hops.filter(other => other.length >= shortest_labeled_hop) {
+    anchor = camera.see(hop.from).toward(camera.see(hop.to), 0.5)
+    outward = onward.rotated(if i % 2 == 0 { 90.0 } else { -90.0 })
+    var place = anchor.plus(outward.times(190.0))
+    while labels.any(
+      other => (other.place.x - place.x).abs() < 118.0 and (other.place.y - place.y).abs() < 86.0
+    ) {
+      place = place.plus(outward.times(10.0))
+    }
+
+    labels.push(Label { hop, anchor, place })
+  }
+
+  labels
+}
+
+// Each long hop is labeled with the tile that caused it.
 view TrailLabels(inquiry: Inquiry, camera: Camera) {
   (start, end) = (camera.see(cup_start), camera.see(inquiry.last_hop().to))
   onward = end.minus(start).times(1.0 / end.minus(start).length())
 
-  for i, hop in inquiry.hops.filter(other => other.length >= shortest_labeled_hop) key i {
-    middle = camera.see(hop.from).toward(camera.see(hop.to), 0.5)
-    label = middle.plus(onward.rotated(if i % 2 == 0 { 90.0 } else { -90.0 }).times(190.0))
+  for label in place_labels(inquiry.hops, camera, onward).reversed() key label.hop.slam.number {
+    hop = label.hop
     <g class="by-{hop.slam.player.name}">
-      <path d="M{middle.pair()} L{label.pair()}" stroke="var(--own)" stroke-width="2"/>
-      <g transform="translate({label.pair()})">
+      <path d="M{label.anchor.pair()} L{label.place.pair()}" stroke="var(--own)" stroke-width="2"/>
+      <g class="hop-label" transform="translate({label.place.pair()})">
         <rect x="-56" y="-40" width="112" height="80" rx="9" fill="var(--own)"/>
         <g transform="translate(0 -15)">
           <Domino first={hop.slam.tile.high} second={hop.slam.tile.low}/>

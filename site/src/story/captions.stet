@@ -74,7 +74,7 @@ pub fn about_hop(inquiry: Inquiry, hop: Hop) -> Text? {
   }
 
   if inquiry.hops.all(other => other.length <= hop.length) {
-    return "The longest hop of the day. The table takes a bow."
+    return "No hop all day beats this one. The table takes a bow."
   }
 
   if hop.slam.force > 300 and hop.length < 15 {
@@ -101,7 +101,7 @@ pub fn splash(inquiry: Inquiry) -> Text {
 
 pub fn trail(inquiry: Inquiry) -> Text {
   longest = inquiry.hops.max_by(hop => hop.length) else panic("the cup has moved")
-  "The cup kept its own record. Each stroke is one hop, in the color of whoever slammed. The longest is {longest.slam.player.label}’s {longest.slam.tile.label()}, at {centimeters(longest.length)}."
+  "The cup kept its own record. Each stroke is one hop, in the color of whoever slammed. None is longer than {longest.slam.player.label}’s {longest.slam.tile.label()}, at {centimeters(longest.length)}."
 }
 
 pub fn hinge(inquiry: Inquiry) -> Text {
