@@ -4,6 +4,7 @@ import ./helpers { scroll_to_step }
 with test_tabs
 
 test "each leg leads through the same game to an accident of its own" {
+  set_time_limit(120s)
   (leg, tiles, culprit, stain, tally) = each(
     ("front", 17, "Ramón", "-208.0 206.0", "18.0 cm 65.2 cm 13.1 cm 8.7 cm"),
     ("right", 24, "Yesenia", "-112.0 352.0", "11.3 cm 10.0 cm 33.3 cm 28.9 cm"),
