@@ -48,3 +48,4 @@ svg text { fill: var(--ink); font-family: var(--font-sans); font-weight: 700 }
 
 footer { padding: 1.4rem 5vw; background: var(--ink); color: var(--paper); font: .9rem/1.4 var(--font-sans); text-align: center }
 article:focus { outline: none }
+.floating-panel { font: .95rem/1.3 var(--font-sans) }

@@ -1,4 +1,4 @@
-import test_tabs { css, open_tab }
+import test_tabs { BrowserTab, css, open_tab }
 import ./helpers { scroll_to_step }
 
 with test_tabs
@@ -75,4 +75,20 @@ test "the rings become a chart, with a stroke for each hop in its player's color
   expect tab.attribute(css(".leverage.by-fello [data-words]"), "data-words") == "24.7 cm"
   expect tab.has_text(css(".notice"), "None is longer than Yesenia’s 5‑4, at 6.3 cm.")
   expect tab.has_text(css(".notice"), "left and right legs. Ramón slams closest")
+}
+
+// Each pip is one closed stroke in the path for its half.
+fn pips(tab: BrowserTab, tile: Str) -> List<Int?> {
+  ["{tile} .pips:not(:last-child)", "{tile} .pips:last-child"].map(
+    half => tab.attribute(css(half), "d").map(path => path.bytes.count(byte => byte == 'z'))
+  )
+}
+
+test "the tiles on the table and on the card have the pips that were played" {
+  tab = open_tab("/")
+  scroll_to_step(tab, "original", 10.9)
+  expect pips(tab, ".current .played") == [4, 3]
+  for (number, inner, outer) in [(2, 6, 5), (3, 5, 1), (7, 0, 2), (10, 3, 4)] {
+    expect pips(tab, ".laid:nth-of-type({number})") == [inner, outer]
+  }
 }

@@ -21,3 +21,7 @@ h1 { --face: var(--red); --shade: var(--ink); max-width: 5.6em; font-size: min(7
   .lede { font-size: clamp(1rem, 2.1svh, 1.5rem) }
   .midair { width: min(96vw, 42svh) }
 }
+
+@media (max-height: 520px) and (min-aspect-ratio: 1/1) {
+  h1 { max-width: none; font-size: min(5.4vw, 12svh) }
+}

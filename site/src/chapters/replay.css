@@ -1,4 +1,4 @@
-.replay { --column: clamp(17rem, 32vw, 32rem); --stage: 100svh; --step: 62svh }
+.replay { --column: clamp(20rem, 32vw, 32rem); --stage: 100svh; --step: 62svh }
 
 .stage {
   position: sticky;

@@ -22,6 +22,8 @@ pub fn walk(table: Table, slams: [Slam]) -> List<Hop> {
     hop.from == (if i == 0 { cup_start } else { result[i - 1].to })
   }
 
+  claim every hop in result { hop.length == hop.to.minus(hop.from).length() }
+
   // Nobody is charged for a slam after the fall, and only a fall ends the walk early.
   claim every hop in result { hop.from.is_on_table() }
   claim result.size == slams.size or (result.last() is some(hop) and not hop.to.is_on_table())
