@@ -75,6 +75,13 @@ test "the rings become a chart, with a stroke for each hop in its player's color
   expect tab.attribute(css(".leverage.by-fello [data-words]"), "data-words") == "24.7 cm"
   expect tab.has_text(css(".notice"), "None is longer than Yesenia’s 5‑4, at 6.3 cm.")
   expect tab.has_text(css(".notice"), "left and right legs. Ramón slams closest")
+  expect tab.has_text(css(".notice"), "Don Fello slams farthest out.")
+  expect tab.has_text(css(".notice"), "After 25 hops and 77.7 cm")
+  expect tab.texts(css(".by-yesenia > .hop-label")).join(" ")
+    == "6.3 cm 4.6 cm 5.8 cm 4.4 cm 5.6 cm 4.8 cm"
+
+  // An edge runs diagonally, so 100 mm is 54 × √2 long.
+  expect tab.attribute(css(".ruler"), "d") == "M-450 -420 v14 h76.4 v-14"
 }
 
 // Each pip is one closed stroke in the path for its half.

@@ -140,7 +140,12 @@ view Flag(at: Spot, label: Spot, words: Str) {
 view Ruler(camera: Camera) {
   length = camera.see(Point(100, 0)).minus(camera.middle).length()
 
-  <path class="inked" d="M-450 -420 v14 h{length} v-14" fill="none" style.--line="5"/>
+  <path
+    class="ruler inked"
+    d="M-450 -420 v14 h{length.to_fixed(1)} v-14"
+    fill="none"
+    style.--line="5"
+  />
   <Painted words="10 cm" x={length / 2.0 - 450.0} y={-374.0} size={26.0} face="var(--ink)"/>
 }
 
