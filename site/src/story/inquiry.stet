@@ -1,8 +1,8 @@
 // All the facts about one accident. Every chart and caption is drawn from an Inquiry.
 import ../dominoes/afternoon { Turn }
 import ../dominoes/players { Player }
-import ../physics/journey { Hop, Victim }
-import ../physics/wobble { Leg, Table }
+import ../physics/journey { Hop, Victim, cup_start }
+import ../physics/wobble { Leg, Table, shortfall }
 import ./blame { Share }
 
 pub type Inquiry {
@@ -13,10 +13,42 @@ pub type Inquiry {
   pub readonly hops: List<Hop>,
   pub readonly shares: List<Share>,
 }
+  // The hops are what the afternoon's slams do to this very table, one each and in order.
+  claim 0 < @hops.size <= afternoon.slams.size
+  claim every i, hop in @hops { hop.slam == afternoon.slams[i] }
+  claim every hop in @hops {
+    hop.to == hop.from.plus(@table.shove(hop.slam.player, hop.slam.force))
+  }
+  claim every hop in @hops { hop.length == hop.to.minus(hop.from).length() }
+
+  // They're the whole journey, from the cup's first place until it falls or the game ends.
+  claim every i, hop in @hops {
+    hop.from == (if i == 0 { cup_start } else { @hops[i - 1].to })
+  }
+  claim every hop in @hops { hop.from.is_on_table() }
+  claim @hops.size == afternoon.slams.size or not @hops[@hops.size - 1].to.is_on_table()
+
+  // Each player has one share, which is made of their own hops and nobody else's.
+  claim @shares.size == 4
+  claim every i, share in @shares { share.player == Player.all[i] }
+  claim every share in @shares { share.millimeters == moved_by(@hops, share.player) }
+
+  // The shares add up to the journey, and each percentage is within a point of exact.
   claim @shares.sum(share => share.millimeters) == @hops.sum(hop => hop.length)
   claim @shares.sum(share => share.percent) == 100
+  claim every share in @shares {
+    whole = @hops.sum(hop => hop.length)
+    -whole < share.percent * whole - 100 * share.millimeters < whole
+  }
+
+// This is kept apart from `blame.distance_by`, so that a slip there can't change the claims too.
+spec fn moved_by(hops: [Hop], player: Player) -> Int {
+  hops.sum(hop => if hop.slam.player == player { hop.length } else { 0 })
+}
 
 pub fn Inquiry.new(napkin: Leg?) -> Inquiry {
+  claim result.table.napkin == napkin and result.table.missing == shortfall
+
   table = Table { napkin }
   hops = journey.walk(table, afternoon.slams)
   turns = afternoon.turns.filter(turn => turn.before.line.size < hops.size)
@@ -29,10 +61,18 @@ pub fn Inquiry.last_hop(self) -> Hop { @hops[@hops.size - 1] }
 pub fn Inquiry.hop_in(self, turn: Turn) -> Hop? { @hops[(try turn.slam).number - 1] }
 
 pub fn Inquiry.hops_by(self, player: Player) -> List<Hop> {
+  // Laid end to end, as Exhibit C lays them, they come to that player's share.
+  claim every hop in result { hop.slam.player == player }
+  claim result.sum(hop => hop.length) == moved_by(@hops, player)
+
   @hops.filter(hop => hop.slam.player == player)
 }
 
-pub fn Inquiry.distance(self) -> Int { blame.distance(@hops) }
+pub fn Inquiry.distance(self) -> Int {
+  claim result == @shares.sum(share => share.millimeters)
+
+  blame.distance(@hops)
+}
 
 pub fn Inquiry.victim(self) -> Victim { journey.victim_under(@last_hop().to) }
 
