@@ -76,19 +76,53 @@ pub fn Inquiry.distance(self) -> Int {
 
 pub fn Inquiry.victim(self) -> Victim { journey.victim_under(@last_hop().to) }
 
-pub fn Inquiry.culprit(self) -> Share { blame.largest(@shares) }
+pub fn Inquiry.culprit(self) -> Share {
+  claim @shares.has(result) and result.millimeters == moved_by(@hops, result.player)
+
+  // Nobody is named while someone else moved the cup farther, or for a cup that they never moved.
+  claim every player: Player { moved_by(@hops, player) <= result.millimeters }
+  claim result.millimeters > 0
+
+  blame.largest(@shares)
+}
 
 // To the nearest newton.
 pub fn Inquiry.average_force(self, player: Player) -> Int {
+  spec slammed = @hops.filter(hop => hop.slam.player == player)
+  spec error = result * slammed.size - slammed.sum(hop => hop.slam.force)
+  claim if slammed.is_empty() { result == 0 } else { -slammed.size < 2 * error <= slammed.size }
+
   own = @hops_by(player)
   if own.is_empty() { 0 } else { (own.sum(hop => hop.slam.force) + own.size / 2) / own.size }
 }
 
 pub fn Inquiry.loudest(self) -> Share {
+  claim @shares.has(result)
+  claim every player: Player { @average_force(player) <= @average_force(result.player) }
+
   @shares.max_by(share => @average_force(share.player)) else panic("there are four shares")
 }
 
 // From the most to blame to the least.
-pub fn Inquiry.ranking(self) -> List<Share> { @shares.sorted_by(share => -share.millimeters) }
+pub fn Inquiry.ranking(self) -> List<Share> {
+  claim is_permutation(result, @shares)
+  claim every i in 1..result.size { result[i - 1].millimeters >= result[i].millimeters }
 
-pub fn Inquiry.clears_loudest(self) -> Bool { @loudest().player != @culprit().player }
+  // Even in a tie, the charts don't put one player first while the verdict names another.
+  claim result[0] == @culprit()
+
+  @shares.sorted_by(share => -share.millimeters)
+}
+
+pub fn Inquiry.clears_loudest(self) -> Bool {
+  // The loudest is cleared if someone moved the cup farther, and not if everyone moved it less.
+  spec suspect = @loudest()
+  claim if @shares.any(share => share.millimeters > suspect.millimeters) { result }
+  claim if result {
+    @shares.any(
+      share => share.player != suspect.player and share.millimeters >= suspect.millimeters
+    )
+  }
+
+  @loudest().player != @culprit().player
+}
