@@ -18,7 +18,11 @@ pub fn Point.times(self, factor: Int, over: Int = 1) -> Point {
 pub fn Point.dot(self, other: Point) -> Int { @x * other.x + @y * other.y }
 
 pub fn Point.length(self) -> Size {
-  F64(@dot(self)).sqrt().round().to_int() else panic("a length is finite")
+  // It's within half a millimeter of the true length. Each side is doubled and squared.
+  claim 4 * (@x * @x + @y * @y) < (2 * result + 1) * (2 * result + 1)
+  claim result == 0 or (2 * result - 1) * (2 * result - 1) <= 4 * (@x * @x + @y * @y)
+
+  ((4 * @dot(self)).isqrt() + 1) / 2
 }
 
 // How far it is to the nearest edge. This is negative beyond the edge.
