@@ -6,3 +6,8 @@ pub fn scroll_to_step(tab: BrowserTab, id: Str, step: F64) {
   tab.scroll_by(css("html"), 0.0, (first.y + step * first.height - 400.0).round())
   wait(100ms)
 }
+
+// Whether an attribute is this number, apart from rounding in its last digits.
+pub fn measures(tab: BrowserTab, target: Str, name: Str, expected: F64) -> Bool {
+  tab.attribute(target, name)?.to_float() is some(found) and (found - expected).abs() < 0.001
+}
