@@ -11,3 +11,16 @@ pub fn scroll_to_step(tab: BrowserTab, id: Str, step: F64) {
 pub fn measures(tab: BrowserTab, target: Str, name: Str, expected: F64) -> Bool {
   tab.attribute(target, name)?.to_float() is some(found) and (found - expected).abs() < 0.001
 }
+
+// Each pip is one closed stroke in the path for its half.
+pub fn pips(tab: BrowserTab, tile: Str) -> List<Int?> {
+  ["{tile} .pips:not(:last-child)", "{tile} .pips:last-child"].map(
+    half => tab.attribute(css(half), "d").map(path => path.bytes.count(byte => byte == 'z'))
+  )
+}
+
+// A drawn tile's pips, as a caption would name them.
+pub fn drawn_tile(tab: BrowserTab, tile: Str) -> Text? {
+  halves = pips(tab, tile)
+  "{try halves[0]}‑{try halves[1]}"
+}

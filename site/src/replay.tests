@@ -1,5 +1,5 @@
-import test_tabs { BrowserTab, css, open_tab }
-import ./helpers { scroll_to_step }
+import test_tabs { css, open_tab }
+import ./helpers { pips, scroll_to_step }
 
 with test_tabs
 
@@ -82,13 +82,6 @@ test "the rings become a chart, with a stroke for each hop in its player's color
 
   // An edge runs diagonally, so 100 mm is 54 × √2 long.
   expect tab.attribute(css(".ruler"), "d") == "M-450 -420 v14 h76.4 v-14"
-}
-
-// Each pip is one closed stroke in the path for its half.
-fn pips(tab: BrowserTab, tile: Str) -> List<Int?> {
-  ["{tile} .pips:not(:last-child)", "{tile} .pips:last-child"].map(
-    half => tab.attribute(css(half), "d").map(path => path.bytes.count(byte => byte == 'z'))
-  )
 }
 
 test "the tiles on the table and on the card have the pips that were played" {

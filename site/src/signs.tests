@@ -1,9 +1,49 @@
 // Reads back every mark on the signs and the saucer, and the whole notebook, in all five stories.
 import test_tabs
-import ./answers { cm, stories, total }
-import ./helpers { measures }
+import ./answers { Row, cm, stories, total }
+import ./helpers { drawn_tile, measures }
 
 with test_tabs
+
+fn slam_tip(row: Row) -> Text {
+  worth = match row.quality {
+    none => "no choice"
+    some(1) => "worth 1 point"
+    some(points) => "worth {points} points"
+  }
+
+  "Tile {row.number}, {row.player.label}’s {row.tile}: {row.force} newtons, {worth}"
+}
+
+test "Exhibit B has a dot for each slam, at its force and its quality" {
+  story = stories[each(0..5)]
+  (tab, rows) = (story.open(), story.rows())
+  expect tab.texts(story.part(".dot")) == rows.map(row => "{row.number}")
+  for row in rows {
+    dot = story.part(".dot.by-{row.player.name}[data-tip='{slam_tip(row)}']")
+    x = 60.0 + 1.4 * F64(row.force)
+
+    // A forced play may be on any of the shelf's three rows.
+    heights: List<F64> = match row.quality {
+      some(points) => [300.0 - 2.25 * F64(points)]
+      none => [348.0, 374.0, 400.0]
+    }
+
+    place = tab.attribute(dot, "transform")
+    expect heights.any(y => place == "translate({x.to_fixed(1)} {y.to_fixed(1)})")
+  }
+
+  // The axes have the same scales as the dots, and the key has the same colors.
+  for (selector, label) in [
+    ("[y='306']", "0"), ("[y='81']", "100"), ("[x='60']", "0"), ("[x='620']", "400"),
+  ] {
+    expect tab.texts(story.part(".exhibit-b text{selector}")) == [label]
+  }
+
+  for (player, _) in story.blame {
+    expect tab.texts(story.part(".exhibit-b .by-{player.name}:not(.dot)")) == [player.label]
+  }
+}
 
 test "Exhibit C lays each player's own hops end to end" {
   story = stories[each(0..5)]
@@ -27,6 +67,50 @@ test "Exhibit C lays each player's own hops end to end" {
       expect measures(tab, block, "width", F64(row.length) * scale)
     }
   }
+}
+
+test "Exhibit D has a column for each slam's force, and for the room that it left the cup" {
+  story = stories[each(0..5)]
+  (tab, rows) = (story.open(), story.rows())
+  expect tab.count(story.part(".force")) == rows.size
+  expect tab.count(story.part(".margin")) == rows.size - 1
+  for row in rows {
+    pair = ".by-{row.player.name}:nth-child({row.number} of .tile-columns)"
+    force = story.part("{pair} .force")
+    expect tab.attribute(force, "data-tip") == slam_tip(row)
+    expect measures(tab, force, "height", 0.35 * F64(row.force))
+    expect measures(tab, force, "y", 210.0 - 0.35 * F64(row.force))
+    if row.number == rows.size { break }
+
+    margin = story.part("{pair} .margin")
+    expect tab.attribute(margin, "data-tip") == "After tile {row.number}: {cm(row.margin)}"
+    expect measures(tab, margin, "height", 0.35 * F64(row.margin))
+    expect measures(tab, margin, "y", 420.0 - 0.35 * F64(row.margin))
+  }
+
+  columns = tab.bounding_boxes(story.part(".force"))
+  for i in 1..columns.size {
+    expect columns[i].x + columns[i].width > columns[i - 1].x + columns[i - 1].width
+  }
+
+  expect tab.texts(story.part(".exhibit-d text")).join(", ")
+    == "0, 0, 100, 10, 200, 20, 300, 30, Tile 1, Tile {rows.size}, too far"
+  expect tab.texts(story.part(".exhibit-d text:is([y='111'], [y='321'])")) == ["300", "30"]
+}
+
+// Both are 1 mm with no napkin, so it's the other four stories that can tell them apart.
+test "Exhibit D says how near the edge the cup stood, and paints how far past it the cup went" {
+  (index, stood, overshot) = each((0, 1, 1), (1, 58, 27), (2, 23, 46), (3, 76, 15), (4, 6, 8))
+  story = stories[index]
+  (tab, last) = (story.open(), story.rows()[story.landings.size - 1])
+  expect tab.has_text(story.part(".exhibit-d .finding"), "The cup stood {stood} mm from falling")
+
+  callout = ".callout.by-{last.player.name}"
+  painted = [1, 2].map(
+    n => tab.attribute(story.part("{callout} > :nth-child({n} of [data-words])"), "data-words")
+  )
+  expect painted == ["{last.force} N", "{overshot} mm"]
+  expect drawn_tile(tab, "#{story.id()} {callout}") == last.tile
 }
 
 test "the saucer is divided by its own story's blame" {
