@@ -1,0 +1,127 @@
+// Reads back every card of the replay, word for word, in all five stories.
+import test_tabs { css, open_tab }
+import ./answers { cm, stories, total }
+import ./helpers { drawn_tile }
+
+with test_tabs
+
+const commentary = """
+  Ramón thunders down the 6‑6. The double six always opens.
+  Yesenia slaps down the 6‑5. Of 2 choices none was better, and one was 36 points worse.
+  Don Fello raps down the 5‑1. Of 2 choices none was better, and one was 10 points worse.
+  Doña Tata sets down the 6‑1. Of 4 choices none was better, and one was 104 points worse.
+  Ramón thunders down the 6‑0. The line wants a 6, and no other tile will do.
+  Yesenia slaps down the 0‑0. Of 2 choices none was better, and one was 46 points worse.
+  Don Fello raps down the 2‑0. There were 2 choices, and nothing between them.
+  Doña Tata raps down the 2‑2. Of 5 choices none was better, and one was 102 points worse.
+  Ramón thunders down the 3‑2. The line wants a 6 or a 2, and no other tile will do.
+  Yesenia slaps down the 4‑3. Of 3 choices none was better, and one was 70 points worse.
+  Don Fello raps down the 4‑1. The line wants a 6 or a 4, and no other tile will do.
+  Doña Tata sets down the 6‑4. Of 2 choices none was better, and one was 86 points worse.
+  Ramón thunders down the 4‑0. Of 2 choices none was better, and one was 13 points worse.
+  Yesenia slaps down the 1‑1. The line wants a blank or a 1, and no other tile will do.
+  Don Fello raps down the 2‑1. Of 3 choices none was better, and one was 16 points worse.
+  Doña Tata sets down the 3‑0. Of 3 choices none was better, and one was 16 points worse.
+  Ramón thunders down the 3‑1. That leaves Yesenia with nothing to play.
+  Yesenia knocks. The line wants a 1 or a 2, and there’s none in that hand. The cup gets a rest.
+  Don Fello raps down the 5‑2. Of 2 choices none was better, and one was 1 point worse.
+  Doña Tata raps down the 5‑3. That leaves Ramón with nothing to play.
+  Ramón knocks. The line wants a 1 or a 3, and there’s none in that hand. The cup gets a rest.
+  Yesenia slaps down the 6‑3. The line wants a 1 or a 3, and no other tile will do.
+  Don Fello raps down the 1‑0. The line wants a 1 or a 6, and no other tile will do.
+  Doña Tata sets down the 6‑2. The line wants a blank or a 6, and no other tile will do.
+  Ramón thunders down the 5‑0. The line wants a blank or a 2, and no other tile will do.
+  Yesenia slaps down the 5‑4. That leaves Don Fello with nothing to play.
+  Don Fello knocks. The line wants a 4 or a 2, and there’s none in that hand. The cup gets a rest.
+  Doña Tata eases in the 4‑2. It fits both ends: ¡capicúa! Doña Tata and Yesenia win 24 points.
+  """
+
+test "the cards tell the same game in every story, and stop at the spill" {
+  (index, turns, passes) = each((0, 28, 3), (1, 17, 0), (2, 26, 2), (3, 13, 0), (4, 20, 1))
+  story = stories[index]
+  tab = story.open()
+  (headlines, reasons) = (tab.texts(story.part(".turn h3")), tab.texts(story.part(".turn .words")))
+  expect headlines.size == turns
+  for i, line in commentary.lines()[..turns] { expect "{headlines[i]} {reasons[i]}" == line }
+
+  expect tab.count(story.part(".turn .kicker"), showing: "Pass") == passes
+  expect tab.count(story.part(".turn dl")) == turns - passes
+}
+
+test "each tile's card has its own story's figures" {
+  story = stories[each(0..5)]
+  (tab, rows) = (story.open(), story.rows())
+  expect tab.texts(story.part(".turn:has(dl) .kicker")) == rows.map(row => "Tile {row.number}")
+  expect tab.texts(story.part(".turn dl")) == rows.map(row => {
+    margin = if row.number == rows.size { "Over it" } else { cm(row.margin) }
+    "Slam {row.force} newtons Cup hops {cm(row.length)} To the edge {margin}"
+  })
+
+  for row in rows {
+    card = "#{story.id()} .by-{row.player.name}:nth-child({row.number} of .turn:has(dl))"
+    expect drawn_tile(tab, card) == row.tile
+  }
+}
+
+const unmoved = "The dog leaves the ground. The cup hardly stirs."
+const longest = "No hop all day beats this one. The table takes a bow."
+const overhanging = "The cup is now looking over the edge."
+const fallen = "The cup has run out of table."
+
+// With the right leg wedged, the longest hop is the one that falls. With the back leg, the cup
+// comes to just its own radius from the edge, and so never looks over.
+const remarks: List<List<(Int, Text)>> = [
+  [(1, unmoved), (17, unmoved), (21, overhanging), (24, longest), (25, fallen)],
+  [(1, longest), (15, overhanging), (17, fallen)],
+  [(21, overhanging), (24, fallen)],
+  [(1, longest), (13, fallen)],
+  [(1, unmoved), (14, longest), (17, unmoved), (18, overhanging), (19, fallen)],
+]
+
+test "a remark is only made of a hop that it's true of" {
+  index = each(0..5)
+  story = stories[index]
+  expect story.open().texts(story.part(".turn:has(em) :is(.kicker, em)")).join(" ")
+    == remarks[index].map(((number, remark)) => "Tile {number} {remark}").join(" ")
+}
+
+test "a napkin's story begins by saying where it is, and how much the table now wobbles" {
+  // The front and back legs are 4 mm short between them, so 12 mm leaves them 8 over, or 16 under.
+  (index, leg, wobble) = each((1, "front", 8), (2, "right", 16), (3, "back", 8), (4, "left", 16))
+  tab = stories[index].open()
+  expect tab.texts(css(".notice:first-child .words")) == [
+    "Its front leg is 4 mm short, and it has never apologized. Someone has left a coffee on it to go cold.",
+    "With 12 mm of napkin under its {leg} leg, the table wobbles by {wobble} mm and feels wonderful. Same deal, same slams.",
+  ]
+  expect tab.texts(css(".reminder")) == ["Napkin under the {leg} leg"]
+}
+
+test "the last four cards describe their own story's accident" {
+  crosswise = ("left and right", "Ramón", "Don Fello")
+  lengthwise = ("front and back", "Don Fello", "Doña Tata")
+  (index, damage, record, (legs, closest, farthest)) = each(
+    (0, "Don Fello’s Sunday hat, just as the game ends", "Yesenia’s 5‑4, at 6.3", crosswise),
+    (1, "the bachata speaker, with 8 tiles still to play", "Ramón’s 6‑6, at 13.6", lengthwise),
+    (2, "the dog’s water dish, with 1 tile still to play", "Yesenia’s 5‑4, at 6.9", crosswise),
+    (
+      3,
+      "Yesenia’s white sneakers, with 12 tiles still to play",
+      "Ramón’s 6‑6, at 13.5",
+      lengthwise,
+    ),
+    (
+      4,
+      "Don Fello’s two-tone shoes, with 6 tiles still to play",
+      "Yesenia’s 1‑1, at 5.6",
+      crosswise,
+    ),
+  )
+  story = stories[index]
+  rows = story.rows()
+  expect story.open().texts(story.part(".turn ~ .notice .words")) == [
+    "After {rows.size} hops and {cm(total(rows))}, the cup steps off. The table looks the other way.",
+    "It lands on {damage}. Everyone has a theory.",
+    "The cup kept its own record. Each stroke is one hop, in the color of whoever slammed. None is longer than {record} cm.",
+    "The table is a seesaw on its {legs} legs. {closest} slams closest to that line, where force is wasted. {farthest} slams farthest out.",
+  ]
+}
