@@ -20,3 +20,14 @@ test "each neighbor is shown with their partner and their deal" {
   expect tab.texts(css(".cast li.by-ramon .kicker")) == ["With Don Fello"]
   expect tab.name_of(css(".cast .by-ramon .hand")) == "4‑0, 5‑0, 6‑0, 3‑1, 3‑2, 5‑5, 6‑6"
 }
+
+test "the opening and the napkin's invitation have the first story's figures" {
+  tab = open_tab("/")
+  expect tab.texts(css(".lede")) == [
+    "Four neighbors. 25 dominoes. One short leg. "
+      + "Nobody touched the cup, and yet here it is, on its way to Don Fello’s Sunday hat.",
+  ]
+  expect tab.is_visible(
+    "The leg is 4 mm short. Here’s a napkin, folded with great confidence to 12 mm."
+  )
+}

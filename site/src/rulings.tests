@@ -1,0 +1,104 @@
+// Reads back the words beside the signs, the verdict and the list of outcomes, in all five stories.
+import test_tabs { css, open_tab, wait }
+import ./answers { cm, stories, total }
+
+with test_tabs
+
+test "Exhibit B's finding counts only the slams before the spill" {
+  (index, force, plays) = each((0, 295, 6), (1, 301, 5), (2, 295, 6), (3, 290, 4), (4, 301, 5))
+  story = stories[index]
+  expect story.open().texts(story.part(".exhibit-b .finding")) == [
+    "Ramón hits hardest, at {force} newtons a tile, and had a choice on 1 of those {plays} plays. "
+      + "The best play was Doña Tata’s 6‑1. It was worth 104 points, and took 56 newtons.",
+  ]
+}
+
+test "Exhibit C's finding has the whole journey, the leader's lead and who came last" {
+  (index, whole, lead) = each(
+    (0, "77.7", "2.7"),
+    (1, "105.0", "47.2"),
+    (2, "83.5", "4.4"),
+    (3, "85.4", "36.7"),
+    (4, "58.3", "5.9"),
+  )
+  story = stories[index]
+  names = story.blame.map(((player, _)) => player.label)
+  expect story.open().texts(story.part(".exhibit-c .finding")) == [
+    "The cup traveled {whole} cm and never paid a fare. "
+      + "{names[0]} carried it farthest, {lead} cm more than {names[1]}. "
+      + "{names[3]} gave it the shortest ride.",
+  ]
+}
+
+test "Exhibit D's finding counts the slams that were harder than the last" {
+  (index, comparison) = each(
+    (0, "It was the gentlest tile of the game, and it was enough."),
+    (1, "The cup had lived through 1 harder slam, but not this one."),
+    (2, "The cup had lived through 6 harder slams, but not this one."),
+    (3, "The cup had lived through 3 harder slams, but not this one."),
+    (4, "The cup had lived through 10 harder slams, but not this one."),
+  )
+  story = stories[index]
+  rows = story.rows()
+  (before, last) = (rows[rows.size - 2], rows[rows.size - 1])
+  expect story.open().texts(story.part(".exhibit-d .finding")) == [
+    "The cup stood {before.margin} mm from falling when {last.player.label} laid the {last.tile} "
+      + "with {last.force} newtons. {comparison}",
+  ]
+}
+
+fn cleared(percent: Int) -> Text {
+  "Cleared Everyone looked at Ramón, the loudest. But those slams land just 1.4 cm from the line "
+    + "that the table rocks on, and account for {percent}%."
+}
+
+test "each verdict names its own culprit, and clears or catches the loudest" {
+  caught = "Caught This time it really was the loudest. The table now rocks on a line 25.4 cm from "
+    + "where Ramón slams, which is the napkin’s doing, and so a little bit yours."
+  (index, culprit, moved, loudest) = each(
+    (0, "Yesenia", "31.5 cm of its 77.7 cm", cleared(6)),
+    (1, "Ramón", "65.2 cm of its 105.0 cm", caught),
+    (2, "Yesenia", "33.3 cm of its 83.5 cm", cleared(12)),
+    (3, "Ramón", "51.3 cm of its 85.4 cm", caught),
+    (4, "Don Fello", "25.6 cm of its 58.3 cm", cleared(3)),
+  )
+  story = stories[index]
+  expect story.open().texts(story.part(".ruling > *")) == [
+    "The verdict",
+    "It was {culprit}",
+    "{culprit} moved the cup {moved}, and accepts with good grace the duty of buying the next pot.",
+    loudest,
+    "At large On four equal legs, the cup wouldn’t have moved at all. The table declined to comment.",
+  ]
+}
+
+test "moving the napkin leaves nothing of the last accident, and lists every one that was tried" {
+  set_time_limit(120s)
+  tab = open_tab("/")
+  for i, story in stories[1..] {
+    leg = story.napkin else panic("only the first story has no napkin")
+    tab.press_in(css("#original + .repair .at-{leg.name}"), "enter")
+    wait(100ms)
+    expect tab.count(css(".at-{leg.name}[aria-pressed=true]")) == 2
+    expect tab.count(css(".repair [aria-pressed=true]")) == 2
+    expect tab.attribute(css("#retrial + .repair .wedged"), "data-leg") == leg.name
+    expect tab.has_text(
+      css("#retrial + .repair"),
+      ["have 3 legs left", "have 2 legs left", "have 1 leg left", "That’s every leg."][i],
+    )
+
+    fresh = story.open()
+    for reader in [tab, fresh] { reader.press_in(story.part(".ledger summary"), "enter") }
+    expect tab.texts(css("#retrial")) == fresh.texts(css("#retrial"))
+    expect tab.attribute(story.part(".whole [data-words]"), "data-words") == cm(total(story.rows()))
+    fresh.close()
+  }
+
+  expect tab.texts(css(".outcomes li")) == [
+    "No napkin Tile 25, onto Don Fello’s Sunday hat. Yesenia, 41%.",
+    "Napkin under the front leg Tile 17, onto the bachata speaker. Ramón, 62%.",
+    "Napkin under the right leg Tile 24, onto the dog’s water dish. Yesenia, 39%.",
+    "Napkin under the back leg Tile 13, onto Yesenia’s white sneakers. Ramón, 60%.",
+    "Napkin under the left leg Tile 19, onto Don Fello’s two-tone shoes. Don Fello, 44%.",
+  ]
+}
