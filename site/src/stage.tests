@@ -1,0 +1,89 @@
+// Reads back the tally, the cup and the ring chart, in all five stories.
+import test_tabs
+import ./answers { cm, stories, total }
+import ./dominoes/players { Player }
+import ./helpers { drawn_tile, scroll_to_step }
+
+with test_tabs
+
+// There's a pass before tiles 18, 20 and 25.
+fn step_of_tile(number: Int) -> F64 { F64(number + [18, 20, 25].count(after => after <= number)) }
+
+test "after each tile, the tally, the hands, the rings and the cup are as the game has left them" {
+  set_time_limit(120s)
+
+  // A millimeter of x or y is drawn 0.265 lower, give or take the slope of that story's table.
+  (index, x_drop, y_drop) = each(
+    (0, 0.2714, 0.2714),
+    (1, 0.2522, 0.2522),
+    (2, 0.2522, 0.2906),
+    (3, 0.2906, 0.2906),
+    (4, 0.2906, 0.2522),
+  )
+  story = stories[index]
+  (tab, rows) = (story.open(), story.rows())
+  for row in rows {
+    hand = story.part(".tally .by-{row.player.name} .hand")
+    expect tab.name_of(hand).contains(row.tile)
+    scroll_to_step(tab, story.id(), step_of_tile(row.number) + 0.98)
+    expect not tab.name_of(hand).contains(row.tile)
+
+    played = rows[..row.number]
+    expect tab.texts(story.part(".tally b"))
+      == Player.all.map(player => cm(total(played.filter(other => other.player == player))))
+    expect tab.count(story.part(".top .laid")) == row.number
+    expect tab.count(story.part(".top .ring")) == row.number
+    expect tab.count(story.part(".top .ring[cx='{row.from.0}'][cy='{row.from.1}']")) == 1
+
+    (x, y) = (F64(row.to.0), F64(row.to.1))
+    place = "{(0.46 * (x - y)).to_fixed(1)} {(x_drop * x + y_drop * y).to_fixed(1)}"
+    expect tab.attribute(story.part(".cup"), "transform") == "translate({place}) rotate(0) scale(1)"
+  }
+}
+
+// Where the chart of the whole table puts a place.
+fn overhead(place: (Int, Int)) -> Text {
+  (x, y) = place
+  "{(0.54 * F64(x - y)).to_fixed(1)} {(0.54 * F64(x + y)).to_fixed(1)}"
+}
+
+test "the ring chart has every hop in its player's color, and labels the long ones" {
+  story = stories[each(0..5)]
+  (tab, rows) = (story.open(), story.rows())
+  scroll_to_step(tab, story.id(), step_of_tile(rows.size) + 4.9)
+  expect tab.count(story.part(".ring-chart .ring")) == rows.size
+  for row in rows {
+    expect tab.count(story.part(".ring-chart .ring[cx='{row.from.0}'][cy='{row.from.1}']")) == 1
+    stroke = story.part(".by-{row.player.name} > .hop[data-tile='{row.number}']")
+    expect tab.attribute(stroke, "d") == "M{overhead(row.from)} L{overhead(row.to)}"
+  }
+
+  scroll_to_step(tab, story.id(), step_of_tile(rows.size) + 3.9)
+  long = rows.filter(row => row.length >= 40).reversed()
+  expect tab.texts(story.part(".hop-label")) == long.map(row => cm(row.length))
+  for i, row in long {
+    label = "#{story.id()} .by-{row.player.name}:nth-child({i + 1} of :has(> .hop-label))"
+    expect drawn_tile(tab, label) == row.tile
+  }
+}
+
+test "the seesaw is drawn on its own table's legs, with each player's distance from it" {
+  crosswise = ("M-486.0 0.0 L486.0 0.0", [127, 14, 190, 247])
+  lengthwise = ("M0.0 486.0 L0.0 -486.0", [296, 254, 134, 120])
+  (index, (line, levers)) =
+    each((0, crosswise), (1, lengthwise), (2, crosswise), (3, lengthwise), (4, crosswise))
+  story = stories[index]
+  tab = story.open()
+  scroll_to_step(tab, story.id(), step_of_tile(story.landings.size) + 4.9)
+  expect tab.attribute(story.part(".hinge"), "d") == line
+  for i, player in Player.all {
+    tag = story.part(".leverage.by-{player.name} [data-words]")
+    expect tab.attribute(tag, "data-words") == cm(levers[i])
+
+    // The dotted line runs straight from the player's favorite spot to the hinge.
+    (x, y) = [(120, -300), (-190, 170), (40, 230), (260, 90)][i]
+    foot = if line == crosswise.0 { ((x - y) / 2, (y - x) / 2) } else { ((x + y) / 2, (x + y) / 2) }
+    dotted = story.part(".leverage.by-{player.name} > [stroke-dasharray]")
+    expect tab.attribute(dotted, "d") == "M{overhead((x, y))} L{overhead(foot)}"
+  }
+}
