@@ -1,58 +1,68 @@
-import test_tabs { BoundingBox, BrowserTab, css, open_blank_tab, open_tab, wait }
+import test_tabs { css, open_blank_tab, open_tab, wait }
+import ./answers { stories }
 import ./helpers { scroll_to_step }
+import ./snapshots { Observer }
 
 with test_tabs
 
-// Where every shape on the stage is, and what the tally and the current card say.
-fn snapshot(tab: BrowserTab, id: Str) -> (List<BoundingBox>, List<Text>) {
-  (tab.bounding_boxes(css("#{id} .stage *")), tab.texts(css("#{id} :is(.tally, .current)")))
-}
+test "scrolling back through a replay restores every shape's place, color and opacity" {
+  set_time_limit(10m)
+  story = stories[each(0..5)]
+  (tab, id) = (story.open(), story.id())
+  var observer = Observer(tab)
 
-test "scrolling backward puts every shape back exactly where it was" {
-  set_time_limit(120s)
-  id = each("original", "retrial")
-  tab = open_tab("/")
-  tab.click(css(".at-right"))
-  stops = [0.5, 1.25, 1.5, 2.75, 18.5, 26.5, 27.5, 28.25, 29.25, 30.25]
+  // Step 18 is a pass, if the story lasts that long. The last four stops are in the middle of
+  // fades.
+  last = F64(tab.count(story.part(".turn")))
+  stops = [0.5, 1.25, 1.5, 2.75, 18.5].filter(step => step < last - 1.5)
+    + [-1.5, -0.5, 0.25, 0.5, 1.25, 1.5, 2.25, 3.1, 3.25, 3.4, 4.25].map(step => last + step)
   seen = stops.map(step => {
     scroll_to_step(tab, id, step)
-    snapshot(tab, id)
+    observer.snapshot("#{id} .replay")
   })
 
-  expect seen[1] != seen[2]
-  scroll_to_step(tab, id, 36.0)
+  expect seen[2].changes_since(seen[1]).has("shapes")
+  expect seen[seen.size - 1].paint.keys().any(selector => selector.starts_with("[opacity='0.80"))
+  scroll_to_step(tab, id, last + 10.0)
   for i, step in reverse stops {
     scroll_to_step(tab, id, step)
-    expect snapshot(tab, id) == seen[i]
+    expect observer.snapshot("#{id} .replay").changes_since(seen[i]) == []
   }
 }
 
 test "nothing moves while the reader keeps still, even with the cup in the air" {
+  set_time_limit(120s)
   tab = open_tab("/")
+  var observer = Observer(tab)
   scroll_to_step(tab, "original", 29.5)
-  before = snapshot(tab, "original")
+  before = observer.snapshot(".replay")
   wait(2s)
-  expect snapshot(tab, "original") == before
+  expect observer.snapshot(".replay").changes_since(before) == []
 }
 
 test "a napkin leaves the first story as it was" {
+  set_time_limit(120s)
   tab = open_tab("/")
+  var observer = Observer(tab)
   scroll_to_step(tab, "original", 31.25)
-  before = snapshot(tab, "original")
+  before = observer.snapshot("#original")
   tab.click(css(".at-back"))
   scroll_to_step(tab, "original", 31.25)
-  expect snapshot(tab, "original") == before
+  expect observer.snapshot("#original").changes_since(before) == []
 }
 
 test "with reduced motion, each step is a still picture" {
+  set_time_limit(120s)
   tab = open_blank_tab()
+  var observer = Observer(tab)
   tab.set_reduced_motion(true)
   tab.visit("/")
   scroll_to_step(tab, "original", 2.1)
-  early = snapshot(tab, "original")
+  (early, card) = (observer.snapshot(".stage"), tab.texts(css(".current")))
   expect tab.count(css(".laid")) == 2
   scroll_to_step(tab, "original", 2.5)
-  expect snapshot(tab, "original") == early
+  expect observer.snapshot(".stage").changes_since(early) == []
+  expect tab.texts(css(".current")) == card
 }
 
 test "on a phone, the card that's playing shows under the stage" {
