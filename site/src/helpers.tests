@@ -24,3 +24,9 @@ pub fn drawn_tile(tab: BrowserTab, tile: Str) -> Text? {
   halves = pips(tab, tile)
   "{try halves[0]}‑{try halves[1]}"
 }
+
+// Scrolls until a section's top is this far down the window.
+pub fn scroll_to_section(tab: BrowserTab, section: Str, top: F64) {
+  tab.scroll_by(css("html"), 0.0, (tab.bounding_box(css(section)).y - top).round())
+  wait(100ms)
+}

@@ -1,6 +1,6 @@
 import test_tabs { css, open_blank_tab, open_tab, wait }
 import ./answers { stories }
-import ./helpers { scroll_to_step }
+import ./helpers { scroll_to_section, scroll_to_step }
 import ./snapshots { Observer }
 
 with test_tabs
@@ -28,6 +28,45 @@ test "scrolling back through a replay restores every shape's place, color and op
     scroll_to_step(tab, id, step)
     expect observer.snapshot("#{id} .replay").changes_since(seen[i]) == []
   }
+}
+
+test "scrolling back past the shop signs and the verdict restores them too" {
+  set_time_limit(10m)
+  story = stories[each(0..5)]
+  (tab, id) = (story.open(), story.id())
+  var observer = Observer(tab)
+
+  // Each is seen below the window, on its way in, and in full.
+  stops = [".exhibit-b", ".exhibit-c", ".exhibit-d", ".verdict"].flat_map(
+    section => [850.0, 500.0, 0.0].map(top => ("#{id} {section}", top))
+  )
+  seen = stops.map(((section, top)) => {
+    scroll_to_section(tab, section, top)
+    observer.snapshot(section)
+  })
+
+  expect seen[2].paint.has("[class='sign']") and seen[2].paint.has("[fill='var(--own)']")
+  scroll_to_section(tab, "#{id} + .repair", 0.0)
+  for i, (section, top) in reverse stops {
+    scroll_to_section(tab, section, top)
+    expect observer.snapshot(section).changes_since(seen[i]) == []
+  }
+}
+
+test "a jump from the end to the top undoes everything at once" {
+  set_time_limit(5m)
+  tab = open_tab("/")
+  var observer = Observer(tab)
+  unread = observer.snapshot("main")
+  for section in [
+    ".cast", ".steps", ".exhibit-b", ".exhibit-c", ".exhibit-d", ".verdict", ".repair",
+  ] {
+    scroll_to_section(tab, section, 0.0)
+  }
+
+  expect tab.count(css(".stain")) == 1
+  scroll_to_section(tab, "#opening", 0.0)
+  expect observer.snapshot("main").changes_since(unread) == []
 }
 
 test "nothing moves while the reader keeps still, even with the cup in the air" {
