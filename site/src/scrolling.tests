@@ -104,6 +104,16 @@ test "with reduced motion, each step is a still picture" {
   expect tab.texts(css(".current")) == card
 }
 
+test "asking for reduced motion partway down doesn't strand the opening's cup on the table" {
+  tab = open_tab("/")
+  midair = tab.attribute(css(".flying-cup"), "transform")
+  scroll_to_section(tab, ".cast", 0.0)
+  expect tab.attribute(css(".flying-cup"), "transform") != midair
+  tab.set_reduced_motion(true)
+  scroll_to_section(tab, "#opening", 0.0)
+  expect tab.attribute(css(".flying-cup"), "transform") == midair
+}
+
 test "on a phone, the card that's playing shows under the stage" {
   tab = open_tab("/")
   tab.resize(360, 700)

@@ -12,8 +12,8 @@ pub view Opening(inquiry: Inquiry) {
   task follow_scroll {
     await page.watch_rect("#opening", rect => {
       box = rect else return
-      if Window.matches_media("(prefers-reduced-motion: reduce)") { return }
-      @playhead = Playhead.at(-box.y, box.height, 1)
+      is_still = Window.matches_media("(prefers-reduced-motion: reduce)")
+      @playhead = if is_still { Playhead {} } else { Playhead.at(-box.y, box.height, 1) }
     })
   }
 
