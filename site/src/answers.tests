@@ -6,30 +6,30 @@ import ./physics/wobble { Leg }
 
 // Who laid each tile, with how many newtons, and how many points the choice was worth.
 table play(number: Int) -> (Player, Text, Int, Int?) {
-  1 => (:ramon, "6‑6", 366, none)
-  2 => (:yesenia, "6‑5", 143, 36)
-  3 => (:fello, "5‑1", 103, 10)
-  4 => (:tata, "6‑1", 56, 104)
-  5 => (:ramon, "6‑0", 268, none)
-  6 => (:yesenia, "0‑0", 170, 46)
-  7 => (:fello, "2‑0", 91, 0)
-  8 => (:tata, "2‑2", 92, 102)
-  9 => (:ramon, "3‑2", 265, none)
-  10 => (:yesenia, "4‑3", 131, 70)
-  11 => (:fello, "4‑1", 100, none)
-  12 => (:tata, "6‑4", 65, 86)
-  13 => (:ramon, "4‑0", 262, 13)
-  14 => (:yesenia, "1‑1", 176, none)
-  15 => (:fello, "2‑1", 94, 16)
-  16 => (:tata, "3‑0", 44, 16)
-  17 => (:ramon, "3‑1", 342, none)
-  18 => (:fello, "5‑2", 106, 1)
-  19 => (:tata, "5‑3", 104, none)
-  20 => (:yesenia, "6‑3", 137, none)
-  21 => (:fello, "1‑0", 88, none)
-  22 => (:tata, "6‑2", 59, none)
-  23 => (:ramon, "5‑0", 265, none)
-  24 => (:yesenia, "5‑4", 197, none)
+  1    => (:ramon, "6‑6", 366, none)
+  2    => (:yesenia, "6‑5", 143, 36)
+  3    => (:fello, "5‑1", 103, 10)
+  4    => (:tata, "6‑1", 56, 104)
+  5    => (:ramon, "6‑0", 268, none)
+  6    => (:yesenia, "0‑0", 170, 46)
+  7    => (:fello, "2‑0", 91, 0)
+  8    => (:tata, "2‑2", 92, 102)
+  9    => (:ramon, "3‑2", 265, none)
+  10   => (:yesenia, "4‑3", 131, 70)
+  11   => (:fello, "4‑1", 100, none)
+  12   => (:tata, "6‑4", 65, 86)
+  13   => (:ramon, "4‑0", 262, 13)
+  14   => (:yesenia, "1‑1", 176, none)
+  15   => (:fello, "2‑1", 94, 16)
+  16   => (:tata, "3‑0", 44, 16)
+  17   => (:ramon, "3‑1", 342, none)
+  18   => (:fello, "5‑2", 106, 1)
+  19   => (:tata, "5‑3", 104, none)
+  20   => (:yesenia, "6‑3", 137, none)
+  21   => (:fello, "1‑0", 88, none)
+  22   => (:tata, "6‑2", 59, none)
+  23   => (:ramon, "5‑0", 265, none)
+  24   => (:yesenia, "5‑4", 197, none)
   else => (:tata, "4‑2", 21, 0)
 }
 
@@ -112,7 +112,9 @@ pub fn total(rows: [Row]) -> Int { rows.sum(row => row.length) }
 
 pub fn cm(millimeters: Int) -> Text { "{(F64(millimeters) / 10.0).to_fixed(1)} cm" }
 
-pub fn Story.id(self) -> Text { if @napkin is none { "original" } else { "retrial" } }
+pub fn Story.id(self) -> Text {
+  if @napkin is none { "original" } else { "retrial" }
+}
 
 // A target within this story.
 pub fn Story.part(self, selector: Str) -> Text { css("#{@id()} {selector}") }

@@ -12,6 +12,13 @@ import ./story/inquiry { Inquiry }
 
 const config = site.Config { base: "./" }
 
+// Scrolling back couldn't undo anything that came from the time, from chance or from an earlier
+// visit. A claim can't name `sleep`, so a test checks that nothing moves while the reader is still.
+claim never uses Clock
+claim never uses Window.next_frame
+claim never uses Random
+claim never uses Storage
+
 var napkin: Leg? = none
 var tried: List<Leg> = []
 

@@ -24,7 +24,8 @@ pub fn Observer.snapshot(edit self, region: Str) -> Snapshot {
   var paint = Map<Text, Spread>()
   for name in paint_attributes {
     edit selectors = @known.get_or_insert(name, [])
-    while first_value(@tab, "{everything}[{name}]:not(:is({selectors.join(", ")}))", name) is some(value) {
+    while first_value(@tab, "{everything}[{name}]:not(:is({selectors.join(", ")}))", name)
+        is some(value) {
       selectors.push("[{name}='{value}']")
     }
 
@@ -42,7 +43,8 @@ fn spread_of(tab: BrowserTab, selector: Str) -> Spread? {
   Spread { painted, beyond: tab.count(css("{selector} *, {selector} ~ *")) }
 }
 
-// `attribute` needs a single match. The first is the one that's neither inside another nor after one.
+// `attribute` needs a single match. The first is the one that's neither inside another nor after
+// one.
 fn first_value(tab: BrowserTab, selector: Str, name: Str) -> Text? {
   if tab.count(css(selector)) == 0 { return none }
   later = ":is({selector}, :has({selector})) ~ *"
@@ -51,8 +53,9 @@ fn first_value(tab: BrowserTab, selector: Str, name: Str) -> Text? {
 
 // Names what differs, since two whole snapshots are too long to read in a failure.
 pub fn Snapshot.changes_since(self, earlier: Snapshot) -> List<Text> {
-  var changes = (earlier.paint.keys() + @paint.keys().filter(key => not earlier.paint.has(key)))
-    .filter(selector => @paint.get(selector) != earlier.paint.get(selector))
+  var changes = (
+    earlier.paint.keys() + @paint.keys().filter(key => not earlier.paint.has(key))
+  ).filter(selector => @paint.get(selector) != earlier.paint.get(selector))
   if @shapes != earlier.shapes { changes.push("shapes") }
   if @words != earlier.words { changes.push("words") }
   changes

@@ -37,6 +37,13 @@ fn turns_past(now: Playhead, tick: Int, turns: Size) -> Size {
 
 // The game after every turn that has got as far as this tick.
 pub fn game_at(inquiry: Inquiry, now: Playhead, tick: Int) -> Game {
+  claim if now.ticks < ticks_per_step + tick { result == inquiry.turns[0].before }
+  claim every i, turn in inquiry.turns {
+    moment = (i + 1) * ticks_per_step + tick
+    is_latest = i == inquiry.turns.size - 1 or now.ticks < moment + ticks_per_step
+    if now.ticks >= moment and is_latest { result == turn.after }
+  }
+
   played = turns_past(now, tick, inquiry.turns.size)
   if played == 0 { inquiry.turns[0].before } else { inquiry.turns[played - 1].after }
 }
