@@ -73,6 +73,20 @@ pub fn Game.play(edit self, move: Move) {
   claim succeeds == (old self).allows(move)
   claim if fails { identical(self, old self) } else { @turn == (old @turn).next() }
 
+  // Until the game is over, a tile in hand is accepted just if it matches its end. The first has
+  // to be the double six.
+  spec was = old self
+  claim if move is :lay(tile, end) and was.held.has(Held { player: was.turn, tile }) {
+    is_match = if was.line.is_empty() {
+      tile.low == 6 and tile.high == 6
+    } else {
+      open = if end == :left { was.line[0].left } else { was.line[was.line.size - 1].right }
+      tile.low == open or tile.high == open
+    }
+
+    succeeds == (is_match and not was.is_over())
+  }
+
   // Nobody passes with a tile that matches an end, and a pass moves no tile.
   claim if succeeds and move is :pass and @line.size > 0 {
     every held in @held {
