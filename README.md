@@ -22,17 +22,28 @@ The deal, the players' tempers and the table's constants were picked to make a g
 
 ## The rules that it keeps
 
+There are five stories: one with no napkin, and one for each leg. Each is drawn from an `Inquiry`, and the claims on the journey, the blame and the verdict are about that.
+
 | Rule | Proved | Only tested |
 |-|-|-|
-| The game is legal | Touching tiles match. A tile comes from the hand of the player whose turn it is, and that very tile joins the line. Turns go in order. Nobody passes with a tile that matches an end. | The deal is a full set. The opening, the ending and the score are right, and legal moves are accepted. The tiles are laid out in one chain. |
+| The game is legal | Touching tiles match. A tile comes from the hand of the player whose turn it is, and that very tile joins the line. The double six opens, and until the game is over a tile that matches its end is accepted. Turns go in order. Nobody passes with a tile that matches an end. | The deal is a full set. The ending and the score are right, and a needed pass is accepted. The tiles are laid out in one chain. |
 | It's skillfully played | | With all hands face up, no move could have done a point better. The search that says so is compared with a plain one on 25 endgames. |
-| The blame adds up | Each player is charged for just their own hops. The four distances add up to the whole journey, and the percentages to 100, each within a point of exact. Each slam makes one hop until the cup falls, and the trail has no gaps. | The size and direction of each hop, and the square root that measures it. |
-| The verdict is fair | The share that's chosen is the largest. On four equal legs, no slam moves the cup. | Three of the five verdicts clear the loudest player. |
-| A napkin changes the accident | No napkin cures the wobble. | Each leg spills the cup on a different tile and onto a different thing, in the same game. |
-| Charts and captions come from the game | | Page tests read back figures and marks from each chart, and a sample of the captions. |
-| Scrolling back undoes everything | A turn counts as played just while the playhead is past its moment. | Every shape on the stage is in the same place on the way back, at ten stops in each of two replays. Nothing there moves with time. |
+| A story has its own accident | An inquiry's table has the napkin that was asked for. Its hops are what the afternoon's slams do to that table, one each and in order, until the cup falls or the game ends. The trail has no gaps, and each hop is measured to the nearest millimeter. | How far and which way a slam moves the cup. The cup does fall in each story, and the replay stops on that tile. |
+| The blame adds up | Each player has one share, made of just their own hops. The four distances add up to the whole journey, and the percentages to 100, each within a point of exact. | In the five stories, a shorter distance never gets a larger percentage. |
+| The verdict is fair | The culprit moved the cup, and nobody moved it farther. The ranking has all four shares in order, with the culprit first even in a tie. Nobody has a higher average force than the loudest, to the nearest newton. The loudest is cleared if someone moved the cup farther, and not if everyone else moved it less. On four equal legs, no slam moves the cup. | Three of the five verdicts clear the loudest player. |
+| A napkin changes the accident | No napkin cures the wobble. | Each leg spills the cup on a different tile and onto a different thing, in the same game. Moving the napkin leaves none of the last story's words behind. |
+| Charts and captions come from the game | | In all five stories, page tests read back every card, finding and verdict word for word, every row of the notebook, each hop's or share's mark on the five charts, and the tally and the cup after every tile. The figures that they expect, in site/src/answers.tests, come from a separate model. |
+| Scrolling back undoes everything | The game at a playhead is the one after the last turn whose moment it has passed. The compiler checks that the page uses no clock, frame loop, random numbers or storage. | Places, words, colors and opacities are the same on the way back, in all five stories, at 15 or 16 stops in the replay and 12 among the signs and the verdict. So is the whole page after a jump to the top. Nothing in the replay moves while the reader keeps still. |
 
-The proofs are about calls that return, and none covers what a view draws. The napkin is the reader's choice, so scrolling doesn't take it out. Its story is added below the first, which stays as it was. A reload forgets it.
+Where the checks stop:
+
+- The proofs are about calls that return. None covers what a view draws, or which inquiry it's given.
+- That the cup has moved at all is checked at run time, whenever blame is shared out. That each of the afternoon's moves is one that the rules accept is checked when the page is built.
+- Colors and opacities are compared by counting the elements that have each class, style, fill, stroke and opacity, and the elements inside and after those. Pixels aren't compared, since Chromium smooths an edge a little differently each time.
+- A page test can't see a sign swing, because that's a CSS animation. A test reads the style sheets instead, and refuses any transition, or any animation that doesn't follow the scroll.
+- The drawing itself, such as the faces, the gestures and the lettering's strokes, has only been looked at.
+
+The napkin is the reader's choice, so scrolling doesn't take it out. Its story is added below the first, which stays as it was. A reload forgets it.
 
 ## The code
 
