@@ -38,6 +38,14 @@ pub fn shares(hops: [Hop]) -> List<Share> {
     -distance(hops) < share.percent * distance(hops) - 100 * share.millimeters < distance(hops)
   }
 
+  // Moving a point from one player to another wouldn't bring their percentages nearer the truth.
+  claim every one in result {
+    every other in result {
+      (one.percent - other.percent - 1) * distance(hops)
+        <= 100 * (one.millimeters - other.millimeters)
+    }
+  }
+
   // What one rounding leaves over is carried to the next, so that the percentages add up.
   whole = distance(hops)
   var found = List<Share>(), carry = whole / 2

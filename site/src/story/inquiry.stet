@@ -41,6 +41,21 @@ pub type Inquiry {
     -whole < share.percent * whole - 100 * share.millimeters < whole
   }
 
+  // Moving a point from one player to another wouldn't bring their percentages nearer the truth.
+  claim every one in @shares {
+    every other in @shares {
+      (one.percent - other.percent - 1) * @hops.sum(hop => hop.length)
+        <= 100 * (one.millimeters - other.millimeters)
+    }
+  }
+
+  // Nobody is shown with more of the blame than someone who moved the cup farther.
+  claim every one in @shares {
+    every other in @shares {
+      one.millimeters >= other.millimeters or one.percent <= other.percent
+    }
+  }
+
 // This is kept apart from `blame.distance_by`, so that a slip there can't change the claims too.
 spec fn moved_by(hops: [Hop], player: Player) -> Int {
   hops.sum(hop => if hop.slam.player == player { hop.length } else { 0 })
