@@ -29,7 +29,7 @@ There are five stories: one with no napkin, and one for each leg. Each is drawn 
 | The game is legal | Touching tiles match. A tile comes from the hand of the player whose turn it is, and that very tile joins the line. The double six opens, and until the game is over a tile that matches its end is accepted. Turns go in order. Nobody passes with a tile that matches an end. | The deal is a full set. The ending and the score are right, and a needed pass is accepted. The tiles are laid out in one chain. |
 | It's skillfully played | | With all hands face up, no move could have done a point better. The search that says so is compared with a plain one on 25 endgames. |
 | A story has its own accident | An inquiry's table has the napkin that was asked for. Its hops are what the afternoon's slams do to that table, one each and in order, until the cup falls or the game ends. The trail has no gaps, and each hop is measured to the nearest millimeter. | How far and which way a slam moves the cup. The cup does fall in each story, and the replay stops on that tile. |
-| The blame adds up | Each player has one share, made of just their own hops. The four distances add up to the whole journey, and the percentages to 100, each within a point of exact. | In the five stories, a shorter distance never gets a larger percentage. |
+| The blame adds up | Each player has one share, made of just their own hops. The four distances add up to the whole journey, and the percentages to 100, each within a point of exact. Moving a point between two players wouldn't bring them nearer, and a shorter distance never gets a larger percentage. | |
 | The verdict is fair | The culprit moved the cup, and nobody moved it farther. The ranking has all four shares in order, with the culprit first even in a tie. Nobody has a higher average force than the loudest, to the nearest newton. The loudest is cleared if someone moved the cup farther, and not if everyone else moved it less. On four equal legs, no slam moves the cup. | Three of the five verdicts clear the loudest player. |
 | A napkin changes the accident | No napkin cures the wobble. | Each leg spills the cup on a different tile and onto a different thing, in the same game. Moving the napkin leaves none of the last story's words behind. |
 | Charts and captions come from the game | | In all five stories, page tests read back every card, finding and verdict word for word, every row of the notebook, each hop's or share's mark on the five charts, and the tally and the cup after every tile. The figures that they expect, in site/src/answers.tests, come from a separate model. |

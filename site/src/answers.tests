@@ -58,7 +58,7 @@ pub const stories: List<Story> = [
   },
   Story {
     napkin: :right,
-    blame: [(:yesenia, 39), (:fello, 35), (:tata, 14), (:ramon, 12)],
+    blame: [(:yesenia, 40), (:fello, 35), (:tata, 13), (:ramon, 12)],
     landings: [
       (35, 46), (41, 96), (88, 115), (94, 101), (85, 113), (92, 172), (134, 188), (143, 165),
       (134, 177), (139, 223), (185, 242), (191, 226), (182, 238), (189, 299), (232, 317),

@@ -97,7 +97,7 @@ test "moving the napkin leaves nothing of the last accident, and lists every one
   expect tab.texts(css(".outcomes li")) == [
     "No napkin Tile 25, onto Don Fello’s Sunday hat. Yesenia, 41%.",
     "Napkin under the front leg Tile 17, onto the bachata speaker. Ramón, 62%.",
-    "Napkin under the right leg Tile 24, onto the dog’s water dish. Yesenia, 39%.",
+    "Napkin under the right leg Tile 24, onto the dog’s water dish. Yesenia, 40%.",
     "Napkin under the back leg Tile 13, onto Yesenia’s white sneakers. Ramón, 60%.",
     "Napkin under the left leg Tile 19, onto Don Fello’s two-tone shoes. Don Fello, 44%.",
   ]

@@ -46,24 +46,46 @@ pub fn shares(hops: [Hop]) -> List<Share> {
     }
   }
 
-  // What one rounding leaves over is carried to the next, so that the percentages add up.
-  whole = distance(hops)
-  var found = List<Share>(), carry = whole / 2
-  for done, player in Player.all {
-    invariant found.sum(share => share.millimeters)
-      == Player.all[..done].sum(other => distance_by(hops, other))
-    invariant 0 <= carry < whole
-    invariant found.sum(share => share.percent) * whole + carry
-      == 100 * found.sum(share => share.millimeters) + whole / 2
+  rides = List.filled_by(4, i => distance_by(hops, Player.all[i]))
+  proof every_hop_has_one_owner(hops)
+  percents = percentages(rides, distance(hops))
+  List.filled_by(4, i => Share {
+    player: Player.all[i],
+    millimeters: rides[i],
+    percent: percents[i],
+  })
+}
 
-    millimeters = distance_by(hops, player)
-    due = 100 * millimeters + carry
-    found.push(Share { player, millimeters, percent: due / whole })
-    carry = due % whole
+// Hands out a hundred points, each to whichever part is still owed the most.
+fn percentages(parts: [Int], whole: Int) -> List<Int> {
+  require parts.size == 4 and parts.all(part => part >= 0)
+  require whole == parts.sum() and whole > 0
+  claim result.size == 4 and result.sum() == 100
+  claim every i in 0..4 { -whole < result[i] * whole - 100 * parts[i] < whole }
+  claim every i in 0..4 {
+    every j in 0..4 {
+      (result[i] - result[j] - 1) * whole <= 100 * (parts[i] - parts[j])
+    }
   }
 
-  proof every_hop_has_one_owner(hops)
-  found
+  var points = List.filled(4, 0), owed = parts.map(part => 100 * part)
+  for given in 0..100 {
+    invariant points.size == 4 and owed.size == 4
+    invariant points.sum() == given and owed.sum() == (100 - given) * whole
+    invariant every i in 0..4 {
+      owed[i] == 100 * parts[i] - points[i] * whole and owed[i] > -whole
+    }
+
+    invariant every i in 0..4 {
+      every j in 0..4 { owed[i] >= 0 or owed[j] - owed[i] <= whole }
+    }
+
+    neediest = [0, 1, 2, 3].max_by(i => owed[i]) else panic("there are four parts")
+    points[neediest] += 1
+    owed[neediest] -= whole
+  }
+
+  points
 }
 
 // A tie goes to whoever comes first in the list.

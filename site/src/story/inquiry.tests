@@ -24,7 +24,6 @@ test "a napkin leaves the game the same, as far as the spill" {
   expect not inquiry.last_hop().to.is_on_table()
 }
 
-// Carrying the remainders doesn't promise this of every journey, so each story is tried.
 test "rounding never gives a shorter ride a larger percentage" {
   for inquiry in Leg.all.map(leg => Inquiry(leg)) + [Inquiry(none)] {
     percents = inquiry.ranking().map(share => share.percent)
