@@ -1,13 +1,42 @@
-// Reads back which of the table's legs are drawn on the ground.
-import test_tabs
-import ./answers { stories }
+// Reads back which of the table's legs are drawn on the ground, in all five stories.
+import test_tabs { BrowserTab, css }
+import ./answers { Story, stories }
+import ./helpers { scroll_to_step }
+import ./physics/wobble { Leg }
 
 with test_tabs
 
-test "with the back leg wedged, the table stands on its short leg" {
-  story = stories[3]
-  bone = story.open().attribute(story.part(".scene [stroke-width='22'][stroke='var(--red)']"), "d")
+table floor_under(leg: Leg) -> F64 {
+  :front          => 362.9
+  :left or :right => 180.0
+  :back           => -2.9
+}
 
-  // The floor is at 362.9, and a foot that's on it ends 8 above that.
-  expect bone?.split(' ').list().last() == "354.9"
+// A leg's stroke ends 8 above the floor that it stands on, or 30 if the napkin is in between.
+fn legs_in_the_air(tab: BrowserTab, story: Story, drawing: Str) -> List<Leg> {
+  Leg.all.filter(leg => {
+    bone = tab.attribute(story.part("{drawing} .leg[data-leg={leg.name}]"), "d")
+    foot = bone?.split(' ').list().last()?.to_float() else panic("a leg ends in a number")
+    floor_under(leg) - foot > (if story.napkin == leg { 30.2 } else { 8.2 })
+  })
+}
+
+test "the table stands on the legs that it's said to rock on, and at rest has just one in the air" {
+  set_time_limit(120s)
+  story = stories[each(0..5)]
+  tab = story.open()
+  caption = tab.texts(story.part(".notice:last-child .words"))[0]
+  standing = Leg.all.filter(leg => caption.contains(leg.name))
+  expect standing.size == 2
+
+  for drawing in [".scene", "+ .repair"] {
+    loose = legs_in_the_air(tab, story, drawing)
+    expect loose.size == 1 and not standing.has(loose[0])
+  }
+
+  // Each player's first slam tips the top one way, and then the other.
+  for step in [1.0, 2.0, 3.0, 4.0].flat_map(turn => [turn + 0.44, turn + 0.65]) {
+    scroll_to_step(tab, story.id(), step)
+    expect not legs_in_the_air(tab, story, ".scene").any(leg => standing.has(leg))
+  }
 }

@@ -60,7 +60,7 @@ view TableLeg(table: Table, camera: Camera, leg: Leg) {
   if is_wedged {
     <g class="wedged" data-leg={leg.name} transform="translate({ground.pair()})"><Napkin/></g>
   }
-  <path d={bone} fill="none" stroke-width="28"/>
+  <path class="leg" data-leg={leg.name} d={bone} fill="none" stroke-width="28"/>
   <path
     d={bone}
     fill="none"
