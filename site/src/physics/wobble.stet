@@ -54,6 +54,15 @@ pub fn Table.hinge(self) -> (Leg, Leg) {
   if @twist() > 0 { (:front, :back) } else { (:left, :right) }
 }
 
+// At rest, the shorter of the other two legs is in the air. If they're equal, either could be.
+pub fn Table.loose_leg(self) -> Leg {
+  claim result != @hinge().0 and result != @hinge().1
+
+  (one, other) = @hinge()
+  Leg.all.filter(leg => leg != one and leg != other).min_by(leg => @height(leg))
+    else panic("two legs are left")
+}
+
 // How far a spot is from the hinge, which is a diagonal. The sign tells the two sides apart.
 pub fn Table.lever(self, spot: Point) -> Int {
   (if @twist() > 0 { spot.x - spot.y } else { spot.x + spot.y }) * 707 / 1000

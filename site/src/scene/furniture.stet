@@ -42,7 +42,7 @@ view TableLeg(table: Table, camera: Camera, leg: Leg) {
   top = corner(camera, leg, reach: 345)
   ground = corner(Camera {}, leg, reach: 345).raised(-leg_length)
   is_wedged = table.napkin == leg
-  gap = if leg == short_leg and not is_wedged { 22.0 } else { 0.0 }
+  gap = if leg == table.loose_leg() { 22.0 } else { 0.0 }
   pressed = top.y - corner(motion.table_at_rest(table), leg, reach: 345).y - gap
   foot = ground.raised((if is_wedged { 30.0 } else { 8.0 }) + max(-pressed, 0.0))
   knee = top.toward(foot, 0.7).plus(Spot(max(pressed, 0.0) * 1.6, 0.0))
