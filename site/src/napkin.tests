@@ -53,3 +53,9 @@ test "moving the napkin starts the game over, and a leg that's tried twice is li
   ]
   expect tab.has_text(css(".repair"), "you have 2 legs left to try")
 }
+
+test "on a small phone that's held sideways, no button covers the short leg's" {
+  tab = open_tab("/")
+  tab.resize(568, 320)
+  expect not tab.bounding_box(css(".at-front")).overlaps(tab.bounding_box(css(".at-left")))
+}
