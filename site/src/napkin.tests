@@ -54,8 +54,23 @@ test "moving the napkin starts the game over, and a leg that's tried twice is li
   expect tab.has_text(css(".repair"), "you have 2 legs left to try")
 }
 
-test "on a small phone that's held sideways, no button covers the short leg's" {
+test "in a window of any size, each leg's button is clear of the others and of the words" {
+  set_time_limit(5m)
   tab = open_tab("/")
-  tab.resize(568, 320)
-  expect not tab.bounding_box(css(".at-front")).overlaps(tab.bounding_box(css(".at-left")))
+  tab.press_in(css(".at-back"), "enter")
+  var crowded = List<(Int, Int)>()
+  for width in [320, 360, 480, 568, 580, 640, 740, 1024, 1920] {
+    for height in [260, 360, 568, 1080] {
+      tab.resize(width, height)
+      boxes = tab.bounding_boxes(css(".workbench button, .invitation, .ledger, .replay, footer"))
+      is_clear = tab.bounding_boxes(css(".workbench button")).all(button => {
+        is_inside = button.x >= 0.0 and button.x + button.width <= F64(width)
+        is_inside and boxes.count(other => other.overlaps(button)) == 1
+      })
+
+      if not is_clear { crowded.push((width, height)) }
+    }
+  }
+
+  expect crowded == []
 }
