@@ -33,7 +33,8 @@ button {
 button:hover, button:focus-visible { background: var(--paper) }
 button[aria-pressed="true"] { background: var(--navy); color: white }
 button svg { width: 2.2em; height: auto }
-.at-front { bottom: 0; left: 50%; translate: -50% }
+/* On a small workbench, this one hangs below it to stay clear of the two at the sides. */
+.at-front { top: max(100% - 44px, 67% + 52px); left: 50%; translate: -50% }
 .at-back { top: -2%; left: 50%; translate: -50% }
 .at-left { top: 67%; left: 0 }
 .at-right { top: 67%; right: 0 }
@@ -41,6 +42,6 @@ button svg { width: 2.2em; height: auto }
 .outcomes { display: grid; gap: .5rem; font-size: 1.05rem; line-height: 1.25 }
 .outcomes li { padding: .4rem .8rem .5rem; border: 3px solid var(--ink); border-radius: 8px; background: var(--own); color: white }
 
-@media (max-aspect-ratio: 1/1) {
+@media (max-aspect-ratio: 1/1), (max-width: 36rem) {
   .repair { grid-template-columns: minmax(0, 38rem) }
 }
