@@ -14,14 +14,6 @@ test "the story opens on a cup in midair, which scrolling winds back and forth" 
   expect tab.attribute(css(".flying-cup"), "transform") == midair
 }
 
-test "with reduced motion, scrolling still winds the cup back" {
-  tab = open_tab("/")
-  tab.set_reduced_motion(true)
-  tab.scroll_by(css("html"), 0.0, 700.0)
-  wait(100ms)
-  expect tab.attribute(css(".flying-cup"), "transform") == "translate(250 520) rotate(0) scale(2)"
-}
-
 test "each neighbor is shown with their partner and their deal" {
   tab = open_tab("/")
   expect tab.texts(css(".cast h3")) == ["Doña Tata", "Ramón", "Yesenia", "Don Fello"]

@@ -1,4 +1,4 @@
-import test_tabs { css, open_blank_tab, open_tab, wait }
+import test_tabs { BrowserTab, css, open_blank_tab, open_tab, wait }
 import ./answers { stories }
 import ./helpers { scroll_to_section, scroll_to_step }
 import ./snapshots { Observer }
@@ -102,6 +102,35 @@ test "with reduced motion, each step is a still picture" {
   scroll_to_step(tab, "original", 2.5)
   expect observer.snapshot(".stage").changes_since(early) == []
   expect tab.texts(css(".current")) == card
+}
+
+// Where both cups are, and how much of the story is on the stage.
+fn progress(tab: BrowserTab) -> (List<Text?>, List<Int>) {
+  cups = [".flying-cup", ".cup"].map(cup => tab.attribute(css(cup), "transform"))
+  (cups, [".laid", ".stain", ".hop", ".hinge"].map(part => tab.count(css(part))))
+}
+
+test "reduced motion leaves out the movement, and nothing that it leads to" {
+  set_time_limit(5m)
+  (moving, still) = (open_tab("/"), open_tab("/", browser: "still"))
+  still.set_reduced_motion(true)
+
+  // The opening has just two pictures, which are the two ends of the cup's flight.
+  var pictures = List.filled(1, progress(moving))
+  for top in 0..=700 by 50 {
+    for tab in [moving, still] { scroll_to_section(tab, "#opening", -F64(top)) }
+    if pictures.last() != progress(still) { pictures.push(progress(still)) }
+  }
+
+  expect pictures[1..] == [progress(moving)]
+
+  // The fall is left out, since the cup is moving until the next step begins.
+  for step in 0..33 {
+    if step == 29 { continue }
+    scroll_to_step(moving, "original", F64(step) + 0.98)
+    scroll_to_step(still, "original", F64(step) + 0.1)
+    expect progress(still) == progress(moving)
+  }
 }
 
 test "asking for reduced motion partway down doesn't strand the opening's cup on the table" {
