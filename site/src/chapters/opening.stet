@@ -7,19 +7,20 @@ import ../story/inquiry { Inquiry }
 import ../story/playhead { Playhead }
 
 pub view Opening(inquiry: Inquiry) {
-  var playhead = Playhead {}
+  var flight = 1.0
 
   task follow_scroll {
     await page.watch_rect("#opening", rect => {
       box = rect else return
+      exact = 1.0 - smooth(Playhead.at(-box.y, box.height, 1).through(0, 0, 420))
       is_still = Window.matches_media("(prefers-reduced-motion: reduce)")
-      @playhead = if is_still { Playhead {} } else { Playhead.at(-box.y, box.height, 1) }
+      @flight = if is_still { exact.round() } else { exact }
     })
   }
 
   <header id="opening">
     <div class="screen">
-      <Midair flight={1.0 - smooth(@playhead.through(0, 0, 420))}/>
+      <Midair flight={@flight}/>
       <div class="title">
         <p class="kicker">"Santo Domingo, one Sunday afternoon"</p>
         <h1><Lettered words="Who spilled the coffee?"/></h1>
