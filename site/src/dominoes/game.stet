@@ -35,6 +35,9 @@ pub type Game {
 
 // Whoever was dealt the double six goes first.
 pub fn Game.new(deal: [Held]) -> Game {
+  claim result.held == deal and result.line.is_empty()
+  claim deal.has(Held { player: result.turn, tile: Tile { low: 6, high: 6 } })
+
   opener = deal.first_where(held => held.tile == double_six) else panic("a deal has every tile")
   Game { held: deal, line: [], turn: opener.player }
 }
@@ -56,8 +59,22 @@ fn Game.is_playable(self, tile: Tile) -> Bool { @fits(tile, :left) or @fits(tile
 
 fn Game.is_out(self, player: Player) -> Bool { not @held.any(held => held.player == player) }
 
-// The game ends when someone has no tiles left, or when nobody can play.
+// This is kept apart from `is_playable`, so that a slip there can't change the claims too.
+spec fn can_join(tile: Tile, line: [Ends]) -> Bool {
+  if line.is_empty() { return tile.low == 6 and tile.high == 6 }
+  (left, right) = (line[0].left, line[line.size - 1].right)
+  tile.low == left or tile.high == left or tile.low == right or tile.high == right
+}
+
 pub fn Game.is_over(self) -> Bool {
+  // The game ends just when someone has no tiles left, or when nobody can play.
+  spec is_anyone_out = any player: Player {
+    every held in @held { held.player != player }
+  }
+
+  spec is_blocked = every held in @held { not can_join(held.tile, @line) }
+  claim result == (is_anyone_out or is_blocked)
+
   Player.all.any(player => @is_out(player)) or not @held.any(held => @is_playable(held.tile))
 }
 
@@ -87,12 +104,13 @@ pub fn Game.play(edit self, move: Move) {
     succeeds == (is_match and not was.is_over())
   }
 
-  // Nobody passes with a tile that matches an end, and a pass moves no tile.
-  claim if succeeds and move is :pass and @line.size > 0 {
-    every held in @held {
-      held.player != old @turn
-        or not (held.tile.has(@line[0].left) or held.tile.has(@line[@line.size - 1].right))
+  // Until then, a pass is accepted just if the player has nothing to play. It moves no tile.
+  claim if move is :pass {
+    is_stuck = every held in was.held {
+      held.player != was.turn or not can_join(held.tile, was.line)
     }
+
+    succeeds == (is_stuck and not was.is_over())
   }
 
   claim if move is :pass { @held == old @held and @line == old @line }

@@ -8,6 +8,8 @@ pub table Player | label: Str {
 }
 
 pub fn Player.next(self) -> Player {
+  claim Int(result) == (Int(self) + 1) % 4
+
   match self {
     :tata => :ramon
     :ramon => :yesenia
