@@ -7,9 +7,17 @@ pub data Point { x: Int, y: Int }
 
 pub fn Point.new(x: Int, y: Int) -> Point { Point { x, y } }
 
-pub fn Point.plus(self, other: Point) -> Point { Point(@x + other.x, @y + other.y) }
+pub fn Point.plus(self, other: Point) -> Point {
+  claim result.x == @x + other.x and result.y == @y + other.y
 
-pub fn Point.minus(self, other: Point) -> Point { Point(@x - other.x, @y - other.y) }
+  Point(@x + other.x, @y + other.y)
+}
+
+pub fn Point.minus(self, other: Point) -> Point {
+  claim result.x == @x - other.x and result.y == @y - other.y
+
+  Point(@x - other.x, @y - other.y)
+}
 
 pub fn Point.times(self, factor: Int, over: Int = 1) -> Point {
   Point(@x * factor / over, @y * factor / over)

@@ -51,6 +51,9 @@ pub fn Table.wobble(self) -> Int { @twist().abs() }
 
 // The table stands on its taller pair of opposite legs, and rocks on the line between them.
 pub fn Table.hinge(self) -> (Leg, Leg) {
+  claim result.0.x == -result.1.x and result.0.y == -result.1.y
+  claim 2 * (@height(result.0) + @height(result.1)) >= Leg.all.sum(leg => @height(leg))
+
   if @twist() > 0 { (:front, :back) } else { (:left, :right) }
 }
 
@@ -65,6 +68,9 @@ pub fn Table.loose_leg(self) -> Leg {
 
 // How far a spot is from the hinge, which is a diagonal. The sign tells the two sides apart.
 pub fn Table.lever(self, spot: Point) -> Int {
+  // It's measured from the line that the captions name, so a slam on that line is wasted.
+  claim if spot.x * @hinge().0.y == spot.y * @hinge().0.x { result == 0 }
+
   (if @twist() > 0 { spot.x - spot.y } else { spot.x + spot.y }) * 707 / 1000
 }
 
