@@ -27,7 +27,9 @@ pub fn quality(game: Game, move: Move) -> Int? {
   choices = game.choices()
   if choices.size < 2 { return none }
   outcomes = choices.map(choice => outcome(game, choice))
-  outcomes[try choices.find(move)] - try outcomes.min()
+  chosen = choices.find(move) else panic("the move is one of the choices")
+  worst = outcomes.min() else panic("there are several choices")
+  outcomes[chosen] - worst
 }
 
 fn bits_of(tiles: [Tile]) -> Tiles {

@@ -50,6 +50,8 @@ pub table Victim | label: Str {
 
 // What's under the place where the cup leaves the table.
 pub fn victim_under(place: Point) -> Victim {
+  require not place.is_on_table()
+
   if place.x > half_table and place.x > place.y {
     if place.y > 250 { return :hat }
     if place.y >= -250 { return :shoes }

@@ -17,9 +17,9 @@ test "Ramón is always the loudest, and three verdicts of five clear him" {
     == [:ramon, :yesenia, :ramon, :fello, :yesenia]
 }
 
-test "a napkin leaves the game the same, as far as the spill" {
-  inquiry = Inquiry(Leg.all[each(0..4)])
-  expect inquiry.turns == Inquiry(none).turns[..inquiry.turns.size]
+test "every story is the afternoon's game, as far as the spill" {
+  inquiry = Inquiry(each(none, some(Leg.front), some(Leg.right), some(Leg.back), some(Leg.left)))
+  expect inquiry.turns == afternoon.turns[..inquiry.turns.size]
   expect inquiry.turns[inquiry.turns.size - 1].slam == inquiry.last_hop().slam
   expect not inquiry.last_hop().to.is_on_table()
 }
