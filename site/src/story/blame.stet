@@ -70,7 +70,6 @@ fn percentages(parts: [Int], whole: Int) -> List<Int> {
 
   var points = List.filled(4, 0), owed = parts.map(part => 100 * part)
   for given in 0..100 {
-    invariant points.size == 4 and owed.size == 4
     invariant points.sum() == given and owed.sum() == (100 - given) * whole
     invariant every i in 0..4 {
       owed[i] == 100 * parts[i] - points[i] * whole and owed[i] > -whole
