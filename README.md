@@ -11,13 +11,24 @@ It's HTML and SVG, written in Stet. Stet's pages are experimental, and this one 
     stet prove
     stet release        # writes the site to site/dist
 
+## Questions for the owner
+
+The spec doesn't settle these. Each says what the page does today, and what it could do instead.
+
+- **Should scrolling back take the napkin out?** It stays, since it's the reader's choice, and its story is added below the first, which stays as it was. Taking it out would also remove that story.
+- **Should a reload keep the napkin?** It forgets the napkin and the legs that were tried, and a reader who was in that story lands at "You fix it". They could be kept in the address.
+- **Should a napkin under the back leg be visible?** The tabletop hides it, so only words and the table's stance show where it is. The top could turn see-through.
+- **May a tile brush the cup?** The opening says that nobody touched it. With the right leg wedged, tile 2 slides to the line through about 13 mm of the cup's base, and in two other stories a tile grazes it. Tiles could slide while the cup is in the air.
+- **Should turning a phone keep the reader's place?** It can move the replay by a few tiles. To prevent that, the page would have to scroll by itself.
+- **Does the replay have to work at 300% zoom?** In a window that's wider than it's tall and under about 500 pixels wide, the cards squeeze the scene and the tally, and at 320 they leave no room for either. It would need a third layout.
+
 ## What's made up
 
 The deal, the players' tempers and the table's constants were picked to make a good story. The moves, hops, charts and figures are worked out from them.
 
 - **The game** is one hand. The double six opens, and the winners score every pip that's left, with no bonus for a pass or a capicúa. Each player chooses from their own tiles and what everyone has seen.
 - **A play's quality** is how many points better it ends than the worst choice would, with perfect play afterward. A forced play has none.
-- **The physics** is a toy. A slam tips the top by its force times its distance from the line that the table rocks on, until the loose leg lands. The cup hops toward the slam and a little downhill, and falls once its middle is past the edge. The drawing exaggerates the tilt.
+- **The physics** is a toy. A slam tips the top by its force times its distance from the line that the table rocks on, until the loose leg lands. The cup hops toward the slam and a little downhill, and falls once its middle is past the edge. A distance from the line is rounded down to a millimeter, in the physics and on the page. The drawing exaggerates the tilt.
 - **Blame** is the length of a player's hops, whichever way they went. The loudest player is the one with the highest average force.
 
 ## The rules that it keeps
@@ -26,24 +37,23 @@ There are five stories: one with no napkin, and one for each leg. Each is drawn 
 
 | Rule | Proved | Only tested |
 |-|-|-|
-| The game is legal | Touching tiles match. A tile comes from the hand of the player whose turn it is, and that very tile joins the line. The double six opens, and until the game is over a tile that matches its end is accepted. Turns go in order. Nobody passes with a tile that matches an end. | The deal is a full set. The ending and the score are right, and a needed pass is accepted. The tiles are laid out in one chain. |
+| The game is legal | Touching tiles match. A tile comes from the hand of the player whose turn it is, and that very tile joins the line. Whoever has the double six has to open with it, and turns go in order. The game is over just when someone is out or nobody can play. Until then, a tile that matches its end is accepted, and a pass just if the player has no such tile. | The deal is a full set. The winners and the score are right. The tiles are laid out in one chain. |
 | It's skillfully played | | With all hands face up, no move could have done a point better. The search that says so is compared with a plain one on 25 endgames. |
 | A story has its own accident | An inquiry's table has the napkin that was asked for. Its hops are what the afternoon's slams do to that table, one each and in order, until the cup falls or the game ends. The trail has no gaps, and each hop is measured to the nearest millimeter. | How far and which way a slam moves the cup. The cup does fall in each story, and the replay stops on that tile. |
 | The blame adds up | Each player has one share, made of just their own hops. The four distances add up to the whole journey, and the percentages to 100, each within a point of exact. Moving a point between two players wouldn't bring them nearer, and a shorter distance never gets a larger percentage. | |
 | The verdict is fair | The culprit moved the cup, and nobody moved it farther. The ranking has all four shares in order, with the culprit first even in a tie. Nobody has a higher average force than the loudest, to the nearest newton. The loudest is cleared if someone moved the cup farther, and not if everyone else moved it less. On four equal legs, no slam moves the cup. | Three of the five verdicts clear the loudest player. |
-| A napkin changes the accident | No napkin cures the wobble. | Each leg spills the cup on a different tile and onto a different thing, in the same game. Moving the napkin leaves none of the last story's words behind. |
+| A napkin changes the accident | No napkin cures the wobble. The table rocks on its taller pair of opposite legs, and its loose leg is neither of those. | How tall each leg stands, and how much the table wobbles. It's drawn standing on the legs that the caption names. Each leg spills the cup on a different tile and onto a different thing, in the same game. Moving the napkin leaves none of the last story's words behind. |
 | Charts and captions come from the game | | In all five stories, page tests read back every card, finding and verdict word for word, every row of the notebook, each hop's or share's mark on the five charts, and the tally and the cup after every tile. The figures that they expect, in site/src/answers.tests, come from a separate model. |
-| Scrolling back undoes everything | The game at a playhead is the one after the last turn whose moment it has passed. The compiler checks that the page uses no clock, frame loop, random numbers or storage. | Places, words, colors and opacities are the same on the way back, in all five stories, at 15 or 16 stops in the replay and 12 among the signs and the verdict. So is the whole page after a jump to the top. Nothing in the replay moves while the reader keeps still. |
+| Scrolling back undoes everything | The game at a playhead is the one after the last turn whose moment it has passed. The compiler checks that the page uses no clock, frame loop, random numbers or storage. | Which playhead a scroll position gives. Places, words, colors and opacities are the same on the way back, in all five stories, at 15 or 16 stops in the replay and 12 among the signs and the verdict. So is the whole page after a jump to the top. Nothing in the replay moves while the reader keeps still. |
+| Small screens and reduced motion work | | The napkin's buttons are clear of each other and of the words in 36 sizes of window. With reduced motion, the opening and the first replay show each step as its movement would have left it. The fall isn't compared. |
 
 Where the checks stop:
 
 - The proofs are about calls that return. None covers what a view draws, or which inquiry it's given.
-- That the cup has moved at all is checked at run time, whenever blame is shared out. That each of the afternoon's moves is one that the rules accept is checked when the page is built.
+- That the cup has moved at all is checked at run time, whenever blame is shared out, and that it has left the table, whenever the page says what it landed on. That each of the afternoon's moves is one that the rules accept is checked when the page is built.
 - Colors and opacities are compared by counting the elements that have each class, style, fill, stroke and opacity, and the elements inside and after those. Pixels aren't compared, since Chromium smooths an edge a little differently each time.
 - A page test can't see a sign swing, because that's a CSS animation. A test reads the style sheets instead, and refuses any transition, or any animation that doesn't follow the scroll.
 - The drawing itself, such as the faces, the gestures and the lettering's strokes, has only been looked at.
-
-The napkin is the reader's choice, so scrolling doesn't take it out. Its story is added below the first, which stays as it was. A reload forgets it.
 
 ## The code
 

@@ -1,4 +1,4 @@
-// Every figure behind the charts, for a reader who'd like to check them or can't see them.
+// Each slam's figures, for a reader who'd like to check the charts or can't see them.
 import fields
 import extra/data_table
 import ../story/inquiry { Inquiry }
