@@ -11,16 +11,11 @@ It's HTML and SVG, written in Stet. Stet's pages are experimental, and this one 
     stet prove
     stet release        # writes the site to site/dist
 
-## Questions for the owner
+## What a reader can expect
 
-The spec doesn't settle these. Each says what the page does today, and what it could do instead.
-
-- **Should scrolling back take the napkin out?** It stays, since it's the reader's choice, and its story is added below the first, which stays as it was. Taking it out would also remove that story.
-- **Should a reload keep the napkin?** It forgets the napkin and the legs that were tried, and a reader who was in that story lands at "You fix it". They could be kept in the address.
-- **Should a napkin under the back leg be visible?** The tabletop hides it, so only words and the table's stance show where it is. The top could turn see-through.
-- **May a tile brush the cup?** The opening says that nobody touched it. With the right leg wedged, tile 2 slides to the line through about 13 mm of the cup's base, and in two other stories a tile grazes it. Tiles could slide while the cup is in the air.
-- **Should turning a phone keep the reader's place?** It can move the replay by a few tiles. To prevent that, the page would have to scroll by itself.
-- **Does the replay have to work at 300% zoom?** In a window that's wider than it's tall and under about 500 pixels wide, the cards squeeze the scene and the tally, and at 320 they leave no room for either. It would need a third layout.
+- **Scrolling back leaves the napkin in,** since wedging it wasn't scrolling. Its story is added below the first, which stays as it was.
+- **A reload forgets the napkin,** and the legs that were tried.
+- **Turning a phone may shift the reader's place.**
 
 ## What's made up
 
