@@ -1,4 +1,5 @@
 import test_tabs { BrowserTab, css, wait }
+import ./paint/spot { Spot }
 
 // Scrolls a replay to a number of steps from its start, in a window of the usual size.
 pub fn scroll_to_step(tab: BrowserTab, id: Str, step: F64) {
@@ -29,4 +30,19 @@ pub fn drawn_tile(tab: BrowserTab, tile: Str) -> Text? {
 pub fn scroll_to_section(tab: BrowserTab, section: Str, top: F64) {
   tab.scroll_by(css("html"), 0.0, (tab.bounding_box(css(section)).y - top).round())
   wait(100ms)
+}
+
+// The numbers in a path or a transform.
+pub fn numbers_in(tab: BrowserTab, target: Str, name: Str) -> List<F64> {
+  written = tab.attribute(target, name) else panic("the element has that attribute")
+  spaced = written.bytes.map(byte => if byte is '0'..='9' | '.' | '-' { byte } else { ' ' })
+  spaced.utf8_lossy().split(' ').list().filter_map(word => word.to_float())
+}
+
+// In millimeters, seen from above. A tile is 72 by 36, with corners of radius 6, and the cup's
+// radius is 36.
+pub fn gap_to_cup(middle: Spot, along: Spot, cup: Spot) -> F64 {
+  apart = cup.minus(middle)
+  (lengthwise, crosswise) = if along.x == 0.0 { (apart.y, apart.x) } else { (apart.x, apart.y) }
+  max(lengthwise.abs() - 30.0, 0.0).hypot(max(crosswise.abs() - 12.0, 0.0)) - 6.0 - 36.0
 }

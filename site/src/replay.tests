@@ -1,5 +1,7 @@
 import test_tabs { css, open_tab }
-import ./helpers { pips, scroll_to_step }
+import ./answers { stories }
+import ./helpers { gap_to_cup, numbers_in, pips, scroll_to_step }
+import ./paint/spot { Spot }
 
 with test_tabs
 
@@ -90,5 +92,18 @@ test "the tiles on the table and on the card have the pips that were played" {
   expect pips(tab, ".current .played") == [4, 3]
   for (number, inner, outer) in [(2, 6, 5), (3, 5, 1), (7, 0, 2), (10, 3, 4)] {
     expect pips(tab, ".laid:nth-of-type({number})") == [inner, outer]
+  }
+}
+
+test "a tile is drawn clear of the cup on its way to the line" {
+  set_time_limit(120s)
+  (index, number) = each((2, 2), (0, 2), (1, 1))
+  story = stories[index]
+  (tab, (x, y)) = (story.open(), story.landings[number - 1])
+  for tick in 620..=800 by 15 {
+    scroll_to_step(tab, story.id(), F64(number) + F64(tick) / 1000.0)
+    matrix = numbers_in(tab, story.part(".laid:last-child"), "transform")
+    (along, middle) = (Spot(matrix[0], matrix[1]), Spot(matrix[4], matrix[5]))
+    expect gap_to_cup(middle, along, Spot(F64(x), F64(y))) > 0.0
   }
 }
