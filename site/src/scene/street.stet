@@ -2,11 +2,10 @@
 import ../dominoes/players { Player }
 import ../paint/cup { Cup, Slosh }
 import ../paint/domino { Domino }
-import ../paint/easing { arc, shudder, smooth }
+import ../paint/easing { arc, shudder }
 import ../paint/lettering { Painted }
 import ../paint/spot { Spot }
 import ../physics/line { Placed }
-import ../physics/wobble { slam_spot }
 import ../story/inquiry { Inquiry }
 import ../story/playhead { Playhead }
 import ../story/script { impact, joining }
@@ -18,6 +17,7 @@ import ./furniture { Rings, Tabletop, Undercarriage }
 import ./gestures { gesture, seat }
 import ./motion
 import ./neighbor { Body, PlayingArm }
+import ./slide
 
 pub view Street(inquiry: Inquiry, now: Playhead) {
   live rocking = motion.rocking_table(inquiry, now)
@@ -119,12 +119,7 @@ view Traces(inquiry: Inquiry, now: Playhead) {
     <Laid tile={line.placed[i]} middle={flat(line.placed[i].middle)}/>
   }
   if @joined < @slammed {
-    tile = line.placed[@joined]
-    start = flat(slam_spot(inquiry.hops[@joined].slam.player))
-    <Laid
-      tile={tile}
-      middle={start.toward(flat(tile.middle), smooth(now.through(now.step(), 540, joining)))}
-    />
+    <Laid tile={line.placed[@joined]} middle={slide.middle(inquiry.hops[@joined], now)}/>
   }
 }
 
