@@ -13,6 +13,7 @@ It's HTML and SVG, written in Stet. Stet's pages are experimental, and this one 
 
 ## What a reader can expect
 
+- **No tile touches the cup.** If the cup is in its way to the line, a tile slides around it, on the reader's side.
 - **Scrolling back leaves the napkin in,** since wedging it wasn't scrolling. Its story is added below the first, which stays as it was.
 - **A reload forgets the napkin,** and the legs that were tried.
 - **Turning a phone may shift the reader's place.**
@@ -35,6 +36,7 @@ There are five stories: one with no napkin, and one for each leg. Each is drawn 
 | The game is legal | Touching tiles match. A tile comes from the hand of the player whose turn it is, and that very tile joins the line. Whoever has the double six has to open with it, and turns go in order. The game is over just when someone is out or nobody can play. Until then, a tile that matches its end is accepted, and a pass just if the player has no such tile. | The deal is a full set. The winners and the score are right. The tiles are laid out in one chain. |
 | It's skillfully played | | With all hands face up, no move could have done a point better. The search that says so is compared with a plain one on 25 endgames. |
 | A story has its own accident | An inquiry's table has the napkin that was asked for. Its hops are what the afternoon's slams do to that table, one each and in order, until the cup falls or the game ends. The trail has no gaps, and each hop is measured to the nearest millimeter. | How far and which way a slam moves the cup. The cup does fall in each story, and the replay stops on that tile. |
+| No tile touches the cup | | Seen from above, every tile on the table is clear of the cup at every tick from a slam until its tile joins the line, in all five stories. A page test reads back three of the slides. |
 | The blame adds up | Each player has one share, made of just their own hops. The four distances add up to the whole journey, and the percentages to 100, each within a point of exact. Moving a point between two players wouldn't bring them nearer, and a shorter distance never gets a larger percentage. | |
 | The verdict is fair | The culprit moved the cup, and nobody moved it farther. The ranking has all four shares in order, with the culprit first even in a tie. Nobody has a higher average force than the loudest, to the nearest newton. The loudest is cleared if someone moved the cup farther, and not if everyone else moved it less. On four equal legs, no slam moves the cup. | Three of the five verdicts clear the loudest player. |
 | A napkin changes the accident | No napkin cures the wobble. The table rocks on its taller pair of opposite legs, and its loose leg is neither of those. | How tall each leg stands, and how much the table wobbles. It's drawn standing on the legs that the caption names. Each leg spills the cup on a different tile and onto a different thing, in the same game. Moving the napkin leaves none of the last story's words behind. |

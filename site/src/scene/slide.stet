@@ -1,5 +1,5 @@
 // How a tile gets from where it was slammed to its place in the line.
-import ../paint/easing { smooth }
+import ../paint/easing { mix, smooth }
 import ../paint/spot { Spot }
 import ../physics/journey { Hop }
 import ../physics/line
@@ -8,8 +8,37 @@ import ../story/playhead { Playhead }
 import ../story/script { joining }
 import ./camera { flat }
 
+// A tile goes around if sliding straight would bring its middle this near the cup's.
+const berth = 100.0
+
 // The middle of the tile that caused this hop, in the table's own millimeters.
 pub fn middle(hop: Hop, now: Playhead) -> Spot {
   (start, end) = (flat(slam_spot(hop.slam.player)), flat(line.placed[hop.slam.number - 1].middle))
-  start.toward(end, smooth(now.through(now.step(), 540, joining)))
+  share = smooth(now.through(now.step(), 540, joining))
+  cup = flat(hop.to)
+  (from, to) = (start.minus(cup), end.minus(cup))
+  if is_cup_in_the_way(from, to) {
+    cup.plus(around(from, to, share))
+  } else {
+    start.toward(end, share)
+  }
 }
+
+// From here on, places are measured from the cup.
+fn is_cup_in_the_way(from: Spot, to: Spot) -> Bool {
+  way = to.minus(from)
+  nearest = -(from.x * way.x + from.y * way.y) / way.length().powi(2)
+  0.0 < nearest < 1.0 and from.toward(to, nearest).length() < berth
+}
+
+// This is a spiral, so it's never nearer the cup than at one of its ends. It takes the reader's
+// side, since a tile that went behind the cup would seem to go through it.
+fn around(from: Spot, to: Spot, share: F64) -> Spot {
+  turn = (bearing(to) - bearing(from)) * share
+
+  // It widens late, or a long slide would swing off the table.
+  from.rotated(turn).times(mix(1.0, to.length() / from.length(), share.powi(3)))
+}
+
+// In degrees from -180 to 180, where 0 is toward the reader.
+fn bearing(place: Spot) -> F64 { (place.y - place.x).atan2(place.x + place.y).to_degrees() }
