@@ -1,13 +1,154 @@
-import test_tabs { css, open_tab }
+// Tries the page in windows from the smallest up, and on both sides of each change of layout.
+import test_tabs { BoundingBox, BrowserTab, css, open_tab, wait }
+import ./answers { stories }
+import ./helpers { scroll_to_section }
+import ./snapshots { Observer }
 
 with test_tabs
 
-test "a reader who zooms in still has the table, the tally and the opening's cue" {
-  (width, height) = each((427, 267), (320, 200))
-  tab = open_tab("/")
+const tabletop = ".top > rect:first-child"
+const tile_24 = ".steps > li:nth-child(27)"
+
+fn resized(tab: BrowserTab, width: Int, height: Int) -> BoundingBox {
   tab.resize(width, height)
-  expect tab.bounding_box(css(".top > rect:first-child")).width >= 100.0
-  expect not tab.overflows_horizontally(css(".tally li"))
-  cue = tab.bounding_box(css(".cue"))
-  expect cue.y + cue.height <= F64(height)
+  BoundingBox { x: 0.0, y: 0.0, width: F64(width), height: F64(height) }
+}
+
+// This allows for half a pixel of rounding.
+fn is_within(inner: BoundingBox, outer: BoundingBox) -> Bool {
+  (x, y) = (inner.x - outer.x, inner.y - outer.y)
+  -0.5 <= x <= outer.width - inner.width + 0.5 and -0.5 <= y <= outer.height - inner.height + 0.5
+}
+
+fn are_apart(boxes: [BoundingBox]) -> Bool {
+  boxes.all(box => boxes.count(other => other.overlaps(box)) == 1)
+}
+
+// Names what's too small, cut off or covered, with the page scrolled to its top.
+fn misfits(tab: BrowserTab, window: BoundingBox) -> List<Text> {
+  page = BoundingBox { ..window, height: tab.bounding_box(css("main")).height }
+  opening = tab.bounding_boxes(css(".title > *"))
+  stages = tab.bounding_boxes(css(".stage"))
+  staged = tab.bounding_boxes(css("{tabletop}, .tally span, .tally b, .reminder"))
+  cards = tab.bounding_boxes(css(".placard, .finding, .sign"))
+  checks: List<(Text, Bool)> = [
+    ("opening", opening.all(box => is_within(box, window))),
+    (
+      "table",
+      tab.is_visible(css(tabletop))
+        and tab.bounding_boxes(css(tabletop)).all(box => box.width >= 100.0),
+    ),
+    ("stage", are_apart(staged) and staged.all(box => stages.any(stage => is_within(box, stage)))),
+    ("tally", not tab.overflows_horizontally(css(".tally li"))),
+    ("cards", are_apart(cards) and cards.all(box => is_within(box, page))),
+    ("figures", are_apart(tab.bounding_boxes(css(".played, .placard dd")))),
+    ("width", not tab.overflows_horizontally(css("html, .placard > :not(svg), .account, .ruling"))),
+  ]
+  checks.filter(check => not check.1).map(check => check.0)
+}
+
+test "the opening, the table, the tally and the cards fit any window from 320 by 200 up" {
+  set_time_limit(10m)
+  tab = stories[1].open()
+  var faults = List<Text>()
+  scroll_to_section(tab, "#opening", 0.0)
+  for width in [320, 427, 624, 625, 1490] {
+    for height in [200, 267, 321, 464, 465, 521] {
+      found = misfits(tab, resized(tab, width, height))
+      if not found.is_empty() { faults.push("{width}x{height}: {found.join(", ")}") }
+    }
+  }
+
+  expect faults == []
+}
+
+// A stage that leaves part of the window free has the cards pass under it.
+fn is_stage_on_top(tab: BrowserTab, window: BoundingBox) -> Bool {
+  tab.bounding_box(css(".stage")).height < window.height
+}
+
+fn can_watch(tab: BrowserTab, window: BoundingBox, selector: Str) -> Bool {
+  if not tab.is_visible(css(selector)) { return false }
+  (is_on_top, cards) = (is_stage_on_top(tab, window), tab.bounding_boxes(css(".placard")))
+  tab.bounding_boxes(css(selector))
+    .all(box => is_within(box, window) and (is_on_top or not cards.any(card => card.overlaps(box))))
+}
+
+// Where a step's top is at each of `count` stops, as the step comes in below and goes out above.
+fn stops(tab: BrowserTab, window: BoundingBox, step: Str, count: Int) -> List<F64> {
+  distance = window.height + tab.bounding_box(css(step)).height
+  List.filled_by(count, i => window.height - distance * (F64(i) + 0.5) / F64(count))
+}
+
+test "in a small window, a slam is never covered, and each line of its card comes into view" {
+  set_time_limit(5m)
+  (width, height) = each((320, 200), (427, 267), (320, 464), (320, 465), (625, 200))
+  tab = open_tab("/")
+  window = resized(tab, width, height)
+  resting = tab.attribute(css(".top"), "transform")
+  lines = css("{tile_24} :is(p, h3, dd)")
+  words = tab.texts(lines)
+  expect words[4..] == ["197 newtons", "6.3 cm", "0.1 cm"]
+
+  var read = Set<Text>(), tilts = 0
+  for top in stops(tab, window, tile_24, 12 + height / 25) {
+    scroll_to_section(tab, tile_24, top)
+    if tab.attribute(css(".top"), "transform") != resting {
+      expect can_watch(tab, window, ".scene")
+      tilts += tab.count(css("{tile_24}.current"))
+    }
+
+    (is_on_top, stage) = (is_stage_on_top(tab, window), tab.bounding_box(css(".stage")))
+    for i, box in tab.bounding_boxes(lines) {
+      if is_within(box, window) and not (is_on_top and box.overlaps(stage)) { read.add(words[i]) }
+    }
+  }
+
+  expect tilts >= 3 and read == Set.of(words)
+}
+
+test "in a small window, the last tally and both views of Exhibit A can be seen whole" {
+  set_time_limit(5m)
+  (width, height) = each((320, 200), (427, 267))
+  tab = open_tab("/")
+  window = resized(tab, width, height)
+  for (from_end, selector) in [
+    (4, ".tally :is(span, b)"),
+    (2, ".hop-label"),
+    (1, ".leverage rect"),
+  ] {
+    step = ".steps > li:nth-last-child({from_end})"
+    expect stops(tab, window, step, 8).any(top => {
+      scroll_to_section(tab, step, top)
+      can_watch(tab, window, selector) and can_watch(tab, window, ".scene")
+    })
+
+    expect tab.texts(css(".tally :is(span, b)")).join(" ")
+      == "Doña Tata 12.8 cm Ramón 4.6 cm Yesenia 31.5 cm Don Fello 28.8 cm"
+  }
+}
+
+// In so low a window, a test's long scroll can land some pixels off, though a real wheel's doesn't.
+fn scroll_exactly(tab: BrowserTab, step: Str, top: F64) {
+  for _ in 0..2 { scroll_to_section(tab, step, top) }
+}
+
+test "scrolling back undoes everything in the smallest window too" {
+  set_time_limit(10m)
+  tab = open_tab("/")
+  window = resized(tab, 320, 200)
+  var observer = Observer(tab)
+  places = [tile_24, ".steps > li:nth-last-child(4)", ".steps > li:nth-last-child(2)"].flat_map(
+    step => stops(tab, window, step, 5)[1..4].map(top => ("{step}", top.round()))
+  )
+  seen = places.map(((step, top)) => {
+    scroll_exactly(tab, step, top)
+    observer.snapshot(".replay")
+  })
+
+  scroll_to_section(tab, ".verdict", 0.0)
+  for i, (step, top) in reverse places {
+    scroll_exactly(tab, step, top)
+    expect observer.snapshot(".replay").changes_since(seen[i]) == []
+  }
 }
