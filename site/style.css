@@ -18,6 +18,9 @@
 
   --font-sans: "Trebuchet MS", "Avenir Next", "Segoe UI", "Liberation Sans", sans-serif;
   --font-story: "Iowan Old Style", Charter, Georgia, "Liberation Serif", serif;
+
+  /* The replay's tallest card fits in this, along with the tile that sticks out of it. */
+  --card-room: clamp(20rem, 25vw, 23rem);
 }
 
 /* The scroll position is the story's only clock, so nothing may adjust it. */
@@ -42,9 +45,14 @@ svg text { fill: var(--ink); font-family: var(--font-sans); font-weight: 700 }
 .by-yesenia { --own: #0a8058; --skin: #9c5f38; --trousers: #0a6446; --shoes: white }
 .by-fello { --own: #1f66d1; --skin: #b97d50; --trousers: #e6d5ae; --shoes: white; --toecaps: #2b1712 }
 
-/* A step of the replay plays while it crosses this line. */
+/* A step of the replay plays while it lies across the whole of this line. */
 #reading-line { position: fixed; top: 50svh }
 @media (max-aspect-ratio: 1/1) { #reading-line { top: 80svh } }
+
+/* In a small window the line is so thick that a step's card has gone by before it plays. */
+@media (max-width: 39rem) and (min-aspect-ratio: 1/1), (max-width: 39rem) and (max-height: 29rem) {
+  #reading-line { top: calc(-1 * var(--card-room)); height: calc(var(--card-room) + 100svh) }
+}
 
 footer { padding: 1.4rem 5vw; background: var(--ink); color: var(--paper); font: .9rem/1.4 var(--font-sans); text-align: center }
 article:focus { outline: none }

@@ -54,7 +54,7 @@ figcaption { --face: var(--yellow); --shade: var(--ink); --justify: center; padd
   80% { rotate: -3deg }
 }
 
-@media (max-aspect-ratio: 1/1) {
+@media (max-aspect-ratio: 1/1), (max-width: 36rem) {
   .exhibit { grid-template-columns: minmax(0, 44rem); gap: 4rem; min-height: 0; padding: 3rem 3vw 4rem }
   .account { padding-inline: 3vw }
 }

@@ -19,9 +19,19 @@ h1 { --face: var(--red); --shade: var(--ink); max-width: 5.6em; font-size: min(7
   .title { align-content: start; gap: 1.6svh; width: auto; padding: 3svh 6vw }
   h1 { font-size: min(14vw, 6.4svh) }
   .lede { font-size: clamp(1rem, 2.1svh, 1.5rem) }
-  .midair { width: min(96vw, 42svh) }
+  .midair { width: min(96vw, 42svh, 100svh - 20rem) }
 }
 
 @media (max-height: 520px) and (min-aspect-ratio: 1/1) {
   h1 { max-width: none; font-size: min(5.4vw, 12svh) }
+}
+
+/* In a small window the title runs across the top, and the cup keeps to a corner. */
+@media (max-width: 39rem) and (max-height: 29rem), (max-height: 20rem) {
+  .title { align-content: center; gap: 2.4svh; width: auto; padding: 0 4vw }
+  .kicker { letter-spacing: 0; text-transform: none }
+  h1 { max-width: none; font-size: min(5.2vw, 14svh) }
+  .lede { max-width: min(62vw, 30em); font-size: 1rem; line-height: 1.15 }
+  .cue { padding: .3em .8em }
+  .midair { right: 0; width: min(34vw, 62svh) }
 }

@@ -1,4 +1,4 @@
-.replay { --column: clamp(20rem, 32vw, 32rem); --stage: 100svh; --step: 62svh }
+.replay { --column: clamp(20rem, 32vw, 32rem); --stage: 100svh; --step: max(62svh, var(--card-room)) }
 
 .stage {
   position: sticky;
@@ -62,7 +62,7 @@ dd { margin: 0; font-size: .9em; font-weight: 700 }
 }
 
 @media (max-height: 520px) {
-  .replay { --step: 90svh }
+  .replay { --step: max(90svh, var(--card-room)) }
 }
 
 /* On a tall screen the stage has the top, and the cards pass under it. */
@@ -72,4 +72,22 @@ dd { margin: 0; font-size: .9em; font-weight: 700 }
   .stage { z-index: 1; border-bottom: 4px solid var(--ink) }
   .steps { width: min(100%, 34rem); margin: 0 auto }
   .steps > li { padding: 0 5% }
+}
+
+/* A small window has no room for both, so each card passes over the stage, and then its step plays.
+   style.css has the reading line that goes with this. */
+@media (max-width: 39rem) and (min-aspect-ratio: 1/1), (max-width: 39rem) and (max-height: 29rem) {
+  .replay { --column: 0px; --stage: 100svh; --step: calc(var(--card-room) + 100svh + 20rem) }
+  .stage { z-index: auto; border: 0 }
+  .steps { width: min(100%, 28rem); margin: 0 auto }
+  .steps > li { align-content: start; padding: 1.5rem 4% 0 }
+}
+
+/* In a low window the tally stands beside the scene, and leaves out the hands. */
+@media (max-height: 20rem) {
+  .stage { grid-template-columns: minmax(0, 1fr) auto }
+  .reminder { grid-column: 1 / -1 }
+  .tally { grid-area: 1 / 2; grid-template-columns: max-content; align-content: center; gap: 3px; padding: 0 .4rem }
+  .tally li { flex-direction: column; gap: 0; padding: 2px .5em; border-width: 2px }
+  .tally div { display: none }
 }

@@ -21,7 +21,8 @@ pub view Replay(id: Literal, inquiry: Inquiry) {
     await page.watch_rect("#{id} .steps", rect => {
       steps = rect else return
       line = page.rect("#reading-line") else return
-      exact = Playhead.at(line.y - steps.y, steps.height, script.step_count(inquiry))
+      passed = line.y + line.height - steps.y
+      exact = Playhead.at(passed, steps.height, script.step_count(inquiry), pause: line.height)
       is_still = Window.matches_media("(prefers-reduced-motion: reduce)")
       @now = if is_still { exact.settled() } else { exact }
     })

@@ -17,6 +17,6 @@ h2 { --face: var(--yellow); --shade: var(--red); font-size: clamp(3rem, 7vw, 5.6
 .stamped p { flex: 1 1 16rem }
 h3 { --face: var(--red); --shade: none; --justify: center; width: 9.5rem; padding: .4em 0 .3em; border: 5px double var(--red); border-radius: 6px; background: var(--paper); font-size: 1.3rem; rotate: -5deg }
 
-@media (max-aspect-ratio: 1/1) {
+@media (max-aspect-ratio: 1/1), (max-width: 36rem) {
   .verdict { grid-template-columns: minmax(0, 36rem) }
 }

@@ -41,7 +41,7 @@ pub view RingChart(inquiry: Inquiry, now: Playhead) {
 
   if @lifted == 0.0 { return }
   <g class="ring-chart" opacity={min(@lifted * 3.0, 1.0)}>
-    <path d="M-3000 -1500 H3000 V1500 H-3000 Z" fill="var(--pink)"/>
+    <path d="M-30000 -1500 H30000 V1500 H-30000 Z" fill="var(--pink)"/>
     <g transform={@camera.matrix()}>
       <rect x="-416" y="-416" width="832" height="832" rx="14" fill="var(--red)"/>
       <Tabletop/>

@@ -6,9 +6,9 @@ const goods: List<Literal> = ["#3f9b4b", "#f2b632", "#e8573a", "#f6ead0", "#4b8f
 // `rattle` shakes the bottles, from -1 to 1.
 pub view Colmado(rattle: F64) {
   <g class="inked">
-    <path d="M-3000 -1500 H3000 V-60 H-3000 Z" fill="var(--turquoise)"/>
-    <path d="M-3000 -170 H3000 V-60 H-3000 Z" fill="var(--pink)"/>
-    <path d="M-3000 -60 H3000 V1500 H-3000 Z" fill="#e3c9a8"/>
+    <path d="M-30000 -1500 H30000 V-60 H-30000 Z" fill="var(--turquoise)"/>
+    <path d="M-30000 -170 H30000 V-60 H-30000 Z" fill="var(--pink)"/>
+    <path d="M-30000 -60 H30000 V1500 H-30000 Z" fill="#e3c9a8"/>
     <g stroke="#cdb08c">
       for slab in -8..=8 {
         <path d="M{slab * 400} -56 l1740 1000 M{slab * 400} -56 l-1740 1000"/>

@@ -6,14 +6,18 @@ pub const ticks_per_step = 1000
 
 pub data Playhead { ticks: Size = 0 }
 
-// `passed` pixels of the run are above the reading line, out of `height` in all.
-pub fn Playhead.at(passed: F64, height: F64, steps: Int) -> Playhead {
+// `passed` pixels of the run are above the reading line, out of `height` in all. Each step
+// waits at its start for `pause` pixels, and plays in the rest.
+pub fn Playhead.at(passed: F64, height: F64, steps: Int, pause: F64 = 0.0) -> Playhead {
   require 0 < steps <= 1000
   claim result.step() < steps
 
-  if height <= 0.0 { return Playhead {} }
-  whole = steps * ticks_per_step
-  Playhead { ticks: (passed / height * F64(whole)).round().to_int_clamped(0, whole - 1) }
+  step_height = height / F64(steps)
+  if step_height <= pause { return Playhead {} }
+  done = (passed / step_height).floor()
+  share = max(passed - done * step_height - pause, 0.0) / (step_height - pause)
+  ticks = ((done + share) * F64(ticks_per_step)).round()
+  Playhead { ticks: ticks.to_int_clamped(0, steps * ticks_per_step - 1) }
 }
 
 pub fn Playhead.step(self) -> Int { @ticks / ticks_per_step }
@@ -30,5 +34,9 @@ expect Playhead.at(-50.0, 400.0, 4).ticks == 0
 expect Playhead.at(150.0, 400.0, 4).ticks == 1500
 expect Playhead.at(900.0, 400.0, 4).ticks == 3999
 expect Playhead.at(0.0, 0.0, 4).ticks == 0
+
+expect [99.0, 100.0, 160.0, 170.0].map(passed => Playhead.at(passed, 400.0, 4, pause: 60.0).ticks)
+  == [975, 1000, 1000, 1250]
+
 expect Playhead { ticks: 1500 }.through(1, 400, 800) == 0.25
 expect Playhead { ticks: 1500 }.settled().ticks == 1999
