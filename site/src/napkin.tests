@@ -74,3 +74,11 @@ test "in a window of any size, each leg's button is clear of the others and of t
 
   expect crowded == []
 }
+
+test "the back leg's napkin isn't hidden by the tabletop" {
+  tab = open_tab("/")
+  tab.click(css(".at-back"))
+  wait(100ms)
+  top = tab.bounding_box(css("#retrial .top > rect:first-child"))
+  expect not tab.bounding_box(css("#retrial .wedged")).overlaps(top)
+}
