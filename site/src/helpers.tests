@@ -1,10 +1,10 @@
 import test_tabs { BrowserTab, css, wait }
 import ./paint/spot { Spot }
 
-// Scrolls a replay to a number of steps from its start, in a window of the usual size.
-pub fn scroll_to_step(tab: BrowserTab, id: Str, step: F64) {
+// Scrolls a replay to a number of steps from its start, where the cards don't take turns with it.
+pub fn scroll_to_step(tab: BrowserTab, id: Str, step: F64, reading_line: F64 = 400.0) {
   first = tab.bounding_box(css("#{id} .steps > li:first-child"))
-  tab.scroll_by(css("html"), 0.0, (first.y + step * first.height - 400.0).round())
+  tab.scroll_by(css("html"), 0.0, (first.y + step * first.height - reading_line).round())
   wait(100ms)
 }
 

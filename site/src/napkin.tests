@@ -1,5 +1,6 @@
-import test_tabs { css, open_tab, wait }
-import ./helpers { scroll_to_step }
+import test_tabs { BrowserTab, css, open_tab, wait }
+import ./answers { stories }
+import ./helpers { scroll_to_section, scroll_to_step }
 
 with test_tabs
 
@@ -75,10 +76,36 @@ test "in a window of any size, each leg's button is clear of the others and of t
   expect crowded == []
 }
 
-test "the back leg's napkin isn't hidden by the tabletop" {
-  tab = open_tab("/")
-  tab.click(css(".at-back"))
-  wait(100ms)
-  top = tab.bounding_box(css("#retrial .top > rect:first-child"))
-  expect not tab.bounding_box(css("#retrial .wedged")).overlaps(top)
+// `hover` fails if anything is drawn over the napkin, apart from the foot that stands on it.
+fn expect_napkin(tab: BrowserTab, drawing: Str, leg: Str, window_width: Int) {
+  target = css("{drawing} .wedged[data-leg={leg}]")
+  (napkin, bone) =
+    (tab.bounding_box(target), tab.bounding_box(css("{drawing} .leg[data-leg={leg}]")))
+
+  // A leg's box has just the line down its middle, which ends at the top of the napkin.
+  expect napkin.width >= 30.0 and napkin.x < bone.x < napkin.x + napkin.width
+  expect (bone.y + bone.height - napkin.y).abs() < napkin.height / 4.0
+  expect 0.0 <= napkin.x <= F64(window_width) - napkin.width
+    and 0.0 <= napkin.y <= 800.0 - napkin.height
+  tab.hover(target)
+}
+
+test "each leg's napkin can be seen under it, in the replay and on the workbench" {
+  set_time_limit(5m)
+  (index, leg) = each((1, "front"), (2, "right"), (3, "back"), (4, "left"))
+  tab = stories[index].open()
+  turns = F64(tab.count(css("#retrial .turn")))
+
+  // During a slam, the dog or a player may pass in front of the three that are on the open floor.
+  slams: List<F64> = if leg == "back" { [1.5, 2.5, 3.5, 4.5] } else { [] }
+  for (width, line) in [(1280, 400.0), (390, 640.0)] {
+    tab.resize(width, 800)
+    for step in slams + [0.5, turns + 1.1, turns + 2.9] {
+      scroll_to_step(tab, "retrial", step, reading_line: line)
+      expect_napkin(tab, "#retrial .scene", leg, width)
+    }
+
+    scroll_to_section(tab, "#retrial + .repair .workbench", 50.0)
+    expect_napkin(tab, "#retrial + .repair", leg, width)
+  }
 }
