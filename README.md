@@ -16,6 +16,7 @@ It's HTML and SVG, written in Stet. Stet's pages are experimental, and this one 
 - **No tile touches the cup.** If the cup is in its way to the line, a tile slides around it, on the reader's side.
 - **The smallest window is 320 by 200,** which is 1280 by 800 at 400% zoom. The table is always at least 100 pixels wide, and nothing has to be scrolled sideways.
 - **In a small window, the cards take turns with the scene.** Each passes over it at its usual size, and then its step plays. That's a window up to 624 wide, unless it's upright and over 464 high. In any window up to 320 high, the tally stands beside the scene and leaves out the hands.
+- **The back leg's napkin is shown in an inset,** on the workbench and in the replay, since the top hides that leg.
 - **Scrolling back leaves the napkin in,** since wedging it wasn't scrolling. Its story is added below the first, which stays as it was.
 - **A reload forgets the napkin,** and the legs that were tried.
 - **Turning a phone may shift the reader's place.**
@@ -41,7 +42,7 @@ There are five stories: one with no napkin, and one for each leg. Each is drawn 
 | No tile touches the cup | | Seen from above, every tile on the table is clear of the cup at every tick from a slam until its tile joins the line, in all five stories. A page test reads back three of the slides. |
 | The blame adds up | Each player has one share, made of just their own hops. The four distances add up to the whole journey, and the percentages to 100, each within a point of exact. Moving a point between two players wouldn't bring them nearer, and a shorter distance never gets a larger percentage. | |
 | The verdict is fair | The culprit moved the cup, and nobody moved it farther. The ranking has all four shares in order, with the culprit first even in a tie. Nobody has a higher average force than the loudest, to the nearest newton. The loudest is cleared if someone moved the cup farther, and not if everyone else moved it less. On four equal legs, no slam moves the cup. | Three of the five verdicts clear the loudest player. |
-| A napkin changes the accident | No napkin cures the wobble. The table rocks on its taller pair of opposite legs, and its loose leg is neither of those. | How tall each leg stands, and how much the table wobbles. It's drawn standing on the legs that the caption names. Each leg spills the cup on a different tile and onto a different thing, in the same game. Moving the napkin leaves none of the last story's words behind. |
+| A napkin changes the accident | No napkin cures the wobble. The table rocks on its taller pair of opposite legs, and its loose leg is neither of those. | How tall each leg stands, and how much the table wobbles. It's drawn standing on the legs that the caption names. On a desktop and a phone, each napkin shows under its leg with nothing over its middle. Each leg spills the cup on a different tile and onto a different thing, in the same game. Moving the napkin leaves none of the last story's words behind. |
 | Charts and captions come from the game | | In all five stories, page tests read back every card, finding and verdict word for word, every row of the notebook, each hop's or share's mark on the five charts, and the tally and the cup after every tile. The figures that they expect, in site/src/answers.tests, come from a separate model. |
 | Scrolling back undoes everything | The game at a playhead is the one after the last turn whose moment it has passed. The compiler checks that the page uses no clock, frame loop, random numbers or storage. | Which playhead a scroll position gives. Places, words, colors and opacities are the same on the way back, in all five stories, at 15 or 16 stops in the replay and 12 among the signs and the verdict. So are nine stops in the smallest window, and the whole page after a jump to the top. Nothing in the replay moves while the reader keeps still. |
 | Small screens and reduced motion work | | In 30 sizes of window from 320 by 200 up, the table is wide enough, and the opening, the tally and the cards are neither cut off nor on top of each other. In five small ones, tile 24's slam is uncovered and each line of its card comes into view, and in two, so does Exhibit A. The napkin's buttons are clear of each other and of the words in 36 sizes of window. With reduced motion, the opening and the first replay show each step as its movement would have left it. The fall isn't compared. |

@@ -7,6 +7,7 @@ import ../scene/furniture { Napkin, Tabletop, Undercarriage }
 import ../scene/motion
 import ../story/findings
 import ../story/inquiry { Inquiry }
+import ../paint/spot { Spot }
 
 pub view Repair(title: Str, napkin: Leg?, on.wedge: Leg, children: view()) {
   // The table tries on whichever leg is being pointed at.
@@ -45,6 +46,7 @@ view Patient(table: Table) {
       table={table}
       camera={camera}
       gaze={F64(table.napkin.map(leg => leg.x - leg.y) else 0) / 2.0}
+      inset={Spot(320.0, -196.0)}
     />
     <g transform={camera.matrix()}><Tabletop/></g>
     <g transform="translate({camera.see(cup_start).pair()}) scale(1.4)"><Cup/></g>

@@ -1,4 +1,5 @@
 // The table, who is the clown of the piece.
+import ../paint/lettering { Painted }
 import ../paint/spot { Spot }
 import ../physics/journey { Hop, cup_radius }
 import ../physics/plane { Point, half_table }
@@ -9,13 +10,28 @@ import ./motion
 const leg_length = 180.0
 const apron = 40.0
 
-// `gaze` is where its eyes look, from -1 for the left to 1 for the right.
-pub view Undercarriage(table: Table, camera: Camera, gaze: F64, is_wincing: Bool = false) {
+// `gaze` is where its eyes look, from -1 for the left to 1 for the right. The top hides the back
+// leg, so if that has the napkin, it's drawn in a frame at `inset`.
+pub view Undercarriage(
+  table: Table,
+  camera: Camera,
+  gaze: F64,
+  inset: Spot,
+  is_wincing: Bool = false,
+) {
   (left, front, right) = (corner(camera, :left), corner(camera, :front), corner(camera, :right))
 
   <g class="inked">
     <path d="M-350 180 L0 -20 L350 180 L0 382 Z" fill="var(--ink)" stroke="none" opacity=".14"/>
-    for leg in Leg.all { <TableLeg table={table} camera={camera} leg={leg}/> }
+    for leg in Leg.all {
+      if leg == :back and table.napkin == leg {
+        <BackLegInset middle={inset}>
+          <TableLeg table={table} camera={camera} leg={leg}/>
+        </BackLegInset>
+      } else {
+        <TableLeg table={table} camera={camera} leg={leg}/>
+      }
+    }
     <path
       d="M{left.pair()} v{apron} L{front.raised(-apron - 26.0).pair()} L{right.raised(-apron).pair()} v-{apron} Z"
       fill="var(--red)"
@@ -67,6 +83,15 @@ view TableLeg(table: Table, camera: Camera, leg: Leg) {
     stroke-width="22"
     stroke={if leg == short_leg { "var(--red)" } else { "var(--dark-red)" }}
   />
+}
+
+view BackLegInset(middle: Spot, children: view()) {
+  <g transform="translate({middle.pair()})">
+    <rect x="-68" y="-92" width="136" height="184" rx="8" fill="#e3c9a8"/>
+    <svg x="-68" y="-60" width="136" height="152" viewBox="-59 -106 118 132">children()</svg>
+    <rect x="-68" y="-92" width="136" height="38" rx="8" fill="var(--navy)"/>
+    <Painted words="Back leg" x={1.0} y={-73.0} size={18.0} face="white"/>
+  </g>
 }
 
 pub view Napkin() {

@@ -34,6 +34,7 @@ pub view Street(inquiry: Inquiry, now: Playhead) {
     table={inquiry.table}
     camera={@rocking}
     gaze={(-@pose.place.x / 60.0).clamp(-1.0, 1.0)}
+    inset={Spot(426.0, -162.0)}
     is_wincing={@is_wincing}
   />
   <g class="top" transform={@rocking.matrix()}>
