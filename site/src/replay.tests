@@ -55,6 +55,18 @@ test "the dog jumps at a hard slam, and stays down for a pass" {
   expect tab.attribute(css(".dog"), "transform") == asleep
 }
 
+test "the dog is awake from the fall until the street has gone, and asleep again on the way back" {
+  set_time_limit(120s)
+  story = stories[each(0..5)]
+  tab = story.open()
+  fall = F64(tab.count(story.part(".turn")) + 1)
+  for step in [0.0, 0.5, 1.0, 1.5, 2.1].map(share => fall + share) + [0.5] {
+    scroll_to_step(tab, story.id(), step)
+    signs = [".dog .eye", ".dog [data-words=zzz]"].map(sign => tab.count(story.part(sign)))
+    expect signs == (if step >= fall { [1, 0] } else { [0, 1] })
+  }
+}
+
 test "the coffee lands on the hat, and scrolling back takes it off" {
   tab = open_tab("/")
   scroll_to_step(tab, "original", 30.5)

@@ -10,6 +10,7 @@ import ../story/playhead { Playhead }
 import ../story/script { impact, landing }
 import ./bystanders { landing_spot }
 import ./camera { Camera, flat }
+import ./dog { wide_awake }
 
 // How hard this step's slam is, from 0 to 1.
 pub fn violence(inquiry: Inquiry, now: Playhead) -> F64 {
@@ -53,10 +54,11 @@ pub fn cup(inquiry: Inquiry, now: Playhead) -> CupPose {
   }
 }
 
-// The crash at the end is the worst fright of all.
+// Once the cup is over the edge, the dog stays awake. The crash is the worst fright of all.
 pub fn fright(inquiry: Inquiry, now: Playhead) -> F64 {
   crash = arc(now.through(script.step_of(inquiry, :splash), 0, 450))
-  max(crash, violence(inquiry, now) * arc(aftermath(now).sqrt()))
+  worry = wide_awake * now.through(script.step_of(inquiry, :fall) - 1, impact, landing)
+  max(max(crash, worry), violence(inquiry, now) * arc(aftermath(now).sqrt()))
 }
 
 fn cup_on_table(inquiry: Inquiry, now: Playhead) -> CupPose {
