@@ -18,6 +18,7 @@ It's HTML and SVG, written in Stet. Stet's pages are experimental, and this one 
 - **In a small window, the cards take turns with the scene.** Each passes over it at its usual size, and then its step plays. That's a window up to 624 wide, unless it's upright and over 464 high. In any window up to 320 high, the tally stands beside the scene and leaves out the hands.
 - **The back leg's napkin is shown in an inset,** on the workbench and in the replay, since the top hides that leg.
 - **The dog is awake** from the last slam until the street gives way to Exhibit A.
+- **The cup and its coffee stay off every face.** Yesenia leans away when the cup comes close.
 - **Scrolling back leaves the napkin in,** since wedging it wasn't scrolling. Its story is added below the first, which stays as it was.
 - **A reload forgets the napkin,** and the legs that were tried.
 - **Turning a phone may shift the reader's place.**

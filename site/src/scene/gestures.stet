@@ -26,7 +26,21 @@ pub fn Seat.transform(self) -> Text { "translate({@hips.pair()}) scale({@facing}
 // The hand is in the seat's own coordinates.
 pub data Gesture { hand: Spot = resting_hand, lean: F64 = 0.0, mood: Mood = :calm }
 
+// How far above the hips a head is, and how far to the side of the cup it stays.
+const head_height = 236.0
+const head_room = 124.0
+
 pub fn gesture(player: Player, inquiry: Inquiry, now: Playhead) -> Gesture {
+  intended = intended_gesture(player, inquiry, now)
+  if player is :tata | :ramon { return intended }
+
+  // The near players' heads are level with the cup, so they lean out of its way.
+  chair = seat(player)
+  room = (motion.cup(inquiry, now).place.x - chair.hips.x) * chair.facing - head_room
+  Gesture { ..intended, lean: min(intended.lean, (room / head_height).to_degrees()) }
+}
+
+fn intended_gesture(player: Player, inquiry: Inquiry, now: Playhead) -> Gesture {
   step = now.step()
   fall = script.step_of(inquiry, :fall)
   if step >= fall {

@@ -2,7 +2,7 @@
 // cup's hops are to scale.
 import ../paint/easing { arc, shudder }
 import ../paint/spot { Spot }
-import ../physics/journey { cup_start }
+import ../physics/journey { Victim, cup_start }
 import ../physics/plane { Point }
 import ../physics/wobble { Table, slam_spot }
 import ../story/inquiry { Inquiry }
@@ -37,6 +37,15 @@ pub fn rocking_table(inquiry: Inquiry, now: Playhead) -> Camera {
 
 pub data CupPose { place: Spot, lean: F64 = 0.0, slosh: F64 = 0.0, size: F64 = 1.0 }
 
+// How high the falling cup is tossed, and how many degrees it turns toward its victim. To keep the
+// coffee off the players, it stays low in front of Ramón, and turns the long way round if its mouth
+// would point at Yesenia or Don Fello.
+table tumble(victim: Victim) -> (F64, F64) {
+  :speaker                     => (20.0, 110.0)
+  :shoes or :sneakers or :dish => (130.0, -250.0)
+  :hat or :sidewalk            => (130.0, 110.0)
+}
+
 pub fn cup(inquiry: Inquiry, now: Playhead) -> CupPose {
   standing = cup_on_table(inquiry, now)
   fallen = now.through(script.step_of(inquiry, :fall), 100, 1000)
@@ -46,9 +55,10 @@ pub fn cup(inquiry: Inquiry, now: Playhead) -> CupPose {
   stain = landing_spot(inquiry.victim())
   side = (stain.x - standing.place.x).sign()
   rest = stain.plus(Spot(side * -56.0, -34.0))
+  (toss, turn) = tumble(inquiry.victim())
   CupPose {
-    place: standing.place.toward(rest, fallen).raised(130.0 * arc(fallen)),
-    lean: side * 110.0 * fallen,
+    place: standing.place.toward(rest, fallen).raised(toss * arc(fallen)),
+    lean: side * turn * fallen,
     slosh: arc(fallen),
     size: 1.0 + 0.8 * arc(fallen),
   }
