@@ -19,6 +19,7 @@ It's HTML and SVG, written in Stet. Stet's pages are experimental, and this one 
 - **The back leg's napkin is shown in an inset,** on the workbench and in the replay, since the top hides that leg.
 - **The dog is awake** from the last slam until the street gives way to Exhibit A.
 - **The cup and its coffee stay off every face.** Yesenia leans away when the cup comes close.
+- **No dot in Exhibit B covers another.** One that's moved aside has a line to a pin at its true place.
 - **Scrolling back leaves the napkin in,** since wedging it wasn't scrolling. Its story is added below the first, which stays as it was.
 - **A reload forgets the napkin,** and the legs that were tried.
 - **Turning a phone may shift the reader's place.**

@@ -1,7 +1,8 @@
 // Reads back every mark on the signs and the saucer, and the whole notebook, in all five stories.
-import test_tabs
+import test_tabs { role, wait }
 import ./answers { Row, cm, stories, total }
-import ./helpers { drawn_tile, measures }
+import ./helpers { drawn_tile, measures, numbers_in, scroll_to_section }
+import ./paint/spot { Spot }
 
 with test_tabs
 
@@ -19,9 +20,11 @@ test "Exhibit B has a dot for each slam, at its force and its quality" {
   story = stories[each(0..5)]
   (tab, rows) = (story.open(), story.rows())
   expect tab.texts(story.part(".dot")) == rows.map(row => "{row.number}")
+  var marks = List<(Spot, F64)>()
   for row in rows {
     dot = story.part(".dot.by-{row.player.name}[data-tip='{slam_tip(row)}']")
     x = 60.0 + 1.4 * F64(row.force)
+    pin = ".pin[data-tile='{row.number}']"
 
     // A forced play may be on any of the shelf's three rows.
     heights: List<F64> = match row.quality {
@@ -30,7 +33,25 @@ test "Exhibit B has a dot for each slam, at its force and its quality" {
     }
 
     place = tab.attribute(dot, "transform")
-    expect heights.any(y => place == "translate({x.to_fixed(1)} {y.to_fixed(1)})")
+    if row.number is 15 | 18 {
+      // These two are moved aside, and a line joins each to a pin at its true place.
+      expect measures(tab, story.part("{pin} circle"), "cx", x)
+      expect measures(tab, story.part("{pin} circle"), "cy", heights[0])
+      thread = numbers_in(tab, story.part("{pin} path"), "d")
+      expect Spot(thread[0], thread[1]).minus(Spot(x, heights[0])).length() < 0.1
+      expect thread[2..] == numbers_in(tab, dot, "transform")
+      marks.push((Spot(x, heights[0]), 4.0))
+    } else {
+      expect heights.any(y => place == "translate({x.to_fixed(1)} {y.to_fixed(1)})")
+    }
+
+    middle = numbers_in(tab, dot, "transform")
+    marks.push((Spot(middle[0], middle[1]), 13.0))
+  }
+
+  // No dot or pin covers another.
+  for i, (one, radius) in marks {
+    expect marks[..i].all(other => other.0.minus(one).length() >= radius + other.1)
   }
 
   // The axes have the same scales as the dots, and the key has the same colors.
@@ -41,7 +62,22 @@ test "Exhibit B has a dot for each slam, at its force and its quality" {
   }
 
   for (player, _) in story.blame {
-    expect tab.texts(story.part(".exhibit-b .by-{player.name}:not(.dot)")) == [player.label]
+    expect tab.texts(story.part(".exhibit-b .by-{player.name}:not(.dot, .pin)")) == [player.label]
+  }
+}
+
+test "each of Exhibit B's four crowded dots gives its own figures when it's pointed at" {
+  set_time_limit(120s)
+  story = stories[0]
+  tab = story.open()
+  scroll_to_section(tab, ".exhibit-b", 0.0)
+  for number in [3, 7, 15, 18] {
+    tab.hover(story.part(":nth-child({number} of .dot)"))
+    wait(500ms)
+    expect tab.texts(role(:tooltip)) == [slam_tip(story.rows()[number - 1])]
+
+    // An open tooltip lies over the dots below its own.
+    tab.press("escape")
   }
 }
 

@@ -8,21 +8,32 @@ import ../story/findings
 import ../story/inquiry { Inquiry }
 
 const dot_radius = 13.0
+const sidestep = 30.0
 
 fn across(force: Int) -> F64 { 60.0 + F64(force) * 1.4 }
 
 fn down(quality: Int) -> F64 { 300.0 - F64(quality) * 2.25 }
 
-// Dots on the shelf move down a row until they're clear of the others.
-fn place_dots(slams: [Slam]) -> List<Spot> {
-  var dots = List<Spot>()
+// A dot that's moved aside has a `pin` at its true place.
+data Dot { place: Spot, pin: Spot? }
+
+// A dot moves until it's clear of the others: down a row on the shelf, and otherwise to the right
+// and the left in turn.
+fn place_dots(slams: [Slam]) -> List<Dot> {
+  var dots = List<Dot>()
   for slam in slams {
-    var dot = Spot(across(slam.force), slam.quality.map(down) else 348.0)
-    while slam.quality is none and dots.any(other => other.minus(dot).length() < 2.0 * dot_radius) {
-      dot.y += 2.0 * dot_radius
+    exact = Spot(across(slam.force), slam.quality.map(down) else 348.0)
+    var place = exact, moves = 0
+    while dots.any(other => other.place.minus(place).length() < 2.0 * dot_radius) {
+      moves += 1
+      if slam.quality is none {
+        place.y += 2.0 * dot_radius
+      } else {
+        place.x += sidestep * F64(if moves % 2 == 1 { moves } else { -moves })
+      }
     }
 
-    dots.push(dot)
+    dots.push(Dot { place, pin: if place.x == exact.x { none } else { exact } })
   }
 
   dots
@@ -40,9 +51,15 @@ pub view ForceAndQuality(inquiry: Inquiry) {
     <Axes/>
     for i, dot in place_dots(@slams) key i {
       slam = @slams[i]
+      if dot.pin is some(pin) {
+        <g class="pin by-{slam.player.name}" data-tile={slam.number}>
+          <path d="M{pin.pair()} L{dot.place.pair()}" stroke="var(--own)" stroke-width="2"/>
+          <circle cx={pin.x} cy={pin.y} r="4" fill="var(--own)"/>
+        </g>
+      }
       <g
         class="dot by-{slam.player.name}"
-        transform="translate({dot.pair()})"
+        transform="translate({dot.place.pair()})"
         data-tip={findings.about_slam(slam)}
       >
         <circle r={dot_radius} fill="var(--own)" stroke="var(--paper)" stroke-width="1.5"/>
