@@ -149,6 +149,23 @@ test "Exhibit D says how near the edge the cup stood, and paints how far past it
   expect drawn_tile(tab, "#{story.id()} {callout}") == last.tile
 }
 
+test "Exhibit D's line runs from the last bar to its label, and the tile leaves the bar room" {
+  set_time_limit(120s)
+  story = stories[each(0..5)]
+  tab = story.open()
+  [chart, bar, leader, label, tile] = [
+    ".chart > svg",
+    ":nth-last-child(1 of .tile-columns) .force",
+    ".leader",
+    "[data-words$=' N']",
+    ".callout rect",
+  ].map(part => tab.bounding_box(story.part(".exhibit-d {part}"))) else panic("there are five")
+  expect bar.x + bar.width < leader.x and leader.x + leader.width < label.x
+  level = leader.y + leader.height / 2.0
+  expect label.y < level < label.y + label.height and (level - bar.y).abs() < 2.0
+  expect tile.x > bar.x + bar.width + 25.0 and chart.y < tile.y < label.y - tile.height
+}
+
 test "the saucer is divided by its own story's blame" {
   story = stories[each(0..5)]
   tab = story.open()

@@ -73,15 +73,16 @@ view Columns(hop: Hop, width: F64) {
   }
 }
 
+// The force is labeled level with the top of its bar, however tall that is.
 view Callout(last: Hop) {
   top = force_floor - F64(last.slam.force) * scale
 
   <g class="callout by-{last.slam.player.name}">
-    <g transform="translate(574 70) rotate(10) scale(1.6)">
+    <g transform="translate(588 {top - 54.0}) rotate(10) scale(1.25)">
       <Domino first={last.slam.tile.high} second={last.slam.tile.low}/>
     </g>
-    <Painted words="{last.slam.force} N" x={586.0} y={134.0} size={24.0} face="var(--own)"/>
-    <path class="inked" d="M574 158 Q540 204 510 {top}" fill="none"/>
+    <Painted words="{last.slam.force} N" x={590.0} y={top} size={24.0} face="var(--own)"/>
+    <path class="leader inked" d="M534 {top} H512 m7 -6 l-7 6 l7 6" fill="none"/>
     <g transform="translate(530 420) rotate(38)"><Cup/></g>
     <Painted words="{-last.to.margin()} mm" x={570.0} y={316.0} size={24.0} face="var(--coffee)"/>
     <text x="568" y="354" text-anchor="middle">"too far"</text>
