@@ -167,6 +167,7 @@ test "Exhibit D's line runs from the last bar to its label, and the tile leaves 
 }
 
 test "the saucer is divided by its own story's blame" {
+  set_time_limit(120s)
   story = stories[each(0..5)]
   tab = story.open()
   saucer = ".verdict svg[role=img]"
@@ -185,6 +186,14 @@ test "the saucer is divided by its own story's blame" {
   }
 
   expect filled == 100 and tab.count(story.part(".slice")) == 4
+
+  // No medallion is cut off. A box leaves out the rim, which adds under 3 pixels.
+  frame = tab.bounding_box(story.part(saucer))
+  for medallion in tab.bounding_boxes(story.part(".slice > .inked > circle[r='82']")) {
+    for offset in [medallion.x - frame.x, medallion.y - frame.y] {
+      expect 3.0 <= offset <= frame.width - medallion.width - 3.0
+    }
+  }
 }
 
 test "the notebook has its own story's slams, as far as the spill" {

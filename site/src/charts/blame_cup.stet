@@ -10,7 +10,7 @@ pub view BlameCup(inquiry: Inquiry) {
   live ranking = inquiry.ranking()
 
   <svg
-    viewBox="-330 -330 660 660"
+    viewBox="-342 -342 684 684"
     role="img"
     aria-label={@ranking.map(share => "{share.player.label} {share.percent}%").join(", ")}
   >
