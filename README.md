@@ -20,6 +20,7 @@ It's HTML and SVG, written in Stet. Stet's pages are experimental, and this one 
 - **The dog is awake** from the last slam until the street gives way to Exhibit A.
 - **The cup and its coffee stay off every face.** Yesenia leans away when the cup comes close.
 - **No dot in Exhibit B covers another.** One that's moved aside has a line to a pin at its true place.
+- **A card that weighs a choice** gives the ends that the play leaves open, the lower first, and the worst tile that could have been played. If that tile fitted two different ends, it says which.
 - **Scrolling back leaves the napkin in,** since wedging it wasn't scrolling. Its story is added below the first, which stays as it was.
 - **A reload forgets the napkin,** and the legs that were tried.
 - **Turning a phone may shift the reader's place.**

@@ -7,24 +7,24 @@ with test_tabs
 
 const commentary = """
   Ramón thunders down the 6‑6. The double six always opens.
-  Yesenia slaps down the 6‑5. Of 2 choices none was better, and one was 36 points worse.
-  Don Fello raps down the 5‑1. Of 2 choices none was better, and one was 10 points worse.
-  Doña Tata sets down the 6‑1. Of 4 choices none was better, and one was 104 points worse.
+  Yesenia slaps down the 6‑5. The 6‑5 leaves a 5 and a 6 open. The 6‑3 would have ended 36 points worse.
+  Don Fello raps down the 5‑1. The 5‑1 leaves a 1 and a 6 open. The 5‑2 would have ended 10 points worse.
+  Doña Tata sets down the 6‑1. The 6‑1 leaves a 6 at both ends. The 6‑4 would have ended 104 points worse.
   Ramón thunders down the 6‑0. The line wants a 6, and no other tile will do.
-  Yesenia slaps down the 0‑0. Of 2 choices none was better, and one was 46 points worse.
+  Yesenia slaps down the 0‑0. The 0‑0 leaves a blank and a 6 open. The 6‑3 would have ended 46 points worse.
   Don Fello raps down the 2‑0. There were 2 choices, and nothing between them.
-  Doña Tata raps down the 2‑2. Of 5 choices none was better, and one was 102 points worse.
+  Doña Tata raps down the 2‑2. The 2‑2 leaves a 2 and a 6 open. The 6‑4 would have ended 102 points worse.
   Ramón thunders down the 3‑2. The line wants a 6 or a 2, and no other tile will do.
-  Yesenia slaps down the 4‑3. Of 3 choices none was better, and one was 70 points worse.
+  Yesenia slaps down the 4‑3. The 4‑3 leaves a 4 and a 6 open. The 6‑3 on the 6 would have ended 70 points worse.
   Don Fello raps down the 4‑1. The line wants a 6 or a 4, and no other tile will do.
-  Doña Tata sets down the 6‑4. Of 2 choices none was better, and one was 86 points worse.
-  Ramón thunders down the 4‑0. Of 2 choices none was better, and one was 13 points worse.
+  Doña Tata sets down the 6‑4. The 6‑4 leaves a 1 and a 4 open. The 6‑2 would have ended 86 points worse.
+  Ramón thunders down the 4‑0. The 4‑0 leaves a blank and a 1 open. The 3‑1 would have ended 13 points worse.
   Yesenia slaps down the 1‑1. The line wants a blank or a 1, and no other tile will do.
-  Don Fello raps down the 2‑1. Of 3 choices none was better, and one was 16 points worse.
-  Doña Tata sets down the 3‑0. Of 3 choices none was better, and one was 16 points worse.
+  Don Fello raps down the 2‑1. The 2‑1 leaves a blank and a 2 open. The 1‑0 on the blank would have ended 16 points worse.
+  Doña Tata sets down the 3‑0. The 3‑0 leaves a 2 and a 3 open. The 6‑2 would have ended 16 points worse.
   Ramón thunders down the 3‑1. That leaves Yesenia with nothing to play.
   Yesenia knocks. The line wants a 1 or a 2, and there’s none in that hand. The cup gets a rest.
-  Don Fello raps down the 5‑2. Of 2 choices none was better, and one was 1 point worse.
+  Don Fello raps down the 5‑2. The 5‑2 leaves a 1 and a 5 open. The 1‑0 would have ended 1 point worse.
   Doña Tata raps down the 5‑3. That leaves Ramón with nothing to play.
   Ramón knocks. The line wants a 1 or a 3, and there’s none in that hand. The cup gets a rest.
   Yesenia slaps down the 6‑3. The line wants a 1 or a 3, and no other tile will do.

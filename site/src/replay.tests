@@ -13,7 +13,7 @@ test "a turn's card says what was played, why, and what the cup did" {
 
   reasons = tab.texts(css(".turn .words"))
   expect reasons.size == 28
-  expect reasons[1] == "Of 2 choices none was better, and one was 36 points worse."
+  expect reasons[1] == "The 6‑5 leaves a 5 and a 6 open. The 6‑3 would have ended 36 points worse."
   expect reasons[8] == "The line wants a 6 or a 2, and no other tile will do."
   expect reasons[16] == "That leaves Yesenia with nothing to play."
   expect reasons[17].starts_with("The line wants a 1 or a 2, and there’s none")

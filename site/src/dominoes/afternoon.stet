@@ -28,7 +28,10 @@ pub data Slam {
   end: End,
   occasion: Occasion,
   force: Force,
+
+  // Both are none if the play was forced.
   quality: Int?,
+  worst_choice: Move?,
 }
 
 // A turn with no slam is a pass.
@@ -67,8 +70,8 @@ fn slam_of(before: Game, move: Move, after: Game) -> Slam? {
 
   // There's more relief in being rid of a heavy tile.
   force = temper(before.turn, occasion) + 3 * tile.weight()
-  quality = judge.quality(before, move)
-  Slam { number: after.line.size, player: before.turn, tile, end, occasion, force, quality }
+  grade = judge.grade(before, move)
+  Slam { number: after.line.size, player: before.turn, tile, end, occasion, force, quality: grade?.quality, worst_choice: grade?.worst }
 }
 
 fn occasion_of(tile: Tile, after: Game) -> Occasion {

@@ -22,14 +22,17 @@ pub fn outcome(game: Game, move: Move) -> Int {
   -Position(game.after(move)).best_score(-beyond_any_score, beyond_any_score)
 }
 
-// How many points better the move is than the worst choice, or none if there was no other choice.
-pub fn quality(game: Game, move: Move) -> Int? {
+// A move's `quality` is how many points better it ends than the `worst` choice.
+pub data Grade { quality: Int, worst: Move }
+
+// This is none if there was no other choice.
+pub fn grade(game: Game, move: Move) -> Grade? {
   choices = game.choices()
   if choices.size < 2 { return none }
-  outcomes = choices.map(choice => outcome(game, choice))
+  outcomes = choices.map(choice => (choice, outcome(game, choice)))
   chosen = choices.find(move) else panic("the move is one of the choices")
-  worst = outcomes.min() else panic("there are several choices")
-  outcomes[chosen] - worst
+  (worst, lowest) = outcomes.min_by(pair => pair.1) else panic("there are several choices")
+  Grade { quality: outcomes[chosen].1 - lowest, worst }
 }
 
 fn bits_of(tiles: [Tile]) -> Tiles {

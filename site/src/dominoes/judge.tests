@@ -31,10 +31,11 @@ test "the judge agrees with a plain search of an endgame" {
 
 test "quality is the gap to the worst choice" {
   opening = Game(deals.written(["10", "66 55", "61 62", "20"]))
-  expect quality(opening, :lay(double_six, :right)) is none
+  expect grade(opening, :lay(double_six, :right)) is none
 
   // The 6–1 lets her partner out for 20 points, and the 6–2 lets Don Fello out for 18.
   game = opening.after(:lay(double_six, :right))
-  expect quality(game, :lay(Tile(6, 1), :right)) == 38
-  expect quality(game, :lay(Tile(6, 2), :right)) == 0
+  worst = Move.lay(Tile(6, 2), :right)
+  expect grade(game, :lay(Tile(6, 1), :right)) == Grade { quality: 38, worst }
+  expect grade(game, worst) == Grade { quality: 0, worst }
 }

@@ -1,6 +1,6 @@
 // The words that go with the replay. Whatever they say about the game is read from the Inquiry.
 import ../dominoes/afternoon { Slam, Turn }
-import ../dominoes/game { Game }
+import ../dominoes/game { Game, Move }
 import ../dominoes/players { Player }
 import ../dominoes/tiles { Pips }
 import ../physics/journey { Hop, cup_radius }
@@ -38,18 +38,34 @@ pub fn about_play(turn: Turn) -> Text {
     :opening => "The double six always opens."
     :winning => about_win(turn, slam)
     :squeeze => "That leaves {turn.after.turn.label} with nothing to play."
-    :double | :plain => about_choice(turn.before, slam)
+    :double | :plain => about_choice(turn, slam)
   }
 }
 
-fn about_choice(game: Game, slam: Slam) -> Text {
+fn about_choice(turn: Turn, slam: Slam) -> Text {
+  game = turn.before
   quality = slam.quality else return "The line wants {wanted(game)}, and no other tile will do."
   choices = game.choices().size
   if quality == 0 {
     return "There were {choices} choices, and nothing between them."
   }
 
-  "Of {choices} choices none was better, and one was {quality.with_noun("point", "points")} worse."
+  worst = slam.worst_choice else panic("there was a choice")
+  "The {slam.tile.label()} leaves {left_open(turn.after)}. The {choice_label(game, worst)} would have ended {quality.with_noun("point", "points")} worse."
+}
+
+fn left_open(game: Game) -> Text {
+  ends = game.ends() else panic("a tile has been laid")
+  (low, high) = (min(ends.left, ends.right), max(ends.left, ends.right))
+  if low == high { "{suit(low)} at both ends" } else { "{suit(low)} and {suit(high)} open" }
+}
+
+// This names the end too, if the tile fits two different ones.
+fn choice_label(game: Game, choice: Move) -> Text {
+  :lay(tile, end) = choice else panic("a player with a choice can't pass")
+  ends = game.ends() else panic("the opening isn't a choice")
+  fits_both = ends.left != ends.right and tile.has(ends.left) and tile.has(ends.right)
+  if fits_both { "{tile.label()} on the {pips_name(ends.at(end))}" } else { tile.label() }
 }
 
 fn about_win(turn: Turn, slam: Slam) -> Text {
@@ -62,8 +78,10 @@ fn wanted(game: Game) -> Text {
   if ends.left == ends.right { suit(ends.left) } else { "{suit(ends.left)} or {suit(ends.right)}" }
 }
 
-fn suit(pips: Pips) -> Text {
-  if pips == 0 { "a blank" } else { "a {pips}" }
+fn suit(pips: Pips) -> Text { "a {pips_name(pips)}" }
+
+fn pips_name(pips: Pips) -> Text {
+  if pips == 0 { "blank" } else { "{pips}" }
 }
 
 // Most hops need no remark.
