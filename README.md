@@ -47,6 +47,7 @@ There are five stories: one with no napkin, and one for each leg. Each is drawn 
 | The blame adds up | Each player has one share, made of just their own hops. The four distances add up to the whole journey, and the percentages to 100, each within a point of exact. Moving a point between two players wouldn't bring them nearer, and a shorter distance never gets a larger percentage. | |
 | The verdict is fair | The culprit moved the cup, and nobody moved it farther. The ranking has all four shares in order, with the culprit first even in a tie. Nobody has a higher average force than the loudest, to the nearest newton. The loudest is cleared if someone moved the cup farther, and not if everyone else moved it less. On four equal legs, no slam moves the cup. | Three of the five verdicts clear the loudest player. |
 | A napkin changes the accident | No napkin cures the wobble. The table rocks on its taller pair of opposite legs, and its loose leg is neither of those. | How tall each leg stands, and how much the table wobbles. It's drawn standing on the legs that the caption names. On a desktop and a phone, each napkin shows under its leg with nothing over its middle. Each leg spills the cup on a different tile and onto a different thing, in the same game. Moving the napkin leaves none of the last story's words behind. |
+| The cup stays off the players' faces | | At every tenth tick of all five stories, ten points on the outline of the cup and its coffee are outside a circle around each head. |
 | Charts and captions come from the game | | In all five stories, page tests read back every card, finding and verdict word for word, every row of the notebook, each hop's or share's mark on the five charts, and the tally and the cup after every tile. The figures that they expect, in site/src/answers.tests, come from a separate model. |
 | Scrolling back undoes everything | The game at a playhead is the one after the last turn whose moment it has passed. The compiler checks that the page uses no clock, frame loop, random numbers or storage. | Which playhead a scroll position gives. Places, words, colors and opacities are the same on the way back, in all five stories, at 15 or 16 stops in the replay and 12 among the signs and the verdict. So are nine stops in the smallest window, and the whole page after a jump to the top. Nothing in the replay moves while the reader keeps still. |
 | Small screens and reduced motion work | | In 30 sizes of window from 320 by 200 up, the table is wide enough, and the opening, the tally and the cards are neither cut off nor on top of each other. In five small ones, tile 24's slam is uncovered and each line of its card comes into view, and in two, so does Exhibit A. The napkin's buttons are clear of each other and of the words in 36 sizes of window. With reduced motion, the opening and the first replay show each step as its movement would have left it. The fall isn't compared. |
@@ -55,6 +56,8 @@ Where the checks stop:
 
 - The proofs are about calls that return. None covers what a view draws, or which inquiry it's given.
 - That the cup has moved at all is checked at run time, whenever blame is shared out, and that it has left the table, whenever the page says what it landed on. That each of the afternoon's moves is one that the rules accept is checked when the page is built.
+- A tile is checked against the cup once it's on the table. In the drawing, the cup can still hide one that lies behind it, or one that's raised in a player's hand.
+- Window sizes are tested with whichever of the page's fonts the machine has, and the size of the cards' words has only been looked at.
 - Colors and opacities are compared by counting the elements that have each class, style, fill, stroke and opacity, and the elements inside and after those. Pixels aren't compared, since Chromium smooths an edge a little differently each time.
 - A page test can't see a sign swing, because that's a CSS animation. A test reads the style sheets instead, and refuses any transition, or any animation that doesn't follow the scroll.
 - The drawing itself, such as the faces, the gestures and the lettering's strokes, has only been looked at.

@@ -1,5 +1,5 @@
 // Tries the page in windows from the smallest up, and on both sides of each change of layout.
-import test_tabs { BoundingBox, BrowserTab, css, open_tab, wait }
+import test_tabs { BoundingBox, BrowserTab, css, open_tab }
 import ./answers { stories }
 import ./helpers { scroll_to_section }
 import ./snapshots { Observer }

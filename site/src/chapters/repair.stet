@@ -1,13 +1,13 @@
 // Where the reader wedges the napkin under a leg.
 import ../paint/cup { Cup }
 import ../paint/lettering { Lettered }
+import ../paint/spot { Spot }
 import ../physics/journey { cup_start }
 import ../physics/wobble { Leg, Table, short_leg }
 import ../scene/furniture { Napkin, Tabletop, Undercarriage }
 import ../scene/motion
 import ../story/findings
 import ../story/inquiry { Inquiry }
-import ../paint/spot { Spot }
 
 pub view Repair(title: Str, napkin: Leg?, on.wedge: Leg, children: view()) {
   // The table tries on whichever leg is being pointed at.

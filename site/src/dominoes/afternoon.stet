@@ -71,7 +71,16 @@ fn slam_of(before: Game, move: Move, after: Game) -> Slam? {
   // There's more relief in being rid of a heavy tile.
   force = temper(before.turn, occasion) + 3 * tile.weight()
   grade = judge.grade(before, move)
-  Slam { number: after.line.size, player: before.turn, tile, end, occasion, force, quality: grade?.quality, worst_choice: grade?.worst }
+  Slam {
+    number: after.line.size,
+    player: before.turn,
+    tile,
+    end,
+    occasion,
+    force,
+    quality: grade?.quality,
+    worst_choice: grade?.worst,
+  }
 }
 
 fn occasion_of(tile: Tile, after: Game) -> Occasion {
