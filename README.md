@@ -2,7 +2,7 @@
 
 A scrolling investigation of one domino game outside a Santo Domingo colmado, and of the cup that it walked off a wobbly table.
 
-Scroll to replay the game, see the evidence and hear the verdict. Then wedge a napkin under any leg, and scroll through the same game to a different accident. Point at a mark on a sign for its figures, or open the shopkeeper's notebook for every slam. If your device asks for reduced motion, each step is a still picture.
+Scroll to replay the game, see the evidence and hear the verdict. Then fold a napkin to 2, 4, 6 or 12 mm, wedge it under any leg, and scroll or skip through the same game to a different ending. A scoreboard keeps the ones that you've tried. Point at a mark on a sign for its figures, or open the shopkeeper's notebook for every slam. If your device asks for reduced motion, each step is a still picture.
 
 It's HTML and SVG, written in Stet. Stet's pages are experimental, and this one has only been tried in Chromium.
 
@@ -13,16 +13,24 @@ It's HTML and SVG, written in Stet. Stet's pages are experimental, and this one 
 
 ## What a reader can expect
 
+- **A story has one of three endings.** It's *spilled* if the cup leaves the table, and only then is a neighbor convicted. It's *saved* if the cup moves but stays on, and then nobody is convicted, caught or cleared. It's *cured* if the cup never moves, which clears all four and convicts the table.
+- **A saved story's Exhibit D is the closest call:** the tile that left the cup nearest the edge, the earliest in a tie. A cured story has no rings, no percentages, and only Exhibit B.
+- **A table with no wobble doesn't tip,** and has no seesaw. If it leans, Exhibit A shows which way.
+- **A slam that doesn't move the cup isn't a hop.** It keeps its card and its notebook row, but has no ring, stroke, block or remark. Only the earliest longest hop earns a bow.
+- **Both workbenches share one fold,** which starts at 12 mm. Choosing another changes no story and doesn't scroll, so the table on the workbench keeps the napkin that was wedged. A leg shows as pressed only if the chosen fold is under it.
+- **A napkin's leg is always named with its fold,** and a thicker napkin is drawn thicker.
+- **The scoreboard appears with the first napkin.** A square is tried once its napkin is wedged, and gives nothing away until then. Pressing one chooses its fold and wedges it.
+- **"Skip to the ending" only scrolls,** to the last tile's card, just before the slam.
 - **No tile touches the cup.** If the cup is in its way to the line, a tile slides around it, on the reader's side.
 - **The smallest window is 320 by 200,** which is 1280 by 800 at 400% zoom. The table is always at least 100 pixels wide, and nothing has to be scrolled sideways.
 - **In a small window, the cards take turns with the scene.** Each passes over it at its usual size, and then its step plays. That's a window up to 624 wide, unless it's upright and over 464 high. In any window up to 320 high, the tally stands beside the scene and leaves out the hands.
 - **The back leg's napkin is shown in an inset,** on the workbench and in the replay, since the top hides that leg.
-- **The dog is awake** from the last slam until the street gives way to Exhibit A.
+- **The dog is awake** from the last slam until the street gives way to Exhibit A, or to the end of a cured story's replay.
 - **The cup and its coffee stay off every face.** Yesenia leans away when the cup comes close.
-- **No dot in Exhibit B covers another.** One that's moved aside has a line to a pin at its true place.
+- **No dot in Exhibit B covers another.** One that's moved aside has a line to a pin at its true place. In a window 390 wide, their numbers are in at least 10-pixel type.
 - **A card that weighs a choice** gives the ends that the play leaves open, the lower first, and the worst tile that could have been played. If that tile fitted two different ends, it says which.
-- **Scrolling back leaves the napkin in,** since wedging it wasn't scrolling. Its story is added below the first, which stays as it was.
-- **A reload forgets the napkin,** and the legs that were tried.
+- **Scrolling back leaves the napkin, the fold and the scoreboard alone,** since choosing them wasn't scrolling. A napkin's story is added below the first, which stays as it was.
+- **A reload forgets the napkin,** the fold and the scoreboard.
 - **Turning a phone may shift the reader's place.**
 
 ## What's made up
