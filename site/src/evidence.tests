@@ -12,7 +12,7 @@ test "force is charted against quality, with forced plays on a shelf" {
   best = css(`.dot.by-tata[data-tip="Tile 4, Doña Tata’s 6‑1: 56 newtons, worth 104 points"]`)
   expect tab.attribute(best, "transform") == "translate(138.4 66.0)"
   forced = css(`.dot.by-ramon[data-tip="Tile 9, Ramón’s 3‑2: 265 newtons, no choice"]`)
-  expect tab.attribute(forced, "transform") == "translate(431.0 374.0)"
+  expect tab.attribute(forced, "transform") == "translate(431.0 456.0)"
   expect tab.has_text(
     css(".exhibit-b"),
     "Ramón hits hardest, at 295 newtons a tile, and had a choice on 1 of those 6 plays.",

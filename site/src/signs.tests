@@ -28,8 +28,8 @@ test "Exhibit B has a dot for each slam, at its force and its quality" {
 
     // A forced play may be on any of the shelf's three rows.
     heights: List<F64> = match row.quality {
-      some(points) => [300.0 - 2.25 * F64(points)]
-      none => [348.0, 374.0, 400.0]
+      some(points) => [378.0 - 3.0 * F64(points)]
+      none => [424.0, 456.0, 488.0]
     }
 
     place = tab.attribute(dot, "transform")
@@ -46,7 +46,7 @@ test "Exhibit B has a dot for each slam, at its force and its quality" {
     }
 
     middle = numbers_in(tab, dot, "transform")
-    marks.push((Spot(middle[0], middle[1]), 13.0))
+    marks.push((Spot(middle[0], middle[1]), 16.0))
   }
 
   // No dot or pin covers another.
@@ -56,7 +56,7 @@ test "Exhibit B has a dot for each slam, at its force and its quality" {
 
   // The axes have the same scales as the dots, and the key has the same colors.
   for (selector, label) in [
-    ("[y='306']", "0"), ("[y='81']", "100"), ("[x='60']", "0"), ("[x='620']", "400"),
+    ("[y='384']", "0"), ("[y='84']", "100"), ("[x='60']", "0"), ("[x='620']", "400"),
   ] {
     expect tab.texts(story.part(".exhibit-b text{selector}")) == [label]
   }
@@ -64,6 +64,18 @@ test "Exhibit B has a dot for each slam, at its force and its quality" {
   for (player, _) in story.blame {
     expect tab.texts(story.part(".exhibit-b .by-{player.name}:not(.dot, .pin)")) == [player.label]
   }
+}
+
+test "on a phone, the numbers in Exhibit B's dots are in 10-pixel type, and fit their dots" {
+  story = stories[0]
+  tab = story.open()
+  tab.resize(390, 800)
+  expect tab.count(story.part(".dot > [r='16'] + [font-size='21']")) == 25
+
+  // This gridline is 560 long. It has no height for the sign's tilt to add to its width.
+  scale = tab.bounding_box(story.part(".exhibit-b [d='M60 378 H620']")).width / 560.0
+  expect 21.0 * scale >= 10.0
+  expect tab.bounding_boxes(story.part(".dot text")).all(number => number.width < 28.0 * scale)
 }
 
 test "each of Exhibit B's four crowded dots gives its own figures when it's pointed at" {

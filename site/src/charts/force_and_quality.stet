@@ -7,12 +7,14 @@ import ../scene/faces { Head }
 import ../story/findings
 import ../story/inquiry { Inquiry }
 
-const dot_radius = 13.0
-const sidestep = 30.0
+// A phone shows the chart at about half this size, where a dot's number still has to be 10 pixels.
+const number_size = 21
+const dot_radius = 16.0
+const sidestep = 40.0
 
 fn across(force: Int) -> F64 { 60.0 + F64(force) * 1.4 }
 
-fn down(quality: Int) -> F64 { 300.0 - F64(quality) * 2.25 }
+fn down(quality: Int) -> F64 { 378.0 - F64(quality) * 3.0 }
 
 // A dot that's moved aside has a `pin` at its true place.
 data Dot { place: Spot, pin: Spot? }
@@ -22,7 +24,7 @@ data Dot { place: Spot, pin: Spot? }
 fn place_dots(slams: [Slam]) -> List<Dot> {
   var dots = List<Dot>()
   for slam in slams {
-    exact = Spot(across(slam.force), slam.quality.map(down) else 348.0)
+    exact = Spot(across(slam.force), slam.quality.map(down) else 424.0)
     var place = exact, moves = 0
     while dots.any(other => other.place.minus(place).length() < 2.0 * dot_radius) {
       moves += 1
@@ -43,7 +45,7 @@ pub view ForceAndQuality(inquiry: Inquiry) {
   live slams = inquiry.hops.map(hop => hop.slam)
 
   <svg
-    viewBox="0 0 640 484"
+    viewBox="0 0 640 574"
     font-size="19"
     role="img"
     aria-label="The force of each slam against the quality of the play"
@@ -63,12 +65,12 @@ pub view ForceAndQuality(inquiry: Inquiry) {
         data-tip={findings.about_slam(slam)}
       >
         <circle r={dot_radius} fill="var(--own)" stroke="var(--paper)" stroke-width="1.5"/>
-        <text y="5" text-anchor="middle" font-size="14" style.fill="white">"{slam.number}"</text>
+        <text y="7" text-anchor="middle" font-size={number_size} style.fill="white">"{slam.number}"</text>
       </g>
     }
-    <rect x="448" y="76" width="176" height="184" fill="var(--paper)"/>
+    <rect x="448" y="90" width="176" height="184" fill="var(--paper)"/>
     for i, player in Player.all key i {
-      <g class="by-{player.name}" transform="translate(480 {i * 44 + 100})">
+      <g class="by-{player.name}" transform="translate(480 {i * 44 + 114})">
         <g class="inked" transform="scale(.32)"><Head player={player} mood={:calm}/></g>
         <text x="30" y="6" style.fill="var(--own)">{player.label}</text>
       </g>
@@ -77,16 +79,16 @@ pub view ForceAndQuality(inquiry: Inquiry) {
 }
 
 view Axes() {
-  <rect x="60" y="330" width="560" height="88" rx="10" fill="#f3dfae"/>
-  <text x="606" y="406" text-anchor="end">"No choice"</text>
+  <rect x="60" y="404" width="560" height="104" rx="10" fill="#f3dfae"/>
+  <text x="606" y="496" text-anchor="end">"No choice"</text>
   for quality in [0, 50, 100] {
     <path d="M60 {down(quality)} H620" stroke="#e3cd9a" stroke-width="3" stroke-linecap="round"/>
     <text x="48" y={down(quality) + 6.0} text-anchor="end">"{quality}"</text>
   }
   for force in [0, 100, 200, 300, 400] {
-    <path class="inked" d="M{across(force)} 420 v7"/>
-    <text x={across(force)} y="447" text-anchor="middle">"{force}"</text>
+    <path class="inked" d="M{across(force)} 510 v7"/>
+    <text x={across(force)} y="537" text-anchor="middle">"{force}"</text>
   }
   <Painted words="Quality in points" x={128.0} y={28.0} size={17.0} face="var(--navy)"/>
-  <Painted words="Force in newtons" x={340.0} y={470.0} size={17.0} face="var(--navy)"/>
+  <Painted words="Force in newtons" x={340.0} y={560.0} size={17.0} face="var(--navy)"/>
 }
