@@ -2,7 +2,7 @@
 // here calls the page's own physics or wording, so a slip there can't change both.
 import test_tabs { BrowserTab, css, open_tab, wait }
 import ./dominoes/players { Player }
-import ./physics/wobble { Leg }
+import ./physics/wobble { Napkin }
 
 // Who laid each tile, with how many newtons, and how many points the choice was worth.
 table play(number: Int) -> (Player, Text, Int, Int?) {
@@ -34,7 +34,7 @@ table play(number: Int) -> (Player, Text, Int, Int?) {
 }
 
 // `blame` has the percentages, from the largest down.
-pub data Story { napkin: Leg?, blame: List<(Player, Int)>, landings: List<(Int, Int)> }
+pub data Story { napkin: Napkin?, blame: List<(Player, Int)>, landings: List<(Int, Int)> }
 
 pub const stories: List<Story> = [
   Story {
@@ -48,7 +48,7 @@ pub const stories: List<Story> = [
     ],
   },
   Story {
-    napkin: :front,
+    napkin: Napkin(:front, 12),
     blame: [(:ramon, 62), (:tata, 17), (:yesenia, 13), (:fello, 8)],
     landings: [
       (-59, 114), (-56, 144), (-34, 151), (-20, 115), (-119, 196), (-115, 232), (-96, 238),
@@ -57,7 +57,7 @@ pub const stories: List<Story> = [
     ],
   },
   Story {
-    napkin: :right,
+    napkin: Napkin(:right, 12),
     blame: [(:yesenia, 40), (:fello, 35), (:tata, 13), (:ramon, 12)],
     landings: [
       (35, 46), (41, 96), (88, 115), (94, 101), (85, 113), (92, 172), (134, 188), (143, 165),
@@ -67,7 +67,7 @@ pub const stories: List<Story> = [
     ],
   },
   Story {
-    napkin: :back,
+    napkin: Napkin(:back, 12),
     blame: [(:ramon, 60), (:tata, 17), (:yesenia, 14), (:fello, 9)],
     landings: [
       (-43, 130), (-34, 166), (-8, 177), (7, 142), (-80, 235), (-69, 278), (-47, 287), (-21, 229),
@@ -75,7 +75,7 @@ pub const stories: List<Story> = [
     ],
   },
   Story {
-    napkin: :left,
+    napkin: Napkin(:left, 12),
     blame: [(:fello, 44), (:yesenia, 34), (:tata, 19), (:ramon, 3)],
     landings: [
       (51, 30), (63, 74), (114, 89), (121, 74), (124, 74), (138, 126), (183, 139), (195, 113),
@@ -121,7 +121,7 @@ pub fn Story.part(self, selector: Str) -> Text { css("#{@id()} {selector}") }
 
 pub fn Story.open(self) -> BrowserTab {
   tab = open_tab("/")
-  if @napkin is some(leg) { tab.press_in(css(".at-{leg.name}"), "enter") }
+  if @napkin is some(napkin) { tab.press_in(css(".at-{napkin.leg.name}"), "enter") }
   wait(100ms)
   tab
 }

@@ -7,7 +7,7 @@ import ./chapters/opening { Opening }
 import ./chapters/repair { Outcomes, Repair }
 import ./chapters/replay { Replay }
 import ./chapters/verdict { Verdict }
-import ./physics/wobble { Leg, napkin_thickness, shortfall }
+import ./physics/wobble { Napkin, first_fold, shortfall }
 import ./story/inquiry { Inquiry }
 
 const config = site.Config { base: "./" }
@@ -19,14 +19,14 @@ claim never uses Window.next_frame
 claim never uses Random
 claim never uses Storage
 
-var napkin: Leg? = none
-var tried: List<Leg> = []
+var napkin: Napkin? = none
+var tried: List<Napkin> = []
 
 live original = Inquiry(none)
 
-fn wedge(leg: Leg) {
-  @napkin = leg
-  if not @tried.has(leg) { @tried.push(leg) }
+fn wedge(chosen: Napkin) {
+  @napkin = chosen
+  if not @tried.has(chosen) { @tried.push(chosen) }
   Window.focus("retrial")
   Window.scroll_to("retrial")
 }
@@ -36,15 +36,15 @@ view Page() {
     <Opening inquiry={@original}/>
     <Cast dealt={@original.turns[0].before}/>
     <Investigation id="original" inquiry={@original}/>
-    <Repair title="You fix it" napkin={@napkin} on.wedge={wedge(value)}>
+    <Repair title="You fix it" fold={first_fold} napkin={@napkin} on.wedge={wedge(value)}>
       <p>
-        "The leg is {shortfall} mm short. Here’s a napkin, folded with great confidence to {napkin_thickness} mm."
+        "The leg is {shortfall} mm short. Here’s a napkin, folded with great confidence to {first_fold} mm."
       </p>
       <p>"Wedge it under any leg you like, and they’ll play the very same game again."</p>
     </Repair>
-    if @napkin is some(leg) {
-      <Investigation key={leg} id="retrial" inquiry={Inquiry(leg)}/>
-      <Repair title="Another leg?" napkin={leg} on.wedge={wedge(value)}>
+    if @napkin is some(napkin) {
+      <Investigation key={napkin} id="retrial" inquiry={Inquiry(napkin)}/>
+      <Repair title="Another leg?" fold={first_fold} napkin={napkin} on.wedge={wedge(value)}>
         <Outcomes tried={@tried}/>
       </Repair>
     }

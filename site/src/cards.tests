@@ -93,7 +93,7 @@ test "a napkin's story begins by saying where it is, and how much the table now 
     "Its front leg is 4 mm short, and it has never apologized. Someone has left a coffee on it to go cold.",
     "With 12 mm of napkin under its {leg} leg, the table wobbles by {wobble} mm and feels wonderful. Same deal, same slams.",
   ]
-  expect tab.texts(css(".reminder")) == ["Napkin under the {leg} leg"]
+  expect tab.texts(css(".reminder")) == ["12 mm under the {leg} leg"]
 }
 
 test "the last four cards describe their own story's accident" {

@@ -12,12 +12,18 @@ table floor_under(leg: Leg) -> F64 {
   :back           => -2.9
 }
 
-// A leg's stroke ends 8 above the floor that it stands on, or 30 if the napkin is in between.
+// A leg's stroke ends 8 above the floor that it stands on, or 14 above a napkin, which is drawn
+// 2.5 thick for each millimeter.
 fn legs_in_the_air(tab: BrowserTab, story: Story, drawing: Str) -> List<Leg> {
   Leg.all.filter(leg => {
     bone = tab.attribute(story.part("{drawing} .leg[data-leg={leg.name}]"), "d")
     foot = bone?.split(' ').list().last()?.to_float() else panic("a leg ends in a number")
-    floor_under(leg) - foot > (if story.napkin == leg { 30.2 } else { 8.2 })
+    standing = match story.napkin {
+      some(napkin) if napkin.leg == leg => 14.0 + 2.5 * F64(napkin.fold)
+      else => 8.0
+    }
+
+    floor_under(leg) - foot > standing + 0.2
   })
 }
 

@@ -88,6 +88,9 @@ fn expect_napkin(tab: BrowserTab, drawing: Str, leg: Str, window_width: Int) {
   expect 0.0 <= napkin.x <= F64(window_width) - napkin.width
     and 0.0 <= napkin.y <= 800.0 - napkin.height
   tab.hover(target)
+  for label in ["Back leg", "12 mm"] {
+    expect tab.count(css("{drawing} .inset [data-words='{label}']")) == Int(leg == "back")
+  }
 }
 
 test "each leg's napkin can be seen under it, in the replay and on the workbench" {

@@ -76,7 +76,7 @@ test "moving the napkin leaves nothing of the last accident, and lists every one
   set_time_limit(120s)
   tab = open_tab("/")
   for i, story in stories[1..] {
-    leg = story.napkin else panic("only the first story has no napkin")
+    leg = story.napkin?.leg else panic("only the first story has no napkin")
     tab.press_in(css("#original + .repair .at-{leg.name}"), "enter")
     wait(100ms)
     expect tab.count(css(".at-{leg.name}[aria-pressed=true]")) == 2
@@ -96,9 +96,9 @@ test "moving the napkin leaves nothing of the last accident, and lists every one
 
   expect tab.texts(css(".outcomes li")) == [
     "No napkin Tile 25, onto Don Fello’s Sunday hat. Yesenia, 41%.",
-    "Napkin under the front leg Tile 17, onto the bachata speaker. Ramón, 62%.",
-    "Napkin under the right leg Tile 24, onto the dog’s water dish. Yesenia, 40%.",
-    "Napkin under the back leg Tile 13, onto Yesenia’s white sneakers. Ramón, 60%.",
-    "Napkin under the left leg Tile 19, onto Don Fello’s two-tone shoes. Don Fello, 44%.",
+    "12 mm under the front leg Tile 17, onto the bachata speaker. Ramón, 62%.",
+    "12 mm under the right leg Tile 24, onto the dog’s water dish. Yesenia, 40%.",
+    "12 mm under the back leg Tile 13, onto Yesenia’s white sneakers. Ramón, 60%.",
+    "12 mm under the left leg Tile 19, onto Don Fello’s two-tone shoes. Don Fello, 44%.",
   ]
 }

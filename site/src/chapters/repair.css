@@ -19,19 +19,21 @@ button {
   align-items: center;
   gap: .4em;
   min-height: 44px;
-  padding: .4em .7em;
+  padding: .25em .7em;
   border: 3px solid var(--ink);
   border-radius: 8px;
   background: var(--yellow);
   box-shadow: 4px 4px 0 var(--ink);
   color: var(--ink);
-  font: 700 clamp(.75rem, 1.3vw, 1.05rem) var(--font-sans);
+  font: 700 clamp(.75rem, 1.3vw, 1.05rem)/1 var(--font-sans);
+  text-align: start;
   text-transform: uppercase;
   white-space: nowrap;
   cursor: pointer;
 }
 button:hover, button:focus-visible { background: var(--paper) }
 button[aria-pressed="true"] { background: var(--navy); color: white }
+button small { display: block; color: inherit; font-size: max(.8em, .7rem); line-height: 1; text-transform: none }
 button svg { width: 2.2em; height: auto }
 /* On a small workbench, this one hangs below it to stay clear of the two at the sides. */
 .at-front { top: max(100% - 44px, 67% + 52px); left: 50%; translate: -50% }

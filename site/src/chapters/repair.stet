@@ -3,13 +3,13 @@ import ../paint/cup { Cup }
 import ../paint/lettering { Lettered }
 import ../paint/spot { Spot }
 import ../physics/journey { cup_start }
-import ../physics/wobble { Leg, Table, short_leg }
-import ../scene/furniture { Napkin, Tabletop, Undercarriage }
+import ../physics/wobble { Fold, Leg, Napkin, Table, short_leg }
+import ../scene/furniture { FoldedNapkin, Tabletop, Undercarriage }
 import ../scene/motion
 import ../story/findings
 import ../story/inquiry { Inquiry }
 
-pub view Repair(title: Str, napkin: Leg?, on.wedge: Leg, children: view()) {
+pub view Repair(title: Str, fold: Fold, napkin: Napkin?, on.wedge: Napkin, children: view()) {
   // The table tries on whichever leg is being pointed at.
   var considered: Leg? = none
 
@@ -19,19 +19,22 @@ pub view Repair(title: Str, napkin: Leg?, on.wedge: Leg, children: view()) {
       children()
     </div>
     <div class="workbench" role="group" aria-label="Wedge the napkin under a leg">
-      <Patient table={Table { napkin: if @considered is none { napkin } else { @considered } }}/>
+      <Patient table={Table { napkin: if @considered is some(leg) { Napkin(leg, fold) } else { napkin } }}/>
       for leg in Leg.all {
         <button
           class="plain at-{leg.name}"
-          aria-pressed={napkin == leg}
-          on.click={on.wedge(leg)}
+          aria-pressed={napkin == Napkin(leg, fold)}
+          on.click={on.wedge(Napkin(leg, fold))}
           on.pointerenter={@considered = leg}
           on.pointerleave={@considered = none}
           on.focus={@considered = leg}
           on.blur={@considered = none}
         >
-          <svg viewBox="-48 -38 96 60" aria-hidden="true"><Napkin/></svg>
-          if leg == short_leg { "Short {leg.name} leg" } else { "{leg.name} leg" }
+          <svg viewBox="-48 -52 96 74" aria-hidden="true"><FoldedNapkin fold={fold}/></svg>
+          <span>
+            <small>"{fold} mm "</small>
+            if leg == short_leg { "Short {leg.name} leg" } else { "{leg.name} leg" }
+          </span>
         </button>
       }
     </div>
@@ -45,7 +48,7 @@ view Patient(table: Table) {
     <Undercarriage
       table={table}
       camera={camera}
-      gaze={F64(table.napkin.map(leg => leg.x - leg.y) else 0) / 2.0}
+      gaze={F64(table.napkin.map(napkin => napkin.leg.x - napkin.leg.y) else 0) / 2.0}
       inset={Spot(320.0, -196.0)}
     />
     <g transform={camera.matrix()}><Tabletop/></g>
@@ -54,10 +57,10 @@ view Patient(table: Table) {
 }
 
 // How each afternoon that the reader has tried came out.
-pub view Outcomes(tried: List<Leg>) {
+pub view Outcomes(tried: List<Napkin>) {
   <ul class="outcomes">
     <Outcome inquiry={Inquiry(none)}/>
-    for leg in tried { <Outcome inquiry={Inquiry(leg)}/> }
+    for napkin in tried key napkin { <Outcome inquiry={Inquiry(napkin)}/> }
   </ul>
   <p>
     if tried.size == Leg.all.size {

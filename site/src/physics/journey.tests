@@ -1,5 +1,5 @@
 import ../dominoes/afternoon { slams }
-import ./wobble { Leg }
+import ./wobble { Leg, Napkin }
 
 test "the first two hops are as worked out by hand" {
   hops = walk(Table { napkin: none }, slams)
@@ -12,14 +12,14 @@ test "the first two hops are as worked out by hand" {
   expect hops[1].to == Point(51, 84) and hops[1].length == 48
 }
 
-fn accident(napkin: Leg?) -> (Int, Victim) {
+fn accident(napkin: Napkin?) -> (Int, Victim) {
   hops = walk(Table { napkin }, slams)
   (hops.size, victim_under(hops[hops.size - 1].to))
 }
 
-test "the game's last tile spills the cup, and each napkin makes a different accident" {
+test "the game's last tile spills the cup, and each 12 mm napkin makes a different accident" {
   expect accident(none) == (25, :hat)
-  expect Leg.all.map(leg => accident(leg))
+  expect Leg.all.map(leg => accident(Napkin(leg, 12)))
     == [(17, :speaker), (24, :dish), (13, :sneakers), (19, :shoes)]
 }
 

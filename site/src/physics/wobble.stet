@@ -15,9 +15,18 @@ pub fn Leg.corner(self, reach: Int) -> Point { Point(@x, @y).times(reach) }
 
 pub const short_leg = Leg.front
 
-// Both are in millimeters. The napkin is too thick, which is why it never cures the table.
+// In millimeters.
 pub const shortfall = 4
-pub const napkin_thickness = 12
+
+// How many millimeters thick the napkin is folded.
+pub type Fold = Int where it == 2 or it == 4 or it == 6 or it == 12
+
+pub const folds: List<Fold> = [2, 4, 6, 12]
+pub const first_fold: Fold = 12
+
+pub data Napkin { leg: Leg, fold: Fold }
+
+pub fn Napkin.new(leg: Leg, fold: Fold) -> Napkin { Napkin { leg, fold } }
 
 // It takes this many newton-millimeters to tip the top by a hundredth of a millimeter.
 const stiffness = 90
@@ -34,12 +43,15 @@ pub table slam_spot(player: Player) -> Point {
   :fello   => Point(260, 90)
 }
 
-pub data Table { napkin: Leg?, missing: Int = shortfall }
+pub data Table { napkin: Napkin?, missing: Int = shortfall }
+
+pub fn Table.fold_under(self, leg: Leg) -> Fold? {
+  if @napkin is some(napkin) and napkin.leg == leg { napkin.fold } else { none }
+}
 
 // How much taller than a sound leg this one stands.
 pub fn Table.height(self, leg: Leg) -> Int {
-  (if @napkin == leg { napkin_thickness } else { 0 })
-    - (if leg == short_leg { @missing } else { 0 })
+  (@fold_under(leg) else 0) - (if leg == short_leg { @missing } else { 0 })
 }
 
 fn Table.twist(self) -> Int {
@@ -95,4 +107,5 @@ pub fn Table.shove(self, player: Player, force: Int) -> Point {
   toward_slam.plus(@downhill().times(force, over: slope_drag))
 }
 
-claim every leg: Leg { Table { napkin: leg }.wobble() > 0 }
+// At 12 mm, the napkin is too thick to cure the wobble.
+claim every leg: Leg { Table { napkin: Napkin(leg, 12) }.wobble() > 0 }

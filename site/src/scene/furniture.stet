@@ -3,7 +3,7 @@ import ../paint/lettering { Painted }
 import ../paint/spot { Spot }
 import ../physics/journey { Hop, cup_radius }
 import ../physics/plane { Point, half_table }
-import ../physics/wobble { Leg, Table, short_leg }
+import ../physics/wobble { Fold, Leg, Table, short_leg }
 import ./camera { Camera }
 import ./motion
 
@@ -24,8 +24,8 @@ pub view Undercarriage(
   <g class="inked">
     <path d="M-350 180 L0 -20 L350 180 L0 382 Z" fill="var(--ink)" stroke="none" opacity=".14"/>
     for leg in Leg.all {
-      if leg == :back and table.napkin == leg {
-        <BackLegInset middle={inset}>
+      if leg == :back and table.fold_under(leg) is some(fold) {
+        <BackLegInset middle={inset} fold={fold}>
           <TableLeg table={table} camera={camera} leg={leg}/>
         </BackLegInset>
       } else {
@@ -57,10 +57,10 @@ fn corner(camera: Camera, leg: Leg, reach: Int = half_table) -> Spot {
 view TableLeg(table: Table, camera: Camera, leg: Leg) {
   top = corner(camera, leg, reach: 345)
   ground = corner(Camera {}, leg, reach: 345).raised(-leg_length)
-  is_wedged = table.napkin == leg
+  footing = table.fold_under(leg).map(fold => thickness(fold) + 14.0) else 8.0
   gap = if leg == table.loose_leg() { 22.0 } else { 0.0 }
   pressed = top.y - corner(motion.table_at_rest(table), leg, reach: 345).y - gap
-  foot = ground.raised((if is_wedged { 30.0 } else { 8.0 }) + max(-pressed, 0.0))
+  foot = ground.raised(footing + max(-pressed, 0.0))
   knee = top.toward(foot, 0.7).plus(Spot(max(pressed, 0.0) * 1.6, 0.0))
   bone = "M{top.pair()} Q{knee.pair()} {foot.pair()}"
 
@@ -73,8 +73,8 @@ view TableLeg(table: Table, camera: Camera, leg: Leg) {
     stroke="none"
     opacity=".35"
   />
-  if is_wedged {
-    <g class="wedged" data-leg={leg.name} transform="translate({ground.pair()})"><Napkin/></g>
+  if table.fold_under(leg) is some(fold) {
+    <g class="wedged" data-leg={leg.name} transform="translate({ground.pair()})"><FoldedNapkin fold={fold}/></g>
   }
   <path class="leg" data-leg={leg.name} d={bone} fill="none" stroke-width="28"/>
   <path
@@ -85,21 +85,29 @@ view TableLeg(table: Table, camera: Camera, leg: Leg) {
   />
 }
 
-view BackLegInset(middle: Spot, children: view()) {
-  <g transform="translate({middle.pair()})">
-    <rect x="-68" y="-92" width="136" height="184" rx="8" fill="#e3c9a8"/>
-    <svg x="-68" y="-60" width="136" height="152" viewBox="-59 -106 118 132">children()</svg>
-    <rect x="-68" y="-92" width="136" height="38" rx="8" fill="var(--navy)"/>
-    <Painted words="Back leg" x={1.0} y={-73.0} size={18.0} face="white"/>
+view BackLegInset(middle: Spot, fold: Fold, children: view()) {
+  <g class="inset" transform="translate({middle.pair()})">
+    <rect x="-68" y="-92" width="136" height="194" rx="8" fill="#e3c9a8"/>
+    <svg x="-68" y="-50" width="136" height="152" viewBox="-59 -106 118 132">children()</svg>
+    <rect x="-68" y="-92" width="136" height="62" rx="8" fill="var(--navy)"/>
+    <Painted words="Back leg" x={1.0} y={-74.0} size={18.0} face="white"/>
+    <Painted words="{fold} mm" x={1.0} y={-47.0} size={18.0} face="var(--yellow)"/>
   </g>
 }
 
-pub view Napkin() {
+// How thick a napkin is drawn.
+fn thickness(fold: Fold) -> F64 { F64(fold) * 2.5 }
+
+// It has a layer for every 2 mm.
+pub view FoldedNapkin(fold: Fold) {
+  top = -thickness(fold)
+
   <g class="inked" fill="white">
-    for layer in 0..3 {
-      <path d="M-44 0 L0 18 L44 0 L0 -18 Z" transform="translate(0 {layer * -8})"/>
+    <path d="M-44 {top} V0 L0 18 L44 0 V{top} L0 {top - 18.0} Z"/>
+    for layer in 1..=fold / 2 {
+      <path d="M-44 {F64(-layer) * thickness(2)} l44 18 l44 -18" fill="none" stroke-width="1.2"/>
     }
-    <path d="M-26 -16 L0 -6 L26 -16" fill="none" stroke="var(--turquoise)"/>
+    <path d="M-26 {top} l26 10 l26 -10" fill="none" stroke="var(--turquoise)"/>
   </g>
 }
 

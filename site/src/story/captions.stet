@@ -4,17 +4,17 @@ import ../dominoes/game { Game, Move }
 import ../dominoes/players { Player }
 import ../dominoes/tiles { Pips }
 import ../physics/journey { Hop, cup_radius }
-import ../physics/wobble { Table, napkin_thickness, short_leg, shortfall }
+import ../physics/wobble { Table, short_leg, shortfall }
 import ./inquiry { Inquiry }
 
 // A tenth of a centimeter is exact, so the figures that a reader sees add up too.
 pub fn centimeters(millimeters: Size) -> Text { "{millimeters / 10}.{millimeters % 10} cm" }
 
 pub fn setting(table: Table) -> Text {
-  leg = table.napkin
+  napkin = table.napkin
     else return "Its {short_leg.name} leg is {shortfall} mm short, and it has never apologized. Someone has left a coffee on it to go cold."
 
-  "With {napkin_thickness} mm of napkin under its {leg.name} leg, the table wobbles by {table.wobble()} mm and feels wonderful. Same deal, same slams."
+  "With {napkin.fold} mm of napkin under its {napkin.leg.name} leg, the table wobbles by {table.wobble()} mm and feels wonderful. Same deal, same slams."
 }
 
 pub fn headline(turn: Turn) -> Text {

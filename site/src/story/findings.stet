@@ -53,7 +53,8 @@ pub fn about_loudest(inquiry: Inquiry) -> Text {
 }
 
 pub fn napkin_label(inquiry: Inquiry) -> Text {
-  inquiry.table.napkin.map(leg => "Napkin under the {leg.name} leg") else "No napkin"
+  napkin = inquiry.table.napkin else return "No napkin"
+  "{napkin.fold} mm under the {napkin.leg.name} leg"
 }
 
 pub fn summary(inquiry: Inquiry) -> Text {

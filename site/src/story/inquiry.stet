@@ -2,7 +2,7 @@
 import ../dominoes/afternoon { Turn }
 import ../dominoes/players { Player }
 import ../physics/journey { Hop, Victim, cup_start }
-import ../physics/wobble { Leg, Table, shortfall }
+import ../physics/wobble { Napkin, Table, shortfall }
 import ./blame { Share }
 
 pub type Inquiry {
@@ -61,7 +61,7 @@ spec fn moved_by(hops: [Hop], player: Player) -> Int {
   hops.sum(hop => if hop.slam.player == player { hop.length } else { 0 })
 }
 
-pub fn Inquiry.new(napkin: Leg?) -> Inquiry {
+pub fn Inquiry.new(napkin: Napkin?) -> Inquiry {
   claim result.table.napkin == napkin and result.table.missing == shortfall
 
   table = Table { napkin }
