@@ -1,8 +1,8 @@
-// What happens in each of the five stories. These figures come from a separate model, and nothing
-// here calls the page's own physics or wording, so a slip there can't change both.
+// What happens in each of the seventeen stories. These figures come from a separate model, and
+// nothing here calls the page's own physics or wording, so a slip there can't change both.
 import test_tabs { BrowserTab, css, open_tab, wait }
 import ./dominoes/players { Player }
-import ./physics/wobble { Napkin }
+import ./physics/wobble { Fold, Leg, Napkin }
 
 // Who laid each tile, with how many newtons, and how many points the choice was worth.
 table play(number: Int) -> (Player, Text, Int, Int?) {
@@ -33,8 +33,15 @@ table play(number: Int) -> (Player, Text, Int, Int?) {
   else => (:tata, "4‑2", 21, 0)
 }
 
+pub type Fate = spilled | saved | cured
+
 // `blame` has the percentages, from the largest down.
-pub data Story { napkin: Napkin?, blame: List<(Player, Int)>, landings: List<(Int, Int)> }
+pub data Story {
+  napkin: Napkin?,
+  fate: Fate = :spilled,
+  blame: List<(Player, Int)>,
+  landings: List<(Int, Int)>,
+}
 
 pub const stories: List<Story> = [
   Story {
@@ -83,7 +90,130 @@ pub const stories: List<Story> = [
       (337, 205), (341, 206), (394, 222), (408, 192),
     ],
   },
+  Story {
+    napkin: Napkin(:front, 2),
+    fate: :saved,
+    blame: [(:fello, 38), (:yesenia, 32), (:tata, 23), (:ramon, 7)],
+    landings: [
+      (41, 36), (46, 66), (80, 78), (86, 63), (82, 68), (87, 98), (121, 110), (131, 85), (127, 90),
+      (132, 120), (166, 132), (173, 114), (169, 119), (174, 149), (208, 161), (212, 149),
+      (207, 156), (241, 168), (252, 139), (257, 169), (291, 181), (297, 165), (293, 170),
+      (298, 200), (300, 195),
+    ],
+  },
+  Story {
+    napkin: Napkin(:right, 2),
+    fate: :saved,
+    blame: [(:yesenia, 40), (:fello, 37), (:tata, 16), (:ramon, 7)],
+    landings: [
+      (41, 39), (49, 86), (97, 103), (103, 88), (99, 95), (108, 151), (151, 166), (161, 142),
+      (157, 149), (164, 192), (211, 209), (218, 191), (214, 198), (223, 256), (267, 272),
+      (271, 260), (266, 270), (316, 288), (327, 260), (334, 305), (375, 320), (381, 304),
+      (377, 311), (388, 376), (390, 371),
+    ],
+  },
+  Story {
+    napkin: Napkin(:back, 2),
+    fate: :saved,
+    blame: [(:fello, 38), (:yesenia, 33), (:tata, 21), (:ramon, 8)],
+    landings: [
+      (44, 39), (50, 70), (85, 83), (91, 68), (89, 75), (96, 107), (131, 120), (142, 96),
+      (140, 103), (146, 134), (181, 147), (188, 129), (186, 136), (193, 168), (228, 181),
+      (232, 169), (230, 179), (265, 192), (277, 164), (283, 195), (318, 208), (324, 192),
+      (322, 199), (329, 231), (331, 226),
+    ],
+  },
+  Story {
+    napkin: Napkin(:left, 2),
+    blame: [(:fello, 43), (:yesenia, 37), (:tata, 16), (:ramon, 4)],
+    landings: [
+      (44, 36), (53, 82), (102, 98), (108, 83), (106, 88), (117, 142), (161, 156), (172, 131),
+      (170, 136), (178, 178), (226, 194), (233, 176), (231, 181), (242, 237), (287, 252),
+      (291, 240), (289, 247), (340, 264), (352, 235), (360, 279), (402, 293),
+    ],
+  },
+  Story {
+    napkin: Napkin(:front, 4),
+    fate: :cured,
+    blame: [(:tata, 0), (:ramon, 0), (:yesenia, 0), (:fello, 0)],
+    landings: List.filled(25, (47, 29)),
+  },
+  Story {
+    napkin: Napkin(:right, 4),
+    fate: :saved,
+    blame: [(:yesenia, 40), (:fello, 36), (:tata, 16), (:ramon, 8)],
+    landings: [
+      (40, 40), (48, 88), (96, 105), (102, 90), (97, 98), (106, 154), (149, 169), (159, 145),
+      (154, 153), (161, 197), (208, 214), (215, 197), (210, 205), (219, 263), (263, 279),
+      (267, 267), (261, 278), (311, 296), (322, 268), (329, 314), (370, 329), (376, 313),
+      (371, 321), (382, 387), (384, 382),
+    ],
+  },
+  Story {
+    napkin: Napkin(:back, 4),
+    fate: :saved,
+    blame: [(:ramon, 58), (:yesenia, 29), (:fello, 9), (:tata, 4)],
+    landings: [
+      (52, 34), (54, 36), (55, 37), (55, 37), (59, 41), (61, 43), (62, 44), (63, 45), (67, 49),
+      (69, 51), (70, 52), (71, 53), (75, 57), (77, 59), (78, 60), (78, 60), (83, 65), (84, 66),
+      (85, 67), (87, 69), (88, 70), (88, 70), (92, 74), (95, 77), (95, 77),
+    ],
+  },
+  Story {
+    napkin: Napkin(:left, 4),
+    blame: [(:fello, 44), (:yesenia, 37), (:tata, 16), (:ramon, 3)],
+    landings: [
+      (45, 35), (55, 81), (104, 97), (110, 82), (109, 86), (120, 140), (164, 154), (175, 129),
+      (174, 133), (183, 175), (231, 191), (239, 173), (238, 177), (249, 233), (294, 248),
+      (298, 236), (297, 242), (348, 259), (360, 230), (369, 274), (411, 288),
+    ],
+  },
+  Story {
+    napkin: Napkin(:front, 6),
+    fate: :saved,
+    blame: [(:tata, 33), (:ramon, 26), (:yesenia, 23), (:fello, 18)],
+    landings: [
+      (21, 50), (26, 80), (49, 88), (63, 52), (37, 73), (42, 103), (62, 110), (78, 70), (52, 91),
+      (57, 120), (80, 127), (96, 87), (70, 108), (75, 138), (96, 145), (107, 117), (81, 138),
+      (105, 146), (121, 106), (126, 136), (146, 143), (161, 105), (135, 126), (140, 156),
+      (145, 143),
+    ],
+  },
+  Story {
+    napkin: Napkin(:right, 6),
+    blame: [(:yesenia, 40), (:fello, 36), (:tata, 15), (:ramon, 9)],
+    landings: [
+      (39, 42), (47, 90), (95, 108), (101, 94), (95, 103), (104, 160), (147, 175), (157, 151),
+      (151, 160), (158, 204), (205, 222), (212, 205), (206, 214), (215, 273), (259, 289),
+      (263, 277), (256, 289), (306, 308), (317, 281), (324, 327), (365, 342), (371, 327),
+      (365, 336), (376, 402),
+    ],
+  },
+  Story {
+    napkin: Napkin(:back, 6),
+    fate: :saved,
+    blame: [(:tata, 31), (:ramon, 25), (:yesenia, 25), (:fello, 19)],
+    landings: [
+      (29, 58), (36, 90), (61, 100), (76, 65), (56, 92), (64, 125), (85, 133), (102, 94), (82, 121),
+      (89, 152), (114, 161), (131, 122), (111, 149), (119, 182), (141, 190), (152, 162), (133, 190),
+      (159, 200), (177, 162), (184, 194), (205, 202), (221, 165), (201, 192), (209, 225),
+      (214, 212),
+    ],
+  },
+  Story {
+    napkin: Napkin(:left, 6),
+    blame: [(:fello, 44), (:yesenia, 37), (:tata, 16), (:ramon, 3)],
+    landings: [
+      (47, 34), (57, 80), (107, 96), (114, 81), (114, 84), (126, 138), (170, 152), (181, 127),
+      (181, 130), (190, 172), (239, 188), (247, 170), (247, 173), (259, 229), (304, 244),
+      (308, 232), (308, 237), (360, 254), (373, 225), (382, 269), (424, 283),
+    ],
+  },
 ]
+
+pub fn story_of(leg: Leg, fold: Fold) -> Story {
+  stories.first_where(story => story.napkin == Napkin(leg, fold)) else panic("each has a story")
+}
 
 // `margin` is how far from the edge the cup lands.
 pub data Row {

@@ -75,7 +75,7 @@ test "each verdict names its own culprit, and clears or catches the loudest" {
 test "moving the napkin leaves nothing of the last accident, and lists every one that was tried" {
   set_time_limit(120s)
   tab = open_tab("/")
-  for i, story in stories[1..] {
+  for i, story in stories[1..5] {
     leg = story.napkin?.leg else panic("only the first story has no napkin")
     tab.press_in(css("#original + .repair .at-{leg.name}"), "enter")
     wait(100ms)

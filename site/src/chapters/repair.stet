@@ -19,7 +19,9 @@ pub view Repair(title: Str, fold: Fold, napkin: Napkin?, on.wedge: Napkin, child
       children()
     </div>
     <div class="workbench" role="group" aria-label="Wedge the napkin under a leg">
-      <Patient table={Table { napkin: if @considered is some(leg) { Napkin(leg, fold) } else { napkin } }}/>
+      <Patient
+        table={Table { napkin: if @considered is some(leg) { Napkin(leg, fold) } else { napkin } }}
+      />
       for leg in Leg.all {
         <button
           class="plain at-{leg.name}"
@@ -72,7 +74,7 @@ pub view Outcomes(tried: List<Napkin>) {
 }
 
 view Outcome(inquiry: Inquiry) {
-  <li class="by-{inquiry.culprit().player.name}">
+  <li class="by-{inquiry.largest_share().player.name}">
     <b class="kicker">{findings.napkin_label(inquiry)}</b>
     <p>{findings.summary(inquiry)}</p>
   </li>

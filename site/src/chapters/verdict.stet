@@ -7,7 +7,7 @@ pub view Verdict(inquiry: Inquiry) {
   <section class="verdict">
     <div class="ruling">
       <p class="kicker">"The verdict"</p>
-      <h2><Lettered words="It was {inquiry.culprit().player.label}"/></h2>
+      <h2><Lettered words="It was {inquiry.largest_share().player.label}"/></h2>
       <p class="sentence">{findings.sentence(inquiry)}</p>
       <Stamped
         word={if inquiry.clears_loudest() { "Cleared" } else { "Caught" }}

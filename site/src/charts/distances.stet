@@ -8,7 +8,7 @@ import ../story/inquiry { Inquiry }
 const longest_bar = 360.0
 
 pub view Distances(inquiry: Inquiry) {
-  live scale = longest_bar / F64(inquiry.culprit().millimeters)
+  live scale = longest_bar / F64(inquiry.largest_share().millimeters)
 
   <svg
     viewBox="0 0 640 470"

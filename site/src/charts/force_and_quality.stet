@@ -65,7 +65,9 @@ pub view ForceAndQuality(inquiry: Inquiry) {
         data-tip={findings.about_slam(slam)}
       >
         <circle r={dot_radius} fill="var(--own)" stroke="var(--paper)" stroke-width="1.5"/>
-        <text y="7" text-anchor="middle" font-size={number_size} style.fill="white">"{slam.number}"</text>
+        <text y="7" text-anchor="middle" font-size={number_size} style.fill="white">
+          "{slam.number}"
+        </text>
       </g>
     }
     <rect x="448" y="90" width="176" height="184" fill="var(--paper)"/>

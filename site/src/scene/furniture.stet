@@ -74,7 +74,9 @@ view TableLeg(table: Table, camera: Camera, leg: Leg) {
     opacity=".35"
   />
   if table.fold_under(leg) is some(fold) {
-    <g class="wedged" data-leg={leg.name} transform="translate({ground.pair()})"><FoldedNapkin fold={fold}/></g>
+    <g class="wedged" data-leg={leg.name} transform="translate({ground.pair()})">
+      <FoldedNapkin fold={fold}/>
+    </g>
   }
   <path class="leg" data-leg={leg.name} d={bone} fill="none" stroke-width="28"/>
   <path

@@ -20,9 +20,8 @@ proof fn every_hop_has_one_owner(hops: [Hop]) {
   if hops.size > 0 { every_hop_has_one_owner(hops[..hops.size - 1]) }
 }
 
+// If the cup never moved, every share is nothing.
 pub fn shares(hops: [Hop]) -> List<Share> {
-  require distance(hops) > 0
-
   // Each player is charged for their own hops and for nobody else's.
   claim result.size == 4
   claim every i, share in result {
@@ -31,11 +30,16 @@ pub fn shares(hops: [Hop]) -> List<Share> {
 
   // No millimeter and no percentage point is lost or counted twice.
   claim result.sum(share => share.millimeters) == hops.sum(hop => hop.length)
-  claim result.sum(share => share.percent) == 100
+  claim if distance(hops) > 0 {
+    result.sum(share => share.percent) == 100
+  } else {
+    result.all(share => share.percent == 0)
+  }
 
   // Rounding never changes anyone's share by a whole point.
   claim every share in result {
-    -distance(hops) < share.percent * distance(hops) - 100 * share.millimeters < distance(hops)
+    whole = distance(hops)
+    whole == 0 or -whole < share.percent * whole - 100 * share.millimeters < whole
   }
 
   // Moving a point from one player to another wouldn't bring their percentages nearer the truth.
@@ -48,7 +52,7 @@ pub fn shares(hops: [Hop]) -> List<Share> {
 
   rides = List.filled_by(4, i => distance_by(hops, Player.all[i]))
   proof every_hop_has_one_owner(hops)
-  percents = percentages(rides, distance(hops))
+  percents = if distance(hops) > 0 { percentages(rides, distance(hops)) } else { List.filled(4, 0) }
   List.filled_by(4, i => Share {
     player: Player.all[i],
     millimeters: rides[i],

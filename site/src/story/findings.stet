@@ -38,7 +38,7 @@ pub fn last_tile(inquiry: Inquiry) -> Text {
 }
 
 pub fn sentence(inquiry: Inquiry) -> Text {
-  culprit = inquiry.culprit()
+  culprit = inquiry.largest_share()
   "{culprit.player.label} moved the cup {centimeters(culprit.millimeters)} of its {centimeters(inquiry.distance())}, and accepts with good grace the duty of buying the next pot."
 }
 
@@ -58,6 +58,6 @@ pub fn napkin_label(inquiry: Inquiry) -> Text {
 }
 
 pub fn summary(inquiry: Inquiry) -> Text {
-  culprit = inquiry.culprit()
+  culprit = inquiry.largest_share()
   "Tile {inquiry.hops.size}, onto {inquiry.victim().label}. {culprit.player.label}, {culprit.percent}%."
 }

@@ -1,14 +1,17 @@
-// All the facts about one accident. Every chart and caption is drawn from an Inquiry.
+// All the facts about one afternoon. Every chart and caption is drawn from an Inquiry.
 import ../dominoes/afternoon { Turn }
 import ../dominoes/players { Player }
 import ../physics/journey { Hop, Victim, cup_start }
 import ../physics/wobble { Napkin, Table, shortfall }
 import ./blame { Share }
 
+// Only a spill has a culprit.
+pub type Ending = spilled(culprit: Share) | saved(closest_call: Hop) | cured
+
 pub type Inquiry {
   pub readonly table: Table,
 
-  // The game as far as the tile that spills the cup.
+  // The whole game, or as far as the tile that spills the cup.
   pub readonly turns: List<Turn>,
   pub readonly hops: List<Hop>,
   pub readonly shares: List<Share>,
@@ -35,10 +38,11 @@ pub type Inquiry {
 
   // The shares add up to the journey, and each percentage is within a point of exact.
   claim @shares.sum(share => share.millimeters) == @hops.sum(hop => hop.length)
-  claim @shares.sum(share => share.percent) == 100
+  claim @hops.sum(hop => hop.length) == 0 or @shares.sum(share => share.percent) == 100
   claim every share in @shares {
     whole = @hops.sum(hop => hop.length)
-    -whole < share.percent * whole - 100 * share.millimeters < whole
+    error = share.percent * whole - 100 * share.millimeters
+    if whole == 0 { share.percent == 0 } else { -whole < error < whole }
   }
 
   // Moving a point from one player to another wouldn't bring their percentages nearer the truth.
@@ -91,14 +95,52 @@ pub fn Inquiry.distance(self) -> Int {
 
 pub fn Inquiry.victim(self) -> Victim { journey.victim_under(@last_hop().to) }
 
-pub fn Inquiry.culprit(self) -> Share {
+pub fn Inquiry.largest_share(self) -> Share {
   claim @shares.has(result) and result.millimeters == moved_by(@hops, result.player)
 
-  // Nobody is named while someone else moved the cup farther, or for a cup that they never moved.
+  // Nobody is named while someone else moved the cup farther.
   claim every player: Player { moved_by(@hops, player) <= result.millimeters }
-  claim result.millimeters > 0
+  claim (result.millimeters > 0) == (@distance() > 0)
 
   blame.largest(@shares)
+}
+
+pub fn Inquiry.ending(self) -> Ending {
+  claim (result is :spilled(_)) == @hops.any(hop => not hop.to.is_on_table())
+  claim (result is :cured) == @hops.all(hop => hop.to == cup_start)
+
+  // Nobody is convicted while someone else moved the cup farther, or for a cup they never moved.
+  claim if result is :spilled(culprit) { culprit == @largest_share() and culprit.millimeters > 0 }
+
+  // The coffee isn't called safe until it has lasted the whole game.
+  claim result is :spilled(_) or @hops.size == afternoon.slams.size
+
+  // No tile left the cup nearer the edge than the closest call, and no earlier one left it as near.
+  claim if result is :saved(closest) {
+    any i in 0..@hops.size {
+      @hops[i] == closest and every j in 0..i { @hops[j].to.margin() > closest.to.margin() }
+    }
+  }
+
+  claim if result is :saved(closest) { @hops.all(hop => hop.to.margin() >= closest.to.margin()) }
+
+  proof no_journey_leaves_the_cup_at_its_start(@hops)
+  if not @last_hop().to.is_on_table() { return :spilled(@largest_share()) }
+  if @hops.all(hop => hop.to == cup_start) { return :cured }
+  :saved(@hops.min_by(hop => hop.to.margin()) else panic("a tile has been laid"))
+}
+
+proof fn no_journey_leaves_the_cup_at_its_start(hops: [Hop]) {
+  require every hop in hops { hop.length == hop.to.minus(hop.from).length() }
+  require every i, hop in hops {
+    hop.from == (if i == 0 { cup_start } else { hops[i - 1].to })
+  }
+
+  claim hops.size == 0 or hops.sum(hop => hop.length) > 0 or hops[hops.size - 1].to == cup_start
+
+  if hops.size > 0 {
+    no_journey_leaves_the_cup_at_its_start(hops[..hops.size - 1])
+  }
 }
 
 // To the nearest newton.
@@ -124,7 +166,7 @@ pub fn Inquiry.ranking(self) -> List<Share> {
   claim every i in 1..result.size { result[i - 1].millimeters >= result[i].millimeters }
 
   // Even in a tie, the charts don't put one player first while the verdict names another.
-  claim result[0] == @culprit()
+  claim result[0] == @largest_share()
 
   @shares.sorted_by(share => -share.millimeters)
 }
@@ -139,5 +181,5 @@ pub fn Inquiry.clears_loudest(self) -> Bool {
     )
   }
 
-  @loudest().player != @culprit().player
+  @loudest().player != @largest_share().player
 }
