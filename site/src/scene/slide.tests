@@ -24,7 +24,7 @@ test "from its slam onward, no tile touches the cup, or is even under it in mida
 }
 
 test "a tile slides from its player's spot to its place, without a jump or leaving the table" {
-  for i, hop in Inquiry(stories[each(0..5)].napkin).hops {
+  for i, hop in Inquiry(stories[each(0..stories.size)].napkin).hops {
     var last = middle(hop, Playhead { ticks: impact })
     expect last.minus(flat(slam_spot(hop.slam.player))).length() < 0.001
     for ticks in impact..=joining {
