@@ -1,5 +1,6 @@
 // A price list of the rides that the cup took. Each bar is one player's hops, laid end to end.
 import ../paint/lettering { Painted }
+import ../physics/journey
 import ../scene/faces { Head }
 import ../story/blame
 import ../story/captions { centimeters }
@@ -20,7 +21,7 @@ pub view Distances(inquiry: Inquiry) {
     }
   >
     for row, share in inquiry.ranking() {
-      hops = inquiry.hops_by(share.player)
+      hops = journey.trail(inquiry.hops_by(share.player))
       <g class="fare by-{share.player.name}" transform="translate(100 {row * 94 + 46})">
         <g class="inked" transform="translate(-52 14) scale(.62)">
           <Head player={share.player} mood={:calm}/>

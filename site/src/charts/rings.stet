@@ -60,7 +60,7 @@ pub view RingChart(inquiry: Inquiry, now: Playhead) {
 
 view Strokes(hops: List<Hop>, camera: Camera) {
   // The short hops are drawn last, so that a long one can't hide them.
-  for hop in hops.sorted_by(other => -other.length) key hop.slam.number {
+  for hop in journey.trail(hops).sorted_by(other => -other.length) key hop.slam.number {
     stroke = "M{camera.see(hop.from).pair()} L{camera.see(hop.to).pair()}"
     <g class="by-{hop.slam.player.name}" stroke-linecap="round">
       <path d={stroke} stroke="var(--paper)" stroke-width={camera.across * 15.0}/>

@@ -6,7 +6,16 @@ import ./wobble { Table }
 pub const cup_start = Point(47, 29)
 pub const cup_radius = 36
 
+// What one slam does to the cup, which may be nothing.
 pub data Hop { slam: Slam, from: Point, to: Point, length: Size }
+
+// Only these are drawn or counted as hops.
+pub fn trail(hops: [Hop]) -> List<Hop> {
+  claim every hop in result { hop.length > 0 }
+  claim result.sum(hop => hop.length) == hops.sum(hop => hop.length)
+
+  hops.filter(hop => hop.length > 0)
+}
 
 // The cup falls as soon as its middle is past the edge.
 pub fn walk(table: Table, slams: [Slam]) -> List<Hop> {

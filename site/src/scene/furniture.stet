@@ -130,7 +130,7 @@ pub view Tabletop() {
 pub view Rings(hops: List<Hop>) {
   // This cuts off the part of a ring that would hang over the edge.
   <svg x="-400" y="-400" width="800" height="800" viewBox="-400 -400 800 800">
-    for hop in hops key hop.slam.number { <Ring place={hop.from}/> }
+    for hop in journey.trail(hops) key hop.slam.number { <Ring place={hop.from}/> }
   </svg>
 }
 

@@ -110,7 +110,7 @@ view Reaching(player: Player, inquiry: Inquiry, now: Playhead) {
   </g>
 }
 
-// Each slam so far has left a ring and a tile. The newest tile may still be sliding to the line.
+// Each hop so far has left a ring, and each slam a tile. The newest may still be sliding.
 view Traces(inquiry: Inquiry, now: Playhead) {
   live slammed = script.game_at(inquiry, now, impact).line.size
   live joined = script.game_at(inquiry, now, joining).line.size

@@ -86,12 +86,13 @@ fn pips_name(pips: Pips) -> Text {
 
 // Most hops need no remark.
 pub fn about_hop(inquiry: Inquiry, hop: Hop) -> Text? {
+  if hop.length == 0 { return none }
   if not hop.to.is_on_table() { return "The cup has run out of table." }
   if hop.to.margin() < cup_radius <= hop.from.margin() {
     return "The cup is now looking over the edge."
   }
 
-  if inquiry.hops.all(other => other.length <= hop.length) {
+  if inquiry.longest_hop() == hop {
     return "No hop all day beats this one. The table takes a bow."
   }
 
@@ -103,7 +104,7 @@ pub fn about_hop(inquiry: Inquiry, hop: Hop) -> Text? {
 }
 
 pub fn fall(inquiry: Inquiry) -> Text {
-  "After {inquiry.hops.size} hops and {centimeters(inquiry.distance())}, the cup steps off. The table looks the other way."
+  "After {journey.trail(inquiry.hops).size} hops and {centimeters(inquiry.distance())}, the cup steps off. The table looks the other way."
 }
 
 pub fn splash(inquiry: Inquiry) -> Text {
@@ -118,7 +119,7 @@ pub fn splash(inquiry: Inquiry) -> Text {
 }
 
 pub fn trail(inquiry: Inquiry) -> Text {
-  longest = inquiry.hops.max_by(hop => hop.length) else panic("the cup has moved")
+  longest = inquiry.longest_hop() else panic("the cup has moved")
   "The cup kept its own record. Each stroke is one hop, in the color of whoever slammed. None is longer than {longest.slam.player.label}’s {longest.slam.tile.label()}, at {centimeters(longest.length)}."
 }
 

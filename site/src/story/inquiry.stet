@@ -76,6 +76,9 @@ pub fn Inquiry.new(napkin: Napkin?) -> Inquiry {
 
 pub fn Inquiry.last_hop(self) -> Hop { @hops[@hops.size - 1] }
 
+// A tie goes to the earliest, and there's none if the cup never moves.
+pub fn Inquiry.longest_hop(self) -> Hop? { journey.trail(@hops).max_by(hop => hop.length) }
+
 // This is none for a pass.
 pub fn Inquiry.hop_in(self, turn: Turn) -> Hop? { @hops[(try turn.slam).number - 1] }
 
