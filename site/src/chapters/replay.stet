@@ -11,7 +11,7 @@ import ../story/captions { centimeters }
 import ../story/findings
 import ../story/inquiry { Inquiry }
 import ../story/playhead { Playhead }
-import ../story/script
+import ../story/script { Beat }
 
 pub view Replay(id: Literal, inquiry: Inquiry) {
   var now = Playhead {}
@@ -35,7 +35,7 @@ pub view Replay(id: Literal, inquiry: Inquiry) {
         viewBox="-500 -490 1000 1000"
         role="img"
         aria-label={
-          if @step < script.step_of(inquiry, :trail) {
+          if script.current_beat(inquiry, @now) is not some(:trail | :stance) {
             "Four neighbors play dominoes outside a colmado"
           } else {
             "The cup’s trail, seen from above"
@@ -43,7 +43,7 @@ pub view Replay(id: Literal, inquiry: Inquiry) {
         }
       >
         <Street inquiry={inquiry} now={@now}/>
-        <RingChart inquiry={inquiry} now={@now}/>
+        if script.finale(inquiry).has(:trail) { <RingChart inquiry={inquiry} now={@now}/> }
       </svg>
       if inquiry.table.napkin is not none {
         <p class="kicker reminder">{findings.napkin_label(inquiry)}</p>
@@ -77,11 +77,25 @@ view Steps(inquiry: Inquiry, step: Int) {
         <TurnCard inquiry={inquiry} turn={turn}/>
       </li>
     }
-    <Notice kicker="The fall" title="¡Ay!" words={captions.fall(inquiry)}/>
-    <Notice kicker="The damage" title="¡El café!" words={captions.splash(inquiry)}/>
-    <Notice kicker="Exhibit A" title="The rings" words={captions.trail(inquiry)}/>
-    <Notice kicker="Exhibit A, continued" title="The seesaw" words={captions.hinge(inquiry)}/>
+    for beat in script.finale(inquiry) { <BeatCard inquiry={inquiry} beat={beat}/> }
   </ol>
+}
+
+view BeatCard(inquiry: Inquiry, beat: Beat) {
+  match beat {
+    :fall => <Notice kicker="The fall" title="¡Ay!" words={captions.fall(inquiry)}/>
+    :splash => <Notice kicker="The damage" title="¡El café!" words={captions.splash(inquiry)}/>
+    :relief => <Notice kicker="The relief" title="¡Uf!" words={captions.relief(inquiry)}/>
+    :thanks => <Notice kicker="Not a drop lost" title="¡Se salvó!" words={captions.thanks}/>
+    :cheer => <Notice kicker="The cure" title="¡Wepa!" words={captions.cheer(inquiry)}/>
+    :toast => <Notice kicker="The party" title="¡Salud!" words={captions.toast}/>
+    :trail => <Notice kicker="Exhibit A" title="The rings" words={captions.trail(inquiry)}/>
+    :stance => <Notice
+      kicker="Exhibit A, continued"
+      title="The seesaw"
+      words={captions.hinge(inquiry)}
+    />
+  }
 }
 
 view Notice(kicker: Str, title: Str, words: Str) {

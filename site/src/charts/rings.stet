@@ -32,9 +32,8 @@ fn close_up(hops: [Hop]) -> Camera {
 }
 
 pub view RingChart(inquiry: Inquiry, now: Playhead) {
-  live trail_step = script.step_of(inquiry, :trail)
-  live lifted = smooth(now.through(@trail_step, 0, 400))
-  live widened = smooth(now.through(script.step_of(inquiry, :hinge), 0, 350))
+  live lifted = smooth(script.through(inquiry, now, :trail, 0, 400))
+  live widened = smooth(script.through(inquiry, now, :stance, 0, 350))
   live camera = motion.table_at_rest(inquiry.table)
     .toward(close_up(inquiry.hops), @lifted)
     .toward(whole_table, @widened)
@@ -47,7 +46,7 @@ pub view RingChart(inquiry: Inquiry, now: Playhead) {
       <Tabletop/>
       <Rings hops={inquiry.hops}/>
     </g>
-    <g opacity={now.through(@trail_step, 300, 460)}>
+    <g opacity={script.through(inquiry, now, :trail, 300, 460)}>
       <Strokes hops={inquiry.hops} camera={@camera}/>
       <g opacity={1.0 - @widened}><TrailLabels inquiry={inquiry} camera={@camera}/></g>
       <Ruler camera={@camera}/>

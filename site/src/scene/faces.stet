@@ -1,7 +1,7 @@
 // The neighbors' heads, centered on the origin and turned a little to the right.
 import ../dominoes/players { Player }
 
-pub type Mood = calm | cheering | surprised | laughing
+pub type Mood = calm | cheering | surprised | relieved | laughing
 
 const dark_hair = "#241410"
 const gray_hair = "#e4e0dc"
@@ -28,6 +28,7 @@ view Eyes(mood: Mood) {
     <g transform="translate({x} -4)" fill="none">
       match mood {
         :laughing => <path d="M-6 2 Q0 -7 6 2"/>
+        :relieved => <path d="M-6 0 Q0 7 6 0"/>
         else => {
           <ellipse rx="7" ry={if mood == :surprised { 8 } else { 5 }} fill="white" stroke="none"/>
           <circle cx="2" cy="1" r="4.2" fill="var(--ink)" stroke="none"/>
@@ -40,7 +41,7 @@ view Eyes(mood: Mood) {
 
 view Mouth(mood: Mood) {
   match mood {
-    :calm => <path d="M-5 28 Q11 40 25 27" fill="none"/>
+    :calm | :relieved => <path d="M-5 28 Q11 40 25 27" fill="none"/>
     :surprised => <ellipse cx="11" cy="33" rx="6" ry="7" fill="#5b1513"/>
     :cheering | :laughing => {
       <path d="M-6 26 Q11 29 27 25 Q23 43 10 43 Q-3 42 -6 26 Z" fill="#5b1513" stroke-width="2"/>

@@ -5,11 +5,13 @@ import ../paint/spot { Spot }
 import ../physics/wobble { slam_spot }
 import ../story/inquiry { Inquiry }
 import ../story/playhead { Playhead }
-import ../story/script { impact, windup }
+import ../story/script { Beat, impact, windup }
 import ./faces { Mood }
 import ./motion
 
 const resting_hand = Spot(104.0, -34.0)
+const brow = Spot(50.0, -236.0)
+const cheering_hand = Spot(112.0, -250.0)
 
 // `facing` is 1 for the right and -1 for the left. `lean` is how far they bend to reach the table.
 pub data Seat { hips: Spot, facing: F64, lean: F64 }
@@ -41,12 +43,9 @@ pub fn gesture(player: Player, inquiry: Inquiry, now: Playhead) -> Gesture {
 }
 
 fn intended_gesture(player: Player, inquiry: Inquiry, now: Playhead) -> Gesture {
-  step = now.step()
-  fall = script.step_of(inquiry, :fall)
-  if step >= fall {
-    return Gesture { mood: if step == fall { :surprised } else { :laughing } }
-  }
+  if script.current_beat(inquiry, now) is some(beat) { return reaction(inquiry, beat, now) }
 
+  step = now.step()
   turn = script.current_turn(inquiry, now) else return Gesture {}
   if turn.before.turn != player { return Gesture {} }
 
@@ -73,5 +72,22 @@ fn intended_gesture(player: Player, inquiry: Inquiry, now: Playhead) -> Gesture 
     hand: resting_hand.toward(raised.toward(target, strike), held),
     lean: chair.lean * strike * held,
     mood: if violence > 0.3 and strike * held > 0.3 { :cheering } else { :calm },
+  }
+}
+
+// Once the game is over, the four of them feel the same way.
+fn reaction(inquiry: Inquiry, beat: Beat, now: Playhead) -> Gesture {
+  moved = smooth(script.through(inquiry, now, beat, 0, 300))
+  wave = Spot(16.0 * (script.through(inquiry, now, beat, 300, 900) * 4.0 * pi).sin(), 0.0)
+  match beat {
+    :fall => Gesture { mood: :surprised }
+    :relief => Gesture { hand: resting_hand.toward(brow, moved).plus(wave), mood: :relieved }
+    :thanks => Gesture { hand: brow.toward(resting_hand, moved), mood: :laughing }
+    :cheer => Gesture {
+      hand: resting_hand.toward(cheering_hand, moved).plus(wave),
+      mood: :cheering,
+    }
+    :toast => Gesture { hand: cheering_hand.plus(wave), mood: :laughing }
+    :splash | :trail | :stance => Gesture { mood: :laughing }
   }
 }

@@ -12,8 +12,8 @@ const head_radius = 90.0
 
 test "neither the cup nor its coffee ever crosses a player's head" {
   set_time_limit(120s)
-  inquiry = Inquiry(stories[each(0..5)].napkin)
-  for ticks in 0..script.step_of(inquiry, :trail) * 1000 by 10 {
+  inquiry = Inquiry(stories[each(0..stories.size)].napkin)
+  for ticks in 0..script.step_count(inquiry) * 1000 by 10 {
     now = Playhead { ticks }
     cup = motion.cup(inquiry, now)
     outline = cup_outline.map(((x, y)) => Spot(x, y))

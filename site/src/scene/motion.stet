@@ -48,7 +48,7 @@ table tumble(victim: Victim) -> (F64, F64) {
 
 pub fn cup(inquiry: Inquiry, now: Playhead) -> CupPose {
   standing = cup_on_table(inquiry, now)
-  fallen = now.through(script.step_of(inquiry, :fall), 100, 1000)
+  fallen = script.through(inquiry, now, :fall, 100, 1000)
   if fallen == 0.0 { return standing }
 
   // It comes down beside the stain, with its mouth toward it.
@@ -64,10 +64,10 @@ pub fn cup(inquiry: Inquiry, now: Playhead) -> CupPose {
   }
 }
 
-// Once the cup is over the edge, the dog stays awake. The crash is the worst fright of all.
+// After the last slam, the dog stays awake. A crash is the worst fright of all.
 pub fn fright(inquiry: Inquiry, now: Playhead) -> F64 {
-  crash = arc(now.through(script.step_of(inquiry, :splash), 0, 450))
-  worry = wide_awake * now.through(script.step_of(inquiry, :fall) - 1, impact, landing)
+  crash = arc(script.through(inquiry, now, :splash, 0, 450))
+  worry = wide_awake * now.through(script.last_tile_step(inquiry), impact, landing)
   max(max(crash, worry), violence(inquiry, now) * arc(aftermath(now).sqrt()))
 }
 

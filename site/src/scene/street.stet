@@ -3,16 +3,17 @@ import ../dominoes/players { Player }
 import ../paint/cup { Cup, Slosh }
 import ../paint/domino { Domino }
 import ../paint/easing { arc, shudder }
-import ../paint/lettering { Painted }
 import ../paint/spot { Spot }
 import ../physics/line { Placed }
 import ../story/inquiry { Inquiry }
 import ../story/playhead { Playhead }
 import ../story/script { impact, joining }
+import ./burst { Burst }
 import ./bystanders { Bystanders, Stain }
 import ./camera { flat }
 import ./colmado { Colmado }
 import ./dog { Dog }
+import ./festivities { Festivities }
 import ./furniture { Rings, Tabletop, Undercarriage }
 import ./gestures { gesture, seat }
 import ./motion
@@ -24,7 +25,7 @@ pub view Street(inquiry: Inquiry, now: Playhead) {
   live pose = motion.cup(inquiry, now)
   live is_wincing = motion.violence(inquiry, now) > 0.2 and 0.0 < motion.aftermath(now) < 0.4
   live rattle = motion.violence(inquiry, now) * shudder(motion.aftermath(now), 5.0)
-  live spread = now.through(script.step_of(inquiry, :splash), 0, 250).sqrt()
+  live spread = script.through(inquiry, now, :splash, 0, 250).sqrt()
 
   <Colmado rattle={@rattle}/>
   for player in [Player.tata, Player.ramon] {
@@ -50,6 +51,7 @@ pub view Street(inquiry: Inquiry, now: Playhead) {
     <Reaching player={player} inquiry={inquiry} now={now}/>
   }
   <Bang inquiry={inquiry} now={now}/>
+  <Festivities inquiry={inquiry} now={now}/>
   if @spread > 0.0 { <Stain victim={inquiry.victim()} spread={@spread}/> }
   <g
     class="cup"
@@ -77,15 +79,9 @@ view Bang(inquiry: Inquiry, now: Playhead) {
     class="by-{slam.player.name}"
     transform="translate(0 -282) rotate({slam.number % 3 * 6 - 7}) scale({size})"
   >
-    <path class="inked" d={burst} fill="var(--paper)"/>
-    <Painted words={noise(slam.force)} x={2.0} y={0.0} size={36.0} face="var(--own)"/>
+    <Burst words={noise(slam.force)} face="var(--own)"/>
   </g>
 }
-
-const burst = """
-  M-118 0 L-86 -16 L-102 -50 L-56 -40 L-44 -72 L-10 -46 L22 -74 L42 -42 L92 -56 L84 -20
-  L120 -2 L86 16 L100 50 L54 40 L40 70 L8 46 L-26 72 L-44 42 L-94 54 L-84 20 Z
-  """
 
 view Seated(player: Player, inquiry: Inquiry, now: Playhead) {
   live pose = gesture(player, inquiry, now)

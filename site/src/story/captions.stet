@@ -103,8 +103,12 @@ pub fn about_hop(inquiry: Inquiry, hop: Hop) -> Text? {
   none
 }
 
+fn whole_journey(inquiry: Inquiry) -> Text {
+  "{journey.trail(inquiry.hops).size} hops and {centimeters(inquiry.distance())}"
+}
+
 pub fn fall(inquiry: Inquiry) -> Text {
-  "After {journey.trail(inquiry.hops).size} hops and {centimeters(inquiry.distance())}, the cup steps off. The table looks the other way."
+  "After {whole_journey(inquiry)}, the cup steps off. The table looks the other way."
 }
 
 pub fn splash(inquiry: Inquiry) -> Text {
@@ -117,6 +121,18 @@ pub fn splash(inquiry: Inquiry) -> Text {
 
   "It lands on {inquiry.victim().label}, {timing}. Everyone has a theory."
 }
+
+pub fn relief(inquiry: Inquiry) -> Text {
+  "After {whole_journey(inquiry)}, the cup stops {centimeters(inquiry.last_hop().to.margin())} from the edge. “I can breathe again,” says Ramón. “The patient will live,” says Yesenia."
+}
+
+pub const thanks = "“Cold, but all there,” says Doña Tata. “Who’ll share it?” “After you, old friend,” says Don Fello. The table takes all the credit."
+
+pub fn cheer(inquiry: Inquiry) -> Text {
+  "{inquiry.hops.size} tiles, and the cup never moved. “Made to measure!” says Don Fello. “A full recovery,” says Yesenia. “Thank you, neighbor.”"
+}
+
+pub const toast = "“Full marks, mi amor,” Doña Tata tells you. “Pull up a chair,” says Ramón. “The coffee’s on me!” The table sulks in a party hat."
 
 pub fn trail(inquiry: Inquiry) -> Text {
   longest = inquiry.longest_hop() else panic("the cup has moved")

@@ -17,3 +17,10 @@ test "a slam that doesn't move the cup gets no remark" {
   expect remarked_on(:front, 4, ".") == []
   expect remarked_on(:back, 4, ".") == [1, 17]
 }
+
+test "the relief counts only the slams that moved the cup, and says where it ends up" {
+  expect relief(Inquiry(Napkin(:back, 4)))
+    .starts_with("After 21 hops and 6.6 cm, the cup stops 30.5 cm")
+  expect relief(Inquiry(Napkin(:front, 6)))
+    .starts_with("After 25 hops and 76.7 cm, the cup stops 25.5 cm")
+}

@@ -1,12 +1,13 @@
 // When each thing happens in a replay. Its first step sets the scene, each turn has a step, and
-// then come the steps of the Ending.
+// then comes a step for each beat of the finale.
 import ../dominoes/afternoon { Turn }
 import ../dominoes/game { Game }
 import ../physics/journey { Hop }
 import ./inquiry { Inquiry }
 import ./playhead { Playhead, ticks_per_step }
 
-pub type Ending = fall | splash | trail | hinge
+// `trail` and `stance` are Exhibit A.
+pub type Beat = fall | splash | relief | thanks | cheer | toast | trail | stance
 
 // The ticks of a turn's step at which the hand is highest, the tile hits, the cup comes down, and
 // the tile reaches the line.
@@ -15,9 +16,32 @@ pub const impact = 340
 pub const landing = 620
 pub const joining = 800
 
-pub fn step_count(inquiry: Inquiry) -> Int { 1 + inquiry.turns.size + Ending.all.size }
+pub fn finale(inquiry: Inquiry) -> List<Beat> {
+  // The replay tells of a spill just if the cup leaves the table, and of a trail just if it moves.
+  spec has_left = inquiry.hops.any(hop => not hop.to.is_on_table())
+  claim result.has(:fall) == has_left and result.has(:splash) == has_left
+  claim result.has(:trail) == inquiry.hops.any(hop => hop.to != journey.cup_start)
 
-pub fn step_of(inquiry: Inquiry, ending: Ending) -> Int { 1 + inquiry.turns.size + Int(ending) }
+  match inquiry.ending() {
+    :spilled(_) => [:fall, :splash, :trail, :stance]
+    :saved(_) => [:relief, :thanks, :trail, :stance]
+    :cured => [:cheer, :toast]
+  }
+}
+
+pub fn last_tile_step(inquiry: Inquiry) -> Int { inquiry.turns.size }
+
+pub fn step_count(inquiry: Inquiry) -> Int { last_tile_step(inquiry) + 1 + finale(inquiry).size }
+
+pub fn current_beat(inquiry: Inquiry, now: Playhead) -> Beat? {
+  finale(inquiry).get(now.step() - last_tile_step(inquiry) - 1)
+}
+
+// The share of a stretch of this beat that has gone by. It stays at 0 in a story without that beat.
+pub fn through(inquiry: Inquiry, now: Playhead, beat: Beat, from: Int, to: Int) -> F64 {
+  position = finale(inquiry).find(beat) else return 0.0
+  now.through(last_tile_step(inquiry) + 1 + position, from, to)
+}
 
 pub fn current_turn(inquiry: Inquiry, now: Playhead) -> Turn? { inquiry.turns.get(now.step() - 1) }
 
