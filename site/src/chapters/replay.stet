@@ -92,8 +92,8 @@ view BeatCard(inquiry: Inquiry, beat: Beat) {
     :trail => <Notice kicker="Exhibit A" title="The rings" words={captions.trail(inquiry)}/>
     :stance => <Notice
       kicker="Exhibit A, continued"
-      title="The seesaw"
-      words={captions.hinge(inquiry)}
+      title={if inquiry.table.hinge() is none { "The lean" } else { "The seesaw" }}
+      words={captions.stance(inquiry.table)}
     />
   }
 }

@@ -1,12 +1,12 @@
 // The first chart. The tabletop lifts out of the street and turns to face the reader, first close
-// up on the rings, and then whole, to show the line that it rocks on.
+// up on the rings, and then whole, to show the line that it rocks on or the way that it leans.
 import ../dominoes/players { Player }
 import ../paint/easing { smooth }
 import ../paint/lettering { Painted }
 import ../paint/spot { Spot }
 import ../physics/journey { Hop, cup_start }
 import ../physics/plane { Point }
-import ../physics/wobble { Table, short_leg, slam_spot }
+import ../physics/wobble { Leg, Table, short_leg, slam_spot }
 import ../scene/camera { Camera }
 import ../scene/faces { Head }
 import ../scene/furniture { Rings, Tabletop }
@@ -22,12 +22,15 @@ const whole_table = Camera { across: 0.54, down: 0.54 }
 // There's only room to label the hops that are this long.
 const shortest_labeled_hop = 40
 
+// A short trail is enlarged no more than this, so that the ruler and the rings stay in the frame.
+const closest_zoom = 4.0
+
 fn close_up(hops: [Hop]) -> Camera {
   overhead = Camera { across: 1.0, down: 1.0 }
   center = overhead.see(cup_start).toward(overhead.see(hops[hops.size - 1].to), 0.5)
   radius = hops.map(hop => overhead.see(hop.to).minus(center).length()).max()
     else panic("the cup has moved")
-  zoom = 380.0 / radius
+  zoom = min(380.0 / radius, closest_zoom)
   Camera { across: zoom, down: zoom, middle: center.times(-zoom) }
 }
 
@@ -52,23 +55,26 @@ pub view RingChart(inquiry: Inquiry, now: Playhead) {
       <Ruler camera={@camera}/>
     </g>
     if @widened > 0.0 {
-      <g opacity={@widened}><Seesaw table={inquiry.table} camera={@camera}/></g>
+      <g opacity={@widened}><Stance table={inquiry.table} camera={@camera}/></g>
     }
   </g>
 }
 
 view Strokes(hops: List<Hop>, camera: Camera) {
+  // Close up, a stroke stops getting wider, or a tiny hop would be a blot.
+  weight = min(camera.across, 1.5)
+
   // The short hops are drawn last, so that a long one can't hide them.
   for hop in journey.trail(hops).sorted_by(other => -other.length) key hop.slam.number {
     stroke = "M{camera.see(hop.from).pair()} L{camera.see(hop.to).pair()}"
     <g class="by-{hop.slam.player.name}" stroke-linecap="round">
-      <path d={stroke} stroke="var(--paper)" stroke-width={camera.across * 15.0}/>
+      <path d={stroke} stroke="var(--paper)" stroke-width={weight * 15.0}/>
       <path
         class="hop"
         data-tile={hop.slam.number}
         d={stroke}
         stroke="var(--own)"
-        stroke-width={camera.across * 11.0}
+        stroke-width={weight * 11.0}
       />
     </g>
   }
@@ -117,7 +123,11 @@ view TrailLabels(inquiry: Inquiry, camera: Camera) {
     </g>
   }
   <Flag at={start} label={start.minus(onward.times(70.0)).raised(10.0)} words="Start"/>
-  <Flag at={end} label={end.raised(-80.0)} words="Over!"/>
+  <Flag
+    at={end}
+    label={end.raised(-80.0)}
+    words={if inquiry.ending() is :spilled(_) { "Over!" } else { "Safe" }}
+  />
 }
 
 view Flag(at: Spot, label: Spot, words: Str) {
@@ -148,8 +158,33 @@ view Ruler(camera: Camera) {
   <Painted words="10 cm" x={length / 2.0 - 450.0} y={-374.0} size={26.0} face="var(--ink)"/>
 }
 
-view Seesaw(table: Table, camera: Camera) {
-  (one, other) = table.hinge()
+view Stance(table: Table, camera: Camera) {
+  short = camera.see(short_leg.corner(400))
+
+  <Painted words="Short leg" x={short.x + 190.0} y={short.y} size={28.0} face="var(--ink)"/>
+  if table.hinge() is some((one, other)) {
+    <Seesaw table={table} one={one} other={other} camera={camera}/>
+  } else if table.lean() is some(low) {
+    <Slope low={low} camera={camera}/>
+  }
+}
+
+// An arrow that points at the lowest corner.
+view Slope(low: Leg, camera: Camera) {
+  tip = camera.see(low.corner(350))
+  way = tip.minus(camera.middle)
+  label = camera.see(low.corner(170))
+
+  <path
+    class="downhill inked"
+    d="M0 0 L-70 -56 V-22 H-160 V22 H-70 V56 Z"
+    transform="translate({tip.pair()}) rotate({way.y.atan2(way.x).to_degrees().to_fixed(0)})"
+    fill="var(--yellow)"
+  />
+  <Painted words="Downhill" x={label.x} y={label.y} size={32.0} face="var(--ink)"/>
+}
+
+view Seesaw(table: Table, one: Leg, other: Leg, camera: Camera) {
   (from, to) = (camera.see(one.corner(450)), camera.see(other.corner(450)))
 
   <path
@@ -158,10 +193,6 @@ view Seesaw(table: Table, camera: Camera) {
     stroke-dasharray="18 16"
     style.--line="6"
   />
-
-  short = camera.see(short_leg.corner(400))
-
-  <Painted words="Short leg" x={short.x + 190.0} y={short.y} size={28.0} face="var(--ink)"/>
   for player in Player.all {
     spot = camera.see(slam_spot(player))
     foot = if one == :left { Spot(spot.x, from.y) } else { Spot(from.x, spot.y) }

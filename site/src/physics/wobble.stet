@@ -61,27 +61,32 @@ fn Table.twist(self) -> Int {
 // The gap under whichever leg is off the ground, in millimeters.
 pub fn Table.wobble(self) -> Int { @twist().abs() }
 
-// The table stands on its taller pair of opposite legs, and rocks on the line between them.
-pub fn Table.hinge(self) -> (Leg, Leg) {
-  claim result.0.x == -result.1.x and result.0.y == -result.1.y
-  claim 2 * (@height(result.0) + @height(result.1)) >= Leg.all.sum(leg => @height(leg))
+// A table that wobbles stands on its taller pair of opposite legs, and rocks on the line between
+// them.
+pub fn Table.hinge(self) -> (Leg, Leg)? {
+  claim (result is none) == (@wobble() == 0)
+  claim if result is some((one, other)) { one.x == -other.x and one.y == -other.y }
+  claim if result is some((one, other)) {
+    2 * (@height(one) + @height(other)) > Leg.all.sum(leg => @height(leg))
+  }
 
+  if @twist() == 0 { return none }
   if @twist() > 0 { (:front, :back) } else { (:left, :right) }
 }
 
 // At rest, the shorter of the other two legs is in the air. If they're equal, either could be.
-pub fn Table.loose_leg(self) -> Leg {
-  claim result != @hinge().0 and result != @hinge().1
+pub fn Table.loose_leg(self) -> Leg? {
+  claim (result is none) == (@wobble() == 0)
+  claim if @hinge() is some((one, other)) { result != one and result != other }
 
-  (one, other) = @hinge()
+  (one, other) = try @hinge()
   Leg.all.filter(leg => leg != one and leg != other).min_by(leg => @height(leg))
-    else panic("two legs are left")
 }
 
 // How far a spot is from the hinge, which is a diagonal. The sign tells the two sides apart.
 pub fn Table.lever(self, spot: Point) -> Int {
   // It's measured from the line that the captions name, so a slam on that line is wasted.
-  claim if spot.x * @hinge().0.y == spot.y * @hinge().0.x { result == 0 }
+  claim if @hinge() is some((leg, _)) and spot.x * leg.y == spot.y * leg.x { result == 0 }
 
   (if @twist() > 0 { spot.x - spot.y } else { spot.x + spot.y }) * 707 / 1000
 }
@@ -93,8 +98,17 @@ pub fn Table.downhill(self) -> Point {
   Point(-Leg.all.sum(leg => leg.x * @height(leg)), -Leg.all.sum(leg => leg.y * @height(leg)))
 }
 
+// The leg that's farthest downhill, or none if the top is level.
+pub fn Table.lean(self) -> Leg? {
+  if @downhill() == Point(0, 0) { return none }
+  Leg.all.max_by(leg => leg.corner(1).dot(@downhill()))
+}
+
 // How far a slam tips the top, in hundredths of a millimeter. It stops when the loose leg lands.
 pub fn Table.dip(self, player: Player, force: Int) -> Int {
+  // A table with no wobble doesn't tip.
+  claim if @wobble() == 0 and force >= 0 { result == 0 }
+
   min(100 * @wobble(), force * @leverage(player) / stiffness)
 }
 

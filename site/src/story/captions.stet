@@ -14,7 +14,13 @@ pub fn setting(table: Table) -> Text {
   napkin = table.napkin
     else return "Its {short_leg.name} leg is {shortfall} mm short, and it has never apologized. Someone has left a coffee on it to go cold."
 
-  "With {napkin.fold} mm of napkin under its {napkin.leg.name} leg, the table wobbles by {table.wobble()} mm and feels wonderful. Same deal, same slams."
+  "With {napkin.fold} mm of napkin under its {napkin.leg.name} leg, the table {posture(table)}. Same deal, same slams."
+}
+
+fn posture(table: Table) -> Text {
+  if table.wobble() > 0 { return "wobbles by {table.wobble()} mm and feels wonderful" }
+  low = table.lean() else return "doesn’t wobble at all, and hardly knows itself"
+  "doesn’t wobble, but leans toward its {low.name} leg"
 }
 
 pub fn headline(turn: Turn) -> Text {
@@ -139,8 +145,13 @@ pub fn trail(inquiry: Inquiry) -> Text {
   "The cup kept its own record. Each stroke is one hop, in the color of whoever slammed. None is longer than {longest.slam.player.label}’s {longest.slam.tile.label()}, at {centimeters(longest.length)}."
 }
 
-pub fn hinge(inquiry: Inquiry) -> Text {
-  (one, other) = inquiry.table.hinge()
-  by_lever = Player.all.sorted_by(player => inquiry.table.leverage(player))
+pub fn stance(table: Table) -> Text {
+  (one, other) = table.hinge() else return lean(table)
+  by_lever = Player.all.sorted_by(player => table.leverage(player))
   "The table is a seesaw on its {one.name} and {other.name} legs. {by_lever[0].label} slams closest to that line, where force is wasted. {by_lever[3].label} slams farthest out."
+}
+
+fn lean(table: Table) -> Text {
+  low = table.lean() else panic("a level table with no wobble leaves no trail")
+  "The table stands firm on all four feet, but leans toward its {low.name} leg, so the cup rattles downhill. The table calls this good posture."
 }

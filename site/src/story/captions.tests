@@ -24,3 +24,11 @@ test "the relief counts only the slams that moved the cup, and says where it end
   expect relief(Inquiry(Napkin(:front, 6)))
     .starts_with("After 25 hops and 76.7 cm, the cup stops 25.5 cm")
 }
+
+test "a table with no wobble has no seesaw, and is said to lean only if it does" {
+  (leaning, level) = (Table { napkin: Napkin(:back, 4) }, Table { napkin: Napkin(:front, 4) })
+  expect posture(leaning) == "doesn’t wobble, but leans toward its front leg"
+  expect posture(level) == "doesn’t wobble at all, and hardly knows itself"
+  expect stance(leaning).contains("leans toward its front leg")
+  expect stance(Table { napkin: Napkin(:front, 6) }).contains("seesaw on its front and back legs")
+}
