@@ -16,6 +16,9 @@ pub view Evidence(inquiry: Inquiry) {
   >
     <ForceAndQuality inquiry={inquiry}/>
   </Exhibit>
+
+  // The other two are about a cup that has moved.
+  if inquiry.ending() is :cured { return }
   <Exhibit
     letter="c"
     title="Who moved it?"
@@ -25,15 +28,27 @@ pub view Evidence(inquiry: Inquiry) {
   >
     <Distances inquiry={inquiry}/>
   </Exhibit>
-  <Exhibit
-    letter="d"
-    title="The last tile"
-    slogan="La última y nos vamos"
-    finding={findings.last_tile(inquiry)}
-    footnote="The sign says one more and we’ll go. The cup falls as soon as its middle is past the edge."
-  >
-    <LastTile inquiry={inquiry}/>
-  </Exhibit>
+  if inquiry.ending() is :saved(closest) {
+    <Exhibit
+      letter="d"
+      title="The closest call"
+      slogan="Casi no cuenta"
+      finding={findings.closest_call(inquiry, closest)}
+      footnote="The sign says that almost doesn’t count. The distance to the edge is measured from the middle of the cup."
+    >
+      <LastTile inquiry={inquiry}/>
+    </Exhibit>
+  } else {
+    <Exhibit
+      letter="d"
+      title="The last tile"
+      slogan="La última y nos vamos"
+      finding={findings.last_tile(inquiry)}
+      footnote="The sign says one more and we’ll go. The cup falls as soon as its middle is past the edge."
+    >
+      <LastTile inquiry={inquiry}/>
+    </Exhibit>
+  }
 }
 
 view Exhibit(

@@ -3,6 +3,7 @@ import page
 import ../paint/cup { Cup, Slosh }
 import ../paint/easing { arc, mix, smooth }
 import ../paint/lettering { Lettered }
+import ../scene/mugshot { GuiltyTable }
 import ../story/inquiry { Inquiry }
 import ../story/playhead { Playhead }
 
@@ -59,22 +60,4 @@ view Midair(flight: F64) {
       <Slosh amount={flight}/>
     </g>
   </svg>
-}
-
-view GuiltyTable(flight: F64) {
-  <g class="inked" style.--line="6" transform="translate(230 600) rotate({flight * 7.0})">
-    <path
-      d="M-190 -30 L-196 400 H-166 L-152 -20 Z M190 -30 L196 400 H166 L152 -20 Z"
-      fill="var(--dark-red)"
-    />
-    <path d="M-24 40 L-17 165 Q0 176 17 165 L24 40 Z" fill="var(--red)"/>
-    <path d="M-215 -80 V-14 L0 66 L215 -14 V-80 Z" fill="var(--red)"/>
-    <path d="M-215 -80 L0 0 L215 -80 L0 -150 Z" fill="var(--tabletop)"/>
-    for side in [-1, 1] {
-      <g transform="translate({side * 50} 14)">
-        <circle r="24" fill="white"/>
-        <circle cx={flight * 9.0} cy="-8" r="7" fill="var(--ink)"/>
-      </g>
-    }
-  </g>
 }

@@ -1,30 +1,26 @@
 import ../charts/blame_cup { BlameCup }
 import ../paint/lettering { Lettered }
+import ../scene/mugshot { Mugshot }
 import ../story/findings
 import ../story/inquiry { Inquiry }
 
 pub view Verdict(inquiry: Inquiry) {
+  live ruling = findings.ruling(inquiry)
+
   <section class="verdict">
     <div class="ruling">
       <p class="kicker">"The verdict"</p>
-      <h2><Lettered words="It was {inquiry.largest_share().player.label}"/></h2>
-      <p class="sentence">{findings.sentence(inquiry)}</p>
-      <Stamped
-        word={if inquiry.clears_loudest() { "Cleared" } else { "Caught" }}
-        words={findings.about_loudest(inquiry)}
-      />
-      <Stamped
-        word="At large"
-        words="On four equal legs, the cup wouldn’t have moved at all. The table declined to comment."
-      />
+      <h2><Lettered words={@ruling.title}/></h2>
+      <p class="sentence">{@ruling.sentence}</p>
+      for stamp in @ruling.stamps {
+        <div class="stamped">
+          <h3><Lettered words={stamp.word}/></h3>
+          <p>{stamp.reason}</p>
+        </div>
+      }
     </div>
-    <div><BlameCup inquiry={inquiry}/></div>
+    <div>
+      if inquiry.ending() is :cured { <Mugshot/> } else { <BlameCup inquiry={inquiry}/> }
+    </div>
   </section>
-}
-
-view Stamped(word: Str, words: Str) {
-  <div class="stamped">
-    <h3><Lettered words={word}/></h3>
-    <p>{words}</p>
-  </div>
 }

@@ -24,6 +24,13 @@ pub view LastTile(inquiry: Inquiry) {
   >
     <Painted words="Force in newtons" x={126.0} y={32.0} size={17.0} face="var(--navy)"/>
     <Painted words="Centimeters to the edge" x={176.0} y={262.0} size={17.0} face="var(--navy)"/>
+    if inquiry.ending() is :saved(closest) {
+      <ClosestCall
+        hop={closest}
+        left={58.0 + F64(closest.slam.number - 1) * @pitch}
+        width={@pitch}
+      />
+    }
     for level in [0, 100, 200, 300] {
       <Gridline y={force_floor - F64(level) * scale} label={level}/>
       <Gridline y={margin_floor - F64(level) * scale} label={level / 10}/>
@@ -38,7 +45,7 @@ pub view LastTile(inquiry: Inquiry) {
     }
     <text x="60" y="448">"Tile 1"</text>
     <text x="506" y="448" text-anchor="end">"Tile {inquiry.hops.size}"</text>
-    <Callout last={inquiry.last_hop()}/>
+    if inquiry.ending() is :spilled(_) { <Callout last={inquiry.last_hop()}/> }
   </svg>
 }
 
@@ -86,5 +93,27 @@ view Callout(last: Hop) {
     <g transform="translate(530 420) rotate(38)"><Cup/></g>
     <Painted words="{-last.to.margin()} mm" x={570.0} y={316.0} size={24.0} face="var(--coffee)"/>
     <text x="568" y="354" text-anchor="middle">"too far"</text>
+  </g>
+}
+
+// This may not be the last tile, so a band behind its columns picks it out.
+view ClosestCall(hop: Hop, left: F64, width: F64) {
+  <g class="callout by-{hop.slam.player.name}">
+    <path class="band" d="M{left} 72 h{width} V426 H{left} Z" fill="var(--yellow)"/>
+    <g transform="translate(578 110) rotate(10) scale(1.25)">
+      <Domino first={hop.slam.tile.high} second={hop.slam.tile.low}/>
+    </g>
+    <text x="578" y="166" text-anchor="middle">"Tile {hop.slam.number}"</text>
+    <Painted words="{hop.slam.force} N" x={580.0} y={196.0} size={24.0} face="var(--own)"/>
+    <path class="leader inked" d="M526 292 H{left + width + 2.0} m7 -6 l-7 6 l7 6" fill="none"/>
+    <Painted
+      words={centimeters(hop.to.margin())}
+      x={587.0}
+      y={292.0}
+      size={20.0}
+      face="var(--coffee)"
+    />
+    <text x="584" y="328" text-anchor="middle">"to spare"</text>
+    <g transform="translate(576 414)"><Cup/></g>
   </g>
 }

@@ -1,5 +1,8 @@
 // The words that go with the signs and the verdict. These too are read from the Inquiry.
 import ../dominoes/afternoon { Slam }
+import ../dominoes/players { Player }
+import ../physics/journey { Hop }
+import ./blame { Share }
 import ./captions { centimeters }
 import ./inquiry { Inquiry }
 
@@ -37,12 +40,73 @@ pub fn last_tile(inquiry: Inquiry) -> Text {
   "The cup stood {last.from.margin()} mm from falling when {last.slam.player.label} laid the {last.slam.tile.label()} with {last.slam.force} newtons. {comparison}"
 }
 
-pub fn sentence(inquiry: Inquiry) -> Text {
-  culprit = inquiry.largest_share()
-  "{culprit.player.label} moved the cup {centimeters(culprit.millimeters)} of its {centimeters(inquiry.distance())}, and accepts with good grace the duty of buying the next pot."
+pub fn closest_call(inquiry: Inquiry, closest: Hop) -> Text {
+  (slam, last) = (closest.slam, inquiry.last_hop())
+  afterward = if closest == last {
+    "Then the game ran out before the table did."
+  } else if closest.to.margin() == last.to.margin() {
+    "It came no closer, and was still there when the game ended."
+  } else {
+    "It thought better of it, and ended the game {centimeters(last.to.margin())} away."
+  }
+
+  "Tile {slam.number}, {slam.player.label}’s {slam.tile.label()}, left the cup {centimeters(closest.to.margin())} from the edge. {afterward}"
 }
 
-pub fn about_loudest(inquiry: Inquiry) -> Text {
+pub data Stamp { key word: Text, reason: Text }
+pub data Ruling { title: Text, sentence: Text, stamps: List<Stamp> }
+
+const at_large = Stamp {
+  word: "At large",
+  reason: "On four equal legs, the cup wouldn’t have moved at all. The table declined to comment.",
+}
+
+pub fn ruling(inquiry: Inquiry) -> Ruling {
+  match inquiry.ending() {
+    :spilled(culprit) => on_spill(inquiry, culprit)
+    :saved(_) => on_save(inquiry)
+    :cured => on_cure(inquiry)
+  }
+}
+
+fn on_spill(inquiry: Inquiry, culprit: Share) -> Ruling {
+  word = if inquiry.clears_loudest() { "Cleared" } else { "Caught" }
+  Ruling {
+    title: "It was {culprit.player.label}",
+    sentence: "{culprit.player.label} moved the cup {centimeters(culprit.millimeters)} of its {centimeters(inquiry.distance())}, and accepts with good grace the duty of buying the next pot.",
+    stamps: [Stamp { word, reason: about_loudest(inquiry) }, at_large],
+  }
+}
+
+fn on_save(inquiry: Inquiry) -> Ruling {
+  share = inquiry.largest_share()
+  reason = "The coffee is still on the table, and all four are still friends."
+  Ruling {
+    title: "No harm done",
+    sentence: "{share.player.label} moved the cup farthest, {centimeters(share.millimeters)} of its {centimeters(inquiry.distance())}, or {share.percent}%, and owes nobody a pot.",
+    stamps: [Stamp { word: "No case", reason }, at_large],
+  }
+}
+
+fn on_cure(inquiry: Inquiry) -> Ruling {
+  names = Player.all.map(player => player.label)
+  Ruling {
+    title: "It was the table",
+    sentence: "On four equal legs, the same {inquiry.hops.size} slams moved the cup {centimeters(inquiry.distance())}. It was the short leg all along.",
+    stamps: [
+      Stamp {
+        word: "Cleared",
+        reason: "{names[..3].join(", ")} and {names[3]} may all slam as hard as they please.",
+      },
+      Stamp {
+        word: "Guilty",
+        reason: "The table is sentenced to wear the napkin for life. It plans to appeal.",
+      },
+    ],
+  }
+}
+
+fn about_loudest(inquiry: Inquiry) -> Text {
   loudest = inquiry.loudest()
   lever = centimeters(inquiry.table.leverage(loudest.player))
   if inquiry.clears_loudest() {
@@ -58,6 +122,10 @@ pub fn napkin_label(inquiry: Inquiry) -> Text {
 }
 
 pub fn summary(inquiry: Inquiry) -> Text {
-  culprit = inquiry.largest_share()
-  "Tile {inquiry.hops.size}, onto {inquiry.victim().label}. {culprit.player.label}, {culprit.percent}%."
+  match inquiry.ending() {
+    :spilled(culprit) => "Tile {inquiry.hops.size}, onto {inquiry.victim().label}. {culprit.player.label}, {culprit.percent}%."
+    :saved(closest) =>
+      "Closest call: {centimeters(closest.to.margin())}, on tile {closest.slam.number}."
+    :cured => "The cup never moved."
+  }
 }
