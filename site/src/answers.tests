@@ -2,6 +2,7 @@
 // nothing here calls the page's own physics or wording, so a slip there can't change both.
 import test_tabs { BrowserTab, css, open_tab, wait }
 import ./dominoes/players { Player }
+import ./helpers { wedge }
 import ./physics/wobble { Fold, Leg, Napkin }
 
 // Who laid each tile, with how many newtons, and how many points the choice was worth.
@@ -251,7 +252,7 @@ pub fn Story.part(self, selector: Str) -> Text { css("#{@id()} {selector}") }
 
 pub fn Story.open(self) -> BrowserTab {
   tab = open_tab("/")
-  if @napkin is some(napkin) { tab.press_in(css(".at-{napkin.leg.name}"), "enter") }
+  if @napkin is some(napkin) { wedge(tab, napkin.leg, napkin.fold) }
   wait(100ms)
   tab
 }

@@ -7,7 +7,7 @@ import ./chapters/opening { Opening }
 import ./chapters/repair { Outcomes, Repair }
 import ./chapters/replay { Replay }
 import ./chapters/verdict { Verdict }
-import ./physics/wobble { Napkin, first_fold, shortfall }
+import ./physics/wobble { Fold, Napkin, first_fold, shortfall }
 import ./story/inquiry { Inquiry }
 
 const config = site.Config { base: "./" }
@@ -19,6 +19,7 @@ claim never uses Window.next_frame
 claim never uses Random
 claim never uses Storage
 
+var fold: Fold = first_fold
 var napkin: Napkin? = none
 var tried: List<Napkin> = []
 
@@ -36,15 +37,17 @@ view Page() {
     <Opening inquiry={@original}/>
     <Cast dealt={@original.turns[0].before}/>
     <Investigation id="original" inquiry={@original}/>
-    <Repair title="You fix it" fold={first_fold} napkin={@napkin} on.wedge={wedge(value)}>
+    <Repair title="You fix it" fold={edit @fold} napkin={@napkin} on.wedge={wedge(value)}>
       <p>
-        "The leg is {shortfall} mm short. Here’s a napkin, folded with great confidence to {first_fold} mm."
+        "The leg is {shortfall} mm short. The napkin came folded, with great confidence, to {first_fold} mm."
       </p>
-      <p>"Wedge it under any leg you like, and they’ll play the very same game again."</p>
+      <p>
+        "Fold it as you like, wedge it under any leg, and they’ll play the very same game again."
+      </p>
     </Repair>
     if @napkin is some(napkin) {
       <Investigation key={napkin} id="retrial" inquiry={Inquiry(napkin)}/>
-      <Repair title="Another leg?" fold={first_fold} napkin={napkin} on.wedge={wedge(value)}>
+      <Repair title="Another leg?" fold={edit @fold} napkin={napkin} on.wedge={wedge(value)}>
         <Outcomes tried={@tried}/>
       </Repair>
     }

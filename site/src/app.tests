@@ -28,6 +28,6 @@ test "the opening and the napkin's invitation have the first story's figures" {
       + "Nobody touched the cup, and yet here it is, on its way to Don Fello’s Sunday hat.",
   ]
   expect tab.is_visible(
-    "The leg is 4 mm short. Here’s a napkin, folded with great confidence to 12 mm."
+    "The leg is 4 mm short. The napkin came folded, with great confidence, to 12 mm."
   )
 }

@@ -1,5 +1,12 @@
 import test_tabs { BrowserTab, css, wait }
 import ./paint/spot { Spot }
+import ./physics/wobble { Leg }
+
+// Uses the first workbench, by keyboard.
+pub fn wedge(tab: BrowserTab, leg: Leg, fold: Int) {
+  tab.press_in(css("#original + .repair [value='{fold}']"), "space")
+  tab.press_in(css("#original + .repair .at-{leg.name}"), "enter")
+}
 
 // Scrolls a replay to a number of steps from its start, where the cards don't take turns with it.
 pub fn scroll_to_step(tab: BrowserTab, id: Str, step: F64, reading_line: F64 = 400.0) {

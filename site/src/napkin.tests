@@ -69,7 +69,9 @@ test "in a window of any size, each leg's button is clear of the others and of t
         is_inside and boxes.count(other => other.overlaps(button)) == 1
       })
 
-      if not is_clear { crowded.push((width, height)) }
+      if not is_clear or tab.overflows_horizontally(css(".folds, .folds label")) {
+        crowded.push((width, height))
+      }
     }
   }
 

@@ -12,6 +12,31 @@
 .invitation { display: grid; gap: 1.2rem; font-size: clamp(1.2rem, 1.8vw, 1.5rem); line-height: 1.35 }
 h2 { --face: var(--navy); --shade: var(--paper); font-size: clamp(2.6rem, 5.2vw, 4.2rem) }
 
+.folds { display: grid; grid-template-columns: repeat(4, minmax(0, 6rem)); gap: .6rem; min-width: 0; margin: 0; padding: 0; border: 0 }
+legend { margin-bottom: .5rem; padding: 0; color: inherit }
+.folds label {
+  position: relative;
+  display: grid;
+  grid-template-columns: 1fr;
+  justify-items: center;
+  gap: .2em;
+  width: auto;
+  margin: 0;
+  padding: .3em 0;
+  border: 3px solid var(--ink);
+  border-radius: 8px;
+  background: var(--yellow);
+  box-shadow: 4px 4px 0 var(--ink);
+  color: var(--ink);
+  font: 700 clamp(.8rem, 1.3vw, 1.05rem) var(--font-sans);
+  white-space: nowrap;
+}
+.folds label:hover { background: var(--paper) }
+.folds label:has(:checked) { background: var(--navy); color: white }
+.folds label:has(:focus-visible) { outline: 3px solid var(--ink); outline-offset: 4px }
+.folds input { position: absolute; inset: 0; width: 100%; height: 100%; margin: 0; border-radius: 0; opacity: 0; cursor: pointer }
+.folds svg { width: 3em }
+
 .workbench { position: relative }
 button {
   position: absolute;

@@ -1,15 +1,21 @@
-// Where the reader wedges the napkin under a leg.
+// Where the reader folds the napkin, and wedges it under a leg.
 import ../paint/cup { Cup }
 import ../paint/lettering { Lettered }
 import ../paint/spot { Spot }
 import ../physics/journey { cup_start }
-import ../physics/wobble { Fold, Leg, Napkin, Table, short_leg }
+import ../physics/wobble { Fold, Leg, Napkin, Table, folds, short_leg }
 import ../scene/furniture { FoldedNapkin, Tabletop, Undercarriage }
 import ../scene/motion
 import ../story/findings
 import ../story/inquiry { Inquiry }
 
-pub view Repair(title: Str, fold: Fold, napkin: Napkin?, on.wedge: Napkin, children: view()) {
+pub view Repair(
+  title: Literal,
+  edit fold: Fold,
+  napkin: Napkin?,
+  on.wedge: Napkin,
+  children: view(),
+) {
   // The table tries on whichever leg is being pointed at.
   var considered: Leg? = none
 
@@ -17,30 +23,55 @@ pub view Repair(title: Str, fold: Fold, napkin: Napkin?, on.wedge: Napkin, child
     <div class="invitation">
       <h2><Lettered words={title}/></h2>
       children()
+      <FoldChooser group={title} fold={edit @fold}/>
     </div>
     <div class="workbench" role="group" aria-label="Wedge the napkin under a leg">
       <Patient
-        table={Table { napkin: if @considered is some(leg) { Napkin(leg, fold) } else { napkin } }}
+        table={Table { napkin: if @considered is some(leg) { Napkin(leg, @fold) } else { napkin } }}
       />
       for leg in Leg.all {
         <button
           class="plain at-{leg.name}"
-          aria-pressed={napkin == Napkin(leg, fold)}
-          on.click={on.wedge(Napkin(leg, fold))}
+          aria-pressed={napkin == Napkin(leg, @fold)}
+          on.click={on.wedge(Napkin(leg, @fold))}
           on.pointerenter={@considered = leg}
           on.pointerleave={@considered = none}
           on.focus={@considered = leg}
           on.blur={@considered = none}
         >
-          <svg viewBox="-48 -52 96 74" aria-hidden="true"><FoldedNapkin fold={fold}/></svg>
+          <NapkinIcon fold={@fold}/>
           <span>
-            <small>"{fold} mm "</small>
+            <small>"{@fold} mm "</small>
             if leg == short_leg { "Short {leg.name} leg" } else { "{leg.name} leg" }
           </span>
         </button>
       }
     </div>
   </section>
+}
+
+// Each workbench needs its own `group`, since a group has only one checked button.
+view FoldChooser(group: Literal, edit fold: Fold) {
+  <fieldset class="folds">
+    <legend class="kicker">"Fold the napkin to"</legend>
+    for choice in folds {
+      <label>
+        <input
+          type="radio"
+          name={group}
+          value="{choice}"
+          checked={choice == @fold}
+          on.change={@fold = choice}
+        />
+        <NapkinIcon fold={choice}/>
+        "{choice} mm"
+      </label>
+    }
+  </fieldset>
+}
+
+view NapkinIcon(fold: Fold) {
+  <svg viewBox="-48 -52 96 74" aria-hidden="true"><FoldedNapkin fold={fold}/></svg>
 }
 
 view Patient(table: Table) {
