@@ -212,6 +212,9 @@ pub const stories: List<Story> = [
   },
 ]
 
+// The stories in which the cup moves.
+pub const journeys: List<Story> = stories.filter(story => story.fate != :cured)
+
 pub fn story_of(leg: Leg, fold: Fold) -> Story {
   stories.first_where(story => story.napkin == Napkin(leg, fold)) else panic("each has a story")
 }
@@ -238,6 +241,8 @@ pub fn Story.rows(self) -> List<Row> {
     Row { number: i + 1, player, tile, force, quality, from, to, length, margin }
   })
 }
+
+pub fn hops(rows: [Row]) -> List<Row> { rows.filter(row => row.to != row.from) }
 
 pub fn total(rows: [Row]) -> Int { rows.sum(row => row.length) }
 

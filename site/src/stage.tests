@@ -1,6 +1,6 @@
-// Reads back the tally, the cup and the ring chart, in all five stories.
+// Reads back the tally, the cup and the ring chart, in all seventeen stories.
 import test_tabs
-import ./answers { cm, stories, total }
+import ./answers { Story, cm, hops, journeys, stories, story_of, total }
 import ./dominoes/players { Player }
 import ./helpers { drawn_tile, scroll_to_step }
 
@@ -9,18 +9,17 @@ with test_tabs
 // There's a pass before tiles 18, 20 and 25.
 fn step_of_tile(number: Int) -> F64 { F64(number + [18, 20, 25].count(after => after <= number)) }
 
+// A millimeter of x or y is drawn 0.265 lower, give or take the slope of that story's table.
+fn drops(story: Story) -> (F64, F64) {
+  napkin = story.napkin else return (0.2714, 0.2714)
+  lift = 0.0016 * F64(napkin.fold)
+  (0.2714 - lift * F64(napkin.leg.x), 0.2714 - lift * F64(napkin.leg.y))
+}
+
 test "after each tile, the tally, the hands, the rings and the cup are as the game has left them" {
   set_time_limit(120s)
-
-  // A millimeter of x or y is drawn 0.265 lower, give or take the slope of that story's table.
-  (index, x_drop, y_drop) = each(
-    (0, 0.2714, 0.2714),
-    (1, 0.2522, 0.2522),
-    (2, 0.2522, 0.2906),
-    (3, 0.2906, 0.2906),
-    (4, 0.2906, 0.2522),
-  )
-  story = stories[index]
+  story = stories[each(0..stories.size)]
+  (x_drop, y_drop) = drops(story)
   (tab, rows) = (story.open(), story.rows())
   for row in rows {
     hand = story.part(".tally .by-{row.player.name} .hand")
@@ -32,8 +31,9 @@ test "after each tile, the tally, the hands, the rings and the cup are as the ga
     expect tab.texts(story.part(".tally b"))
       == Player.all.map(player => cm(total(played.filter(other => other.player == player))))
     expect tab.count(story.part(".top .laid")) == row.number
-    expect tab.count(story.part(".top .ring")) == row.number
-    expect tab.count(story.part(".top .ring[cx='{row.from.0}'][cy='{row.from.1}']")) == 1
+    expect tab.count(story.part(".top .ring")) == hops(played).size
+    expect tab.count(story.part(".top .ring[cx='{row.from.0}'][cy='{row.from.1}']"))
+      == Int(row.to != row.from)
 
     (x, y) = (F64(row.to.0), F64(row.to.1))
     place = "{(0.46 * (x - y)).to_fixed(1)} {(x_drop * x + y_drop * y).to_fixed(1)}"
@@ -48,30 +48,43 @@ fn overhead(place: (Int, Int)) -> Text {
 }
 
 test "the ring chart has every hop in its player's color, and labels the long ones" {
-  story = stories[each(0..5)]
-  (tab, rows) = (story.open(), story.rows())
-  scroll_to_step(tab, story.id(), step_of_tile(rows.size) + 4.9)
+  set_time_limit(120s)
+  story = journeys[each(0..journeys.size)]
+  (tab, rows, last) = (story.open(), hops(story.rows()), step_of_tile(story.landings.size))
+  scroll_to_step(tab, story.id(), last + 4.9)
   expect tab.count(story.part(".ring-chart .ring")) == rows.size
+  expect tab.count(story.part(".hop")) == rows.size
   for row in rows {
     expect tab.count(story.part(".ring-chart .ring[cx='{row.from.0}'][cy='{row.from.1}']")) == 1
     stroke = story.part(".by-{row.player.name} > .hop[data-tile='{row.number}']")
     expect tab.attribute(stroke, "d") == "M{overhead(row.from)} L{overhead(row.to)}"
   }
 
-  scroll_to_step(tab, story.id(), step_of_tile(rows.size) + 3.9)
+  scroll_to_step(tab, story.id(), last + 3.9)
   long = rows.filter(row => row.length >= 40).reversed()
   expect tab.texts(story.part(".hop-label")) == long.map(row => cm(row.length))
   for i, row in long {
     label = "#{story.id()} .by-{row.player.name}:nth-child({i + 1} of :has(> .hop-label))"
     expect drawn_tile(tab, label) == row.tile
   }
+
+  expect ["Over!", "Safe"].map(word => tab.count(story.part(".flag + [data-words='{word}']")))
+    == (if story.fate == :spilled { [1, 0] } else { [0, 1] })
+  signs = tab.bounding_boxes(story.part(":is(.hop-label, .flag rect, .ruler)"))
+  expect signs.all(sign => signs.count(other => other.overlaps(sign)) == 1)
 }
 
 test "the seesaw is drawn on its own table's legs, with each player's distance from it" {
   crosswise = ("M-486.0 0.0 L486.0 0.0", [127, 14, 190, 247])
   lengthwise = ("M0.0 486.0 L0.0 -486.0", [296, 254, 134, 120])
-  (index, (line, levers)) =
-    each((0, crosswise), (1, lengthwise), (2, crosswise), (3, lengthwise), (4, crosswise))
+  (index, (line, levers)) = each(
+    (0, crosswise),
+    (1, lengthwise),
+    (2, crosswise),
+    (3, lengthwise),
+    (4, crosswise),
+    (13, lengthwise),
+  )
   story = stories[index]
   tab = story.open()
   scroll_to_step(tab, story.id(), step_of_tile(story.landings.size) + 4.9)
@@ -86,4 +99,14 @@ test "the seesaw is drawn on its own table's legs, with each player's distance f
     dotted = story.part(".leverage.by-{player.name} > [stroke-dasharray]")
     expect tab.attribute(dotted, "d") == "M{overhead((x, y))} L{overhead(foot)}"
   }
+}
+
+test "a table that leans has an arrow to its front leg in place of the seesaw" {
+  story = story_of(:back, 4)
+  tab = story.open()
+  scroll_to_step(tab, story.id(), step_of_tile(25) + 4.9)
+  expect tab.texts(story.part(".notice:last-child h2")) == ["The lean"]
+  expect tab.attribute(story.part(".downhill"), "transform")
+    == "translate({overhead((350, 350))}) rotate(90)"
+  expect tab.count(story.part(":is(.hinge, .leverage)")) == 0
 }

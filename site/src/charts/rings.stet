@@ -22,15 +22,14 @@ const whole_table = Camera { across: 0.54, down: 0.54 }
 // There's only room to label the hops that are this long.
 const shortest_labeled_hop = 40
 
-// A short trail is enlarged no more than this, so that the ruler and the rings stay in the frame.
-const closest_zoom = 4.0
-
 fn close_up(hops: [Hop]) -> Camera {
   overhead = Camera { across: 1.0, down: 1.0 }
   center = overhead.see(cup_start).toward(overhead.see(hops[hops.size - 1].to), 0.5)
   radius = hops.map(hop => overhead.see(hop.to).minus(center).length()).max()
     else panic("the cup has moved")
-  zoom = min(380.0 / radius, closest_zoom)
+
+  // A short trail fills less of the frame, since its rings and the ruler are enlarged with it.
+  zoom = min(380.0 / radius, 480.0 / (radius + 72.0))
   Camera { across: zoom, down: zoom, middle: center.times(-zoom) }
 }
 
@@ -131,7 +130,7 @@ view TrailLabels(inquiry: Inquiry, camera: Camera) {
 }
 
 view Flag(at: Spot, label: Spot, words: Str) {
-  <g class="inked">
+  <g class="flag inked">
     <path d="M{at.pair()} L{label.pair()}"/>
     <circle cx={at.x} cy={at.y} r="7" fill="white"/>
     <rect
