@@ -4,8 +4,9 @@ import ./chapters/cast { Cast }
 import ./chapters/evidence { Evidence }
 import ./chapters/ledger { Ledger }
 import ./chapters/opening { Opening }
-import ./chapters/repair { Outcomes, Repair }
+import ./chapters/repair { Repair }
 import ./chapters/replay { Replay }
+import ./chapters/scoreboard { Scoreboard, square_count }
 import ./chapters/verdict { Verdict }
 import ./physics/wobble { Fold, Napkin, first_fold, shortfall }
 import ./story/inquiry { Inquiry }
@@ -26,6 +27,7 @@ var tried: List<Napkin> = []
 live original = Inquiry(none)
 
 fn wedge(chosen: Napkin) {
+  @fold = chosen.fold
   @napkin = chosen
   if not @tried.has(chosen) { @tried.push(chosen) }
   Window.focus("retrial")
@@ -47,9 +49,16 @@ view Page() {
     </Repair>
     if @napkin is some(napkin) {
       <Investigation key={napkin} id="retrial" inquiry={Inquiry(napkin)}/>
-      <Repair title="Another leg?" fold={edit @fold} napkin={napkin} on.wedge={wedge(value)}>
-        <Outcomes tried={@tried}/>
+      <Repair title="Another try?" fold={edit @fold} napkin={napkin} on.wedge={wedge(value)}>
+        <p>
+          if @tried.size == square_count {
+            "That’s every leg and every fold. Nobody has suggested a new table, and they’ll all be back on Sunday."
+          } else {
+            "There’s more coffee, and you have {(square_count - @tried.size).with_noun("square", "squares")} left to try on the board below."
+          }
+        </p>
       </Repair>
+      <Scoreboard original={@original} tried={@tried} wedged={napkin} on.wedge={wedge(value)}/>
     }
     <footer>
       "The neighbors, the game and the physics are made up. Every figure is worked out from them."

@@ -47,12 +47,12 @@ test "moving the napkin starts the game over, and a leg that's tried twice is li
     expect tab.count(css("#retrial .laid")) == 0
   }
 
-  expect tab.texts(css(".outcomes p")) == [
+  expect tab.texts(css(".ending + .summary")) == [
     "Tile 25, onto Don Fello’s Sunday hat. Yesenia, 41%.",
-    "Tile 19, onto Don Fello’s two-tone shoes. Don Fello, 44%.",
     "Tile 13, onto Yesenia’s white sneakers. Ramón, 60%.",
+    "Tile 19, onto Don Fello’s two-tone shoes. Don Fello, 44%.",
   ]
-  expect tab.has_text(css(".repair"), "you have 2 legs left to try")
+  expect tab.has_text(css(".repair"), "you have 14 squares left to try")
 }
 
 test "in a window of any size, each leg's button is clear of the others and of the words" {

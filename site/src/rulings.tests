@@ -1,4 +1,4 @@
-// Reads back the words beside the signs, the verdict and the list of outcomes, in all five stories.
+// Reads back the words beside the signs, the verdict and the scoreboard, in all five stories.
 import test_tabs { css, open_tab, wait }
 import ./answers { cm, stories, total }
 
@@ -82,10 +82,7 @@ test "moving the napkin leaves nothing of the last accident, and lists every one
     expect tab.count(css(".at-{leg.name}[aria-pressed=true]")) == 2
     expect tab.count(css(".repair [aria-pressed=true]")) == 2
     expect tab.attribute(css("#retrial + .repair .wedged"), "data-leg") == leg.name
-    expect tab.has_text(
-      css("#retrial + .repair"),
-      ["have 3 legs left", "have 2 legs left", "have 1 leg left", "That’s every leg."][i],
-    )
+    expect tab.has_text(css("#retrial + .repair"), "have {15 - i} squares left")
 
     fresh = story.open()
     for reader in [tab, fresh] { reader.press_in(story.part(".ledger summary"), "enter") }
@@ -94,11 +91,11 @@ test "moving the napkin leaves nothing of the last accident, and lists every one
     fresh.close()
   }
 
-  expect tab.texts(css(".outcomes li")) == [
-    "No napkin Tile 25, onto Don Fello’s Sunday hat. Yesenia, 41%.",
-    "12 mm under the front leg Tile 17, onto the bachata speaker. Ramón, 62%.",
-    "12 mm under the right leg Tile 24, onto the dog’s water dish. Yesenia, 40%.",
-    "12 mm under the back leg Tile 13, onto Yesenia’s white sneakers. Ramón, 60%.",
-    "12 mm under the left leg Tile 19, onto Don Fello’s two-tone shoes. Don Fello, 44%.",
+  expect tab.texts(css(".square:has(.ending)")) == [
+    "No napkin Spilled Tile 25, onto Don Fello’s Sunday hat. Yesenia, 41%.",
+    "12 mm, front leg Spilled Tile 17, onto the bachata speaker. Ramón, 62%.",
+    "12 mm, right leg Spilled Tile 24, onto the dog’s water dish. Yesenia, 40%.",
+    "12 mm, back leg Spilled Tile 13, onto Yesenia’s white sneakers. Ramón, 60%.",
+    "12 mm, left leg Spilled Tile 19, onto Don Fello’s two-tone shoes. Don Fello, 44%.",
   ]
 }

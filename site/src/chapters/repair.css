@@ -66,9 +66,6 @@ button svg { width: 2.2em; height: auto }
 .at-left { top: 67%; left: 0 }
 .at-right { top: 67%; right: 0 }
 
-.outcomes { display: grid; gap: .5rem; font-size: 1.05rem; line-height: 1.25 }
-.outcomes li { padding: .4rem .8rem .5rem; border: 3px solid var(--ink); border-radius: 8px; background: var(--own); color: white }
-
 @media (max-aspect-ratio: 1/1), (max-width: 36rem) {
   .repair { grid-template-columns: minmax(0, 38rem) }
 }

@@ -6,8 +6,6 @@ import ../physics/journey { cup_start }
 import ../physics/wobble { Fold, Leg, Napkin, Table, folds, short_leg }
 import ../scene/furniture { FoldedNapkin, Tabletop, Undercarriage }
 import ../scene/motion
-import ../story/findings
-import ../story/inquiry { Inquiry }
 
 pub view Repair(
   title: Literal,
@@ -87,26 +85,4 @@ view Patient(table: Table) {
     <g transform={camera.matrix()}><Tabletop/></g>
     <g transform="translate({camera.see(cup_start).pair()}) scale(1.4)"><Cup/></g>
   </svg>
-}
-
-// How each afternoon that the reader has tried came out.
-pub view Outcomes(tried: List<Napkin>) {
-  <ul class="outcomes">
-    <Outcome inquiry={Inquiry(none)}/>
-    for napkin in tried key napkin { <Outcome inquiry={Inquiry(napkin)}/> }
-  </ul>
-  <p>
-    if tried.size == Leg.all.size {
-      "That’s every leg. Nobody has suggested a new table, and they’ll all be back on Sunday."
-    } else {
-      "There’s more coffee, and you have {(Leg.all.size - tried.size).with_noun("leg", "legs")} left to try."
-    }
-  </p>
-}
-
-view Outcome(inquiry: Inquiry) {
-  <li class="by-{inquiry.largest_share().player.name}">
-    <b class="kicker">{findings.napkin_label(inquiry)}</b>
-    <p>{findings.summary(inquiry)}</p>
-  </li>
 }
