@@ -46,8 +46,9 @@ svg text { fill: var(--ink); font-family: var(--font-sans); font-weight: 700 }
 .by-fello { --own: #1f66d1; --skin: #b97d50; --trousers: #e6d5ae; --shoes: white; --toecaps: #2b1712 }
 
 /* A step of the replay plays while it lies across the whole of this line. */
-#reading-line { position: fixed; top: 50svh }
-@media (max-aspect-ratio: 1/1) { #reading-line { top: 80svh } }
+#reading-line { position: fixed; top: var(--reading-line) }
+:root { --reading-line: 50svh }
+@media (max-aspect-ratio: 1/1) { :root { --reading-line: 80svh } }
 
 /* In a small window the line is so thick that a step's card has gone by before it plays. */
 @media (max-width: 39rem) and (min-aspect-ratio: 1/1), (max-width: 39rem) and (max-height: 29rem) {

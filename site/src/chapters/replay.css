@@ -34,6 +34,26 @@
 .steps > li { display: grid; align-content: center; height: var(--step); padding: 0 4% 0 8% }
 .replay::after { content: ""; display: block; height: 50svh }
 
+/* A skip stops three tenths of the way through this step, while the tile is still in the air. Its
+   card is at the top of the step, so as to be in view by then. */
+#last-tile { align-content: start; outline: none; scroll-margin-top: calc(var(--reading-line) - .3 * var(--step)) }
+
+.skip {
+  justify-self: start;
+  width: auto;
+  min-height: 44px;
+  margin-bottom: .6rem;
+  padding: 0 .9em;
+  border: 3px solid var(--ink);
+  border-radius: 8px;
+  background: var(--yellow);
+  box-shadow: 4px 4px 0 var(--ink);
+  color: var(--ink);
+  font: 700 1rem var(--font-sans);
+  cursor: pointer;
+}
+.skip:hover, .skip:focus-visible { background: var(--paper) }
+
 .placard {
   position: relative;
   display: grid;
@@ -81,6 +101,8 @@ dd { margin: 0; font-size: .9em; font-weight: 700 }
   .stage { z-index: auto; border: 0 }
   .steps { width: min(100%, 28rem); margin: 0 auto }
   .steps > li { align-content: start; padding: 1.5rem 4% 0 }
+  .steps:has(.skip) { margin-top: -80svh }
+  #last-tile { scroll-margin-top: -1.5rem }
 }
 
 /* In a low window the tally stands beside the scene, and leaves out the hands. */

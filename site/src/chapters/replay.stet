@@ -69,15 +69,36 @@ view Tally(inquiry: Inquiry, now: Playhead) {
   </ul>
 }
 
+// This only scrolls, and the replay follows as it always does. replay.css says where it stops.
+fn skip_to_ending() {
+  Window.focus("last-tile")
+  Window.scroll_to("last-tile")
+}
+
 view Steps(inquiry: Inquiry, step: Int) {
+  live is_retrial = inquiry.table.napkin is not none
+
   <ol class="steps">
-    <Notice kicker="And introducing" title="The table" words={captions.setting(inquiry.table)}/>
+    <li class="notice">
+      if @is_retrial {
+        <button class="plain skip" on.click={skip_to_ending()}>"Skip to the ending"</button>
+      }
+      <Notice kicker="And introducing" title="The table" words={captions.setting(inquiry.table)}/>
+    </li>
     for i, turn in inquiry.turns key i {
-      <li class="turn by-{turn.before.turn.name}" class.current={step == i + 1}>
+      is_skipped_to = @is_retrial and i + 1 == script.last_tile_step(inquiry)
+      <li
+        id={if is_skipped_to { "last-tile" } else { none }}
+        tabindex={if is_skipped_to { -1 } else { none }}
+        class="turn by-{turn.before.turn.name}"
+        class.current={step == i + 1}
+      >
         <TurnCard inquiry={inquiry} turn={turn}/>
       </li>
     }
-    for beat in script.finale(inquiry) { <BeatCard inquiry={inquiry} beat={beat}/> }
+    for beat in script.finale(inquiry) {
+      <li class="notice"><BeatCard inquiry={inquiry} beat={beat}/></li>
+    }
   </ol>
 }
 
@@ -99,13 +120,11 @@ view BeatCard(inquiry: Inquiry, beat: Beat) {
 }
 
 view Notice(kicker: Str, title: Str, words: Str) {
-  <li class="notice">
-    <div class="placard">
-      <p class="kicker">{kicker}</p>
-      <h2><Lettered words={title}/></h2>
-      <p class="words">{words}</p>
-    </div>
-  </li>
+  <div class="placard">
+    <p class="kicker">{kicker}</p>
+    <h2><Lettered words={title}/></h2>
+    <p class="words">{words}</p>
+  </div>
 }
 
 view TurnCard(inquiry: Inquiry, turn: Turn) {
