@@ -1,4 +1,4 @@
-// Reads back every card of the replay, word for word, in all five stories.
+// Reads back every card of the replay, word for word.
 import test_tabs { css, open_tab }
 import ./answers { cm, stories, total }
 import ./helpers { drawn_tile }
@@ -37,7 +37,8 @@ const commentary = """
   """
 
 test "the cards tell the same game in every story, and stop at the spill" {
-  (index, turns, passes) = each((0, 28, 3), (1, 17, 0), (2, 26, 2), (3, 13, 0), (4, 20, 1))
+  (index, turns, passes) =
+    each((0, 28, 3), (1, 17, 0), (2, 26, 2), (3, 13, 0), (4, 20, 1), (9, 28, 3))
   story = stories[index]
   tab = story.open()
   (headlines, reasons) = (tab.texts(story.part(".turn h3")), tab.texts(story.part(".turn .words")))
@@ -49,12 +50,13 @@ test "the cards tell the same game in every story, and stop at the spill" {
 }
 
 test "each tile's card has its own story's figures" {
-  story = stories[each(0..5)]
+  story = stories[each(0..stories.size)]
   (tab, rows) = (story.open(), story.rows())
   expect tab.texts(story.part(".turn:has(dl) .kicker")) == rows.map(row => "Tile {row.number}")
   expect tab.texts(story.part(".turn dl")) == rows.map(row => {
-    margin = if row.number == rows.size { "Over it" } else { cm(row.margin) }
-    "Slam {row.force} newtons Cup hops {cm(row.length)} To the edge {margin}"
+    margin = if row.margin < 0 { "Over it" } else { cm(row.margin) }
+    verb = if row.to == row.from { "moves" } else { "hops" }
+    "Slam {row.force} newtons Cup {verb} {cm(row.length)} To the edge {margin}"
   })
 
   for row in rows {
@@ -68,18 +70,30 @@ const longest = "No hop all day beats this one. The table takes a bow."
 const overhanging = "The cup is now looking over the edge."
 const fallen = "The cup has run out of table."
 
-// With the right leg wedged, the longest hop is the one that falls. With the back leg, the cup
-// comes to just its own radius from the edge, and so never looks over.
+// With 6 or 12 mm under the right leg, the longest hop is the one that falls. With 12 mm under the
+// back leg, the cup comes to just its own radius from the edge, and so never looks over.
 const remarks: List<List<(Int, Text)>> = [
   [(1, unmoved), (17, unmoved), (21, overhanging), (24, longest), (25, fallen)],
   [(1, longest), (15, overhanging), (17, fallen)],
   [(21, overhanging), (24, fallen)],
   [(1, longest), (13, fallen)],
   [(1, unmoved), (14, longest), (17, unmoved), (18, overhanging), (19, fallen)],
+  [(1, unmoved), (3, longest), (17, unmoved)],
+  [(1, unmoved), (17, unmoved), (21, overhanging), (24, longest)],
+  [(1, unmoved), (3, longest), (17, unmoved)],
+  [(1, unmoved), (14, longest), (17, unmoved), (21, fallen)],
+  [],
+  [(1, unmoved), (17, unmoved), (21, overhanging), (24, longest)],
+  [(1, longest), (17, unmoved)],
+  [(1, unmoved), (14, longest), (17, unmoved), (20, overhanging), (21, fallen)],
+  [(8, longest)],
+  [(17, unmoved), (21, overhanging), (24, fallen)],
+  [(8, longest)],
+  [(1, unmoved), (14, longest), (17, unmoved), (19, overhanging), (21, fallen)],
 ]
 
 test "a remark is only made of a hop that it's true of" {
-  index = each(0..5)
+  index = each(0..stories.size)
   story = stories[index]
   expect story.open().texts(story.part(".turn:has(em) :is(.kicker, em)")).join(" ")
     == remarks[index].map(((number, remark)) => "Tile {number} {remark}").join(" ")

@@ -1,6 +1,6 @@
-// Reads back which of the table's legs are drawn on the ground, in all five stories.
+// Reads back which of the table's legs are drawn on the ground.
 import test_tabs { BrowserTab, css }
-import ./answers { Story, stories }
+import ./answers { Story, stories, story_of }
 import ./helpers { scroll_to_step }
 import ./physics/wobble { Leg }
 
@@ -29,7 +29,7 @@ fn legs_in_the_air(tab: BrowserTab, story: Story, drawing: Str) -> List<Leg> {
 
 test "the table stands on the legs that it's said to rock on, and at rest has just one in the air" {
   set_time_limit(120s)
-  story = stories[each(0..5)]
+  story = (stories[..5] + [story_of(:front, 2), story_of(:front, 6)])[each(0..7)]
   tab = story.open()
   caption = tab.texts(story.part(".notice:last-child .words"))[0]
   standing = Leg.all.filter(leg => caption.contains(leg.name))
@@ -44,5 +44,18 @@ test "the table stands on the legs that it's said to rock on, and at rest has ju
   for step in [1.0, 2.0, 3.0, 4.0].flat_map(turn => [turn + 0.44, turn + 0.65]) {
     scroll_to_step(tab, story.id(), step)
     expect not legs_in_the_air(tab, story, ".scene").any(leg => standing.has(leg))
+  }
+}
+
+test "a table with no wobble keeps all four feet down, and its top doesn't tip" {
+  set_time_limit(120s)
+  story = story_of(each(Leg.front, Leg.back), 4)
+  tab = story.open()
+  resting = tab.attribute(story.part(".top"), "transform")
+  expect legs_in_the_air(tab, story, "+ .repair") == []
+  for step in [1.44, 2.44, 3.44, 4.44] {
+    scroll_to_step(tab, story.id(), step)
+    expect legs_in_the_air(tab, story, ".scene") == []
+    expect tab.attribute(story.part(".top"), "transform") == resting
   }
 }

@@ -1,4 +1,5 @@
-// Reads back the words beside the signs, the verdict and the scoreboard, in all five stories.
+// Reads back the words beside the signs, the verdict and the scoreboard, in the first five
+// stories. endings.tests has the others.
 import test_tabs { css, open_tab, wait }
 import ./answers { cm, stories, total }
 

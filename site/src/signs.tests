@@ -1,6 +1,6 @@
-// Reads back every mark on the signs and the saucer, and the whole notebook, in all five stories.
+// Reads back every mark on the signs and the saucer, and the whole notebook.
 import test_tabs { role, wait }
-import ./answers { Row, cm, stories, total }
+import ./answers { Row, cm, hops, journeys, stories, story_of, total }
 import ./helpers { drawn_tile, measures, numbers_in, scroll_to_section }
 import ./paint/spot { Spot }
 
@@ -94,8 +94,8 @@ test "each of Exhibit B's four crowded dots gives its own figures when it's poin
 }
 
 test "Exhibit C lays each player's own hops end to end" {
-  story = stories[each(0..5)]
-  (tab, rows) = (story.open(), story.rows())
+  story = journeys[each(0..journeys.size)]
+  (tab, rows) = (story.open(), hops(story.rows()))
   rides = story.blame.map(((player, _)) => (player, rows.filter(row => row.player == player)))
   expect tab.name_of(story.part(".exhibit-c .chart > svg"))
     == rides.map(((player, own)) => "{player.label} {cm(total(own))}").join(", ")
@@ -118,17 +118,17 @@ test "Exhibit C lays each player's own hops end to end" {
 }
 
 test "Exhibit D has a column for each slam's force, and for the room that it left the cup" {
-  story = stories[each(0..5)]
+  story = journeys[each(0..journeys.size)]
   (tab, rows) = (story.open(), story.rows())
   expect tab.count(story.part(".force")) == rows.size
-  expect tab.count(story.part(".margin")) == rows.size - 1
+  expect tab.count(story.part(".margin")) == rows.size - Int(story.fate == :spilled)
   for row in rows {
     pair = ".by-{row.player.name}:nth-child({row.number} of .tile-columns)"
     force = story.part("{pair} .force")
     expect tab.attribute(force, "data-tip") == slam_tip(row)
     expect measures(tab, force, "height", 0.35 * F64(row.force))
     expect measures(tab, force, "y", 210.0 - 0.35 * F64(row.force))
-    if row.number == rows.size { break }
+    if row.margin < 0 { break }
 
     margin = story.part("{pair} .margin")
     expect tab.attribute(margin, "data-tip") == "After tile {row.number}: {cm(row.margin)}"
@@ -141,8 +141,15 @@ test "Exhibit D has a column for each slam's force, and for the room that it lef
     expect columns[i].x + columns[i].width > columns[i - 1].x + columns[i - 1].width
   }
 
-  expect tab.texts(story.part(".exhibit-d text")).join(", ")
-    == "0, 0, 100, 10, 200, 20, 300, 30, Tile 1, Tile {rows.size}, too far"
+  closest = rows.sorted_by(row => (row.margin, row.number))[0]
+  axes = "0, 0, 100, 10, 200, 20, 300, 30, Tile 1, Tile {rows.size}"
+  labels = if story.fate == :spilled {
+    "{axes}, too far"
+  } else {
+    "Tile {closest.number}, to spare, {axes}"
+  }
+
+  expect tab.texts(story.part(".exhibit-d text")).join(", ") == labels
   expect tab.texts(story.part(".exhibit-d text:is([y='111'], [y='321'])")) == ["300", "30"]
 }
 
@@ -178,9 +185,35 @@ test "Exhibit D's line runs from the last bar to its label, and the tile leaves 
   expect tile.x > bar.x + bar.width + 25.0 and chart.y < tile.y < label.y - tile.height
 }
 
+test "a saved story's Exhibit D picks out the closest call, which needn't be the last tile" {
+  set_time_limit(120s)
+  (story, number, afterward) = each(
+    (story_of(:back, 2), 25, "Then the game ran out before the table did."),
+    (story_of(:back, 4), 24, "It came no closer, and was still there when the game ended."),
+    (story_of(:right, 4), 24, "It thought better of it, and ended the game 1.6 cm away."),
+    (story_of(:front, 6), 22, "It thought better of it, and ended the game 25.5 cm away."),
+  )
+  (tab, row) = (story.open(), story.rows()[number - 1])
+  expect tab.texts(story.part(".exhibit-d :is(h2, .finding)")) == [
+    "The closest call",
+    "Tile {number}, {row.player.label}’s {row.tile}, left the cup {cm(row.margin)} from the edge. {afterward}",
+  ]
+  expect drawn_tile(tab, "#retrial .callout.by-{row.player.name}") == row.tile
+
+  [chart, bar, band, force, margin] = [
+    ".chart > svg",
+    ":nth-child({number} of .tile-columns) .margin",
+    ".band",
+    "[data-words='{row.force} N']",
+    "[data-words='{cm(row.margin)}']",
+  ].map(part => tab.bounding_box(story.part(".exhibit-d {part}"))) else panic("there are five")
+  expect (bar.x + bar.width / 2.0 - band.x - band.width / 2.0).abs() < 4.0
+  expect [force, margin].all(label => label.x + label.width < chart.x + chart.width)
+}
+
 test "the saucer is divided by its own story's blame" {
   set_time_limit(120s)
-  story = stories[each(0..5)]
+  story = journeys[each(0..journeys.size)]
   tab = story.open()
   saucer = ".verdict svg[role=img]"
   expect tab.name_of(story.part(saucer))
@@ -209,7 +242,7 @@ test "the saucer is divided by its own story's blame" {
 }
 
 test "the notebook has its own story's slams, as far as the spill" {
-  story = stories[each(0..5)]
+  story = stories[each(0..stories.size)]
   tab = story.open()
   tab.press_in(story.part(".ledger summary"), "enter")
   expect tab.texts(story.part(".ledger thead tr"))

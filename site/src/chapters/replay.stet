@@ -143,7 +143,12 @@ view TurnCard(inquiry: Inquiry, turn: Turn) {
       if captions.about_hop(inquiry, hop) is some(remark) { <p><em>{remark}</em></p> }
       <dl>
         <div><dt>"Slam"</dt><dd>"{hop.slam.force} newtons"</dd></div>
-        <div><dt>"Cup hops"</dt><dd>{centimeters(hop.length)}</dd></div>
+        <div>
+          <dt>
+            if hop.length > 0 { "Cup hops" } else { "Cup moves" }
+          </dt>
+          <dd>{centimeters(hop.length)}</dd>
+        </div>
         <div>
           <dt>"To the edge"</dt>
           <dd>
