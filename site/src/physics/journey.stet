@@ -32,6 +32,7 @@ pub fn walk(table: Table, slams: [Slam]) -> List<Hop> {
   }
 
   claim every hop in result { hop.length == hop.to.minus(hop.from).length() }
+  claim every hop in result { (hop.length == 0) == (hop.to == hop.from) }
 
   // Nobody is charged for a slam after the fall, and only a fall ends the walk early.
   claim every hop in result { hop.from.is_on_table() }

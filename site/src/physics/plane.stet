@@ -30,6 +30,9 @@ pub fn Point.length(self) -> Size {
   claim 4 * (@x * @x + @y * @y) < (2 * result + 1) * (2 * result + 1)
   claim result == 0 or (2 * result - 1) * (2 * result - 1) <= 4 * (@x * @x + @y * @y)
 
+  // However small a step is, it isn't rounded away.
+  claim (result == 0) == (@x == 0 and @y == 0)
+
   ((4 * @dot(self)).isqrt() + 1) / 2
 }
 

@@ -23,6 +23,7 @@ pub type Inquiry {
     hop.to == hop.from.plus(@table.shove(hop.slam.player, hop.slam.force))
   }
   claim every hop in @hops { hop.length == hop.to.minus(hop.from).length() }
+  claim every hop in @hops { (hop.length == 0) == (hop.to == hop.from) }
 
   // They're the whole journey, from the cup's first place until it falls or the game ends.
   claim every i, hop in @hops {
@@ -134,7 +135,7 @@ pub fn Inquiry.ending(self) -> Ending {
 }
 
 proof fn no_journey_leaves_the_cup_at_its_start(hops: [Hop]) {
-  require every hop in hops { hop.length == hop.to.minus(hop.from).length() }
+  require every hop in hops { hop.length > 0 or hop.to == hop.from }
   require every i, hop in hops {
     hop.from == (if i == 0 { cup_start } else { hops[i - 1].to })
   }
