@@ -1,7 +1,8 @@
 // Reads back every card of the replay, word for word.
 import test_tabs { css, open_tab }
-import ./answers { cm, stories, total }
+import ./answers { cm, stories, story_of, total }
 import ./helpers { drawn_tile }
+import ./physics/wobble { Leg }
 
 with test_tabs
 
@@ -101,13 +102,20 @@ test "a remark is only made of a hop that it's true of" {
 
 test "a napkin's story begins by saying where it is, and how much the table now wobbles" {
   // The front and back legs are 4 mm short between them, so 12 mm leaves them 8 over, or 16 under.
-  (index, leg, wobble) = each((1, "front", 8), (2, "right", 16), (3, "back", 8), (4, "left", 16))
-  tab = stories[index].open()
+  (wedged, fold, wobble) = each(
+    (Leg.front, 12, 8),
+    (Leg.right, 12, 16),
+    (Leg.back, 12, 8),
+    (Leg.left, 12, 16),
+    (Leg.right, 4, 8),
+    (Leg.front, 6, 2),
+  )
+  (tab, leg) = (story_of(wedged, fold).open(), wedged.name)
   expect tab.texts(css(".notice:first-child .words")) == [
     "Its front leg is 4 mm short, and it has never apologized. Someone has left a coffee on it to go cold.",
-    "With 12 mm of napkin under its {leg} leg, the table wobbles by {wobble} mm and feels wonderful. Same deal, same slams.",
+    "With {fold} mm of napkin under its {leg} leg, the table wobbles by {wobble} mm and feels wonderful. Same deal, same slams.",
   ]
-  expect tab.texts(css(".reminder")) == ["12 mm under the {leg} leg"]
+  expect tab.texts(css(".reminder")) == ["{fold} mm under the {leg} leg"]
 }
 
 test "the last four cards describe their own story's accident" {
@@ -129,6 +137,8 @@ test "the last four cards describe their own story's accident" {
       "Yesenia’s 1‑1, at 5.6",
       crosswise,
     ),
+    (8, "Don Fello’s Sunday hat, with 4 tiles still to play", "Yesenia’s 1‑1, at 5.7", crosswise),
+    (14, "the dog’s water dish, with 1 tile still to play", "Yesenia’s 5‑4, at 6.7", crosswise),
   )
   story = stories[index]
   rows = story.rows()

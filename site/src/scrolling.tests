@@ -1,5 +1,5 @@
 import test_tabs { BrowserTab, css, open_blank_tab, open_tab, wait }
-import ./answers { stories }
+import ./answers { stories, story_of }
 import ./helpers { scroll_to_section, scroll_to_step }
 import ./snapshots { Observer }
 
@@ -53,6 +53,25 @@ test "scrolling back past the shop signs and the verdict restores them too" {
   }
 }
 
+test "scrolling back undoes the relief, the lean and the party" {
+  set_time_limit(10m)
+  story = each(story_of(:back, 4), story_of(:front, 4))
+  tab = story.open()
+  var observer = Observer(tab)
+  stops = [28.25, 29.25, 30.25, 32.25].filter(step => story.fate == :saved or step < 31.0)
+  seen = stops.map(step => {
+    scroll_to_step(tab, "retrial", step)
+    observer.snapshot("#retrial .stage")
+  })
+
+  expect seen[2].changes_since(seen[1]).has("shapes")
+  scroll_to_section(tab, ".scoreboard", 0.0)
+  for i, step in reverse stops {
+    scroll_to_step(tab, "retrial", step)
+    expect observer.snapshot("#retrial .stage").changes_since(seen[i]) == []
+  }
+}
+
 test "a jump from the end to the top undoes everything at once" {
   set_time_limit(5m)
   tab = open_tab("/")
@@ -102,6 +121,20 @@ test "with reduced motion, each step is a still picture" {
   scroll_to_step(tab, "original", 2.5)
   expect observer.snapshot(".stage").changes_since(early) == []
   expect tab.texts(css(".current")) == card
+}
+
+test "with reduced motion, the relief and the party are still pictures too" {
+  set_time_limit(120s)
+  tab = each(story_of(:back, 4), story_of(:front, 4)).open()
+  tab.set_reduced_motion(true)
+  for step in [29.0, 30.0] {
+    pictures = [0.1, 0.6].map(share => {
+      scroll_to_step(tab, "retrial", step + share)
+      tab.bounding_boxes(css("#retrial .scene g"))
+    })
+
+    expect pictures[0] == pictures[1] and tab.count(css(".shout")) == 1
+  }
 }
 
 // Where both cups are, and how much of the story is on the stage.

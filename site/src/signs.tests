@@ -153,9 +153,10 @@ test "Exhibit D has a column for each slam's force, and for the room that it lef
   expect tab.texts(story.part(".exhibit-d text:is([y='111'], [y='321'])")) == ["300", "30"]
 }
 
-// Both are 1 mm with no napkin, so it's the other four stories that can tell them apart.
+// Both are 1 mm with no napkin, so it's the other stories that can tell them apart.
 test "Exhibit D says how near the edge the cup stood, and paints how far past it the cup went" {
-  (index, stood, overshot) = each((0, 1, 1), (1, 58, 27), (2, 23, 46), (3, 76, 15), (4, 6, 8))
+  (index, stood, overshot) =
+    each((0, 1, 1), (1, 58, 27), (2, 23, 46), (3, 76, 15), (4, 6, 8), (14, 35, 2))
   story = stories[index]
   (tab, last) = (story.open(), story.rows()[story.landings.size - 1])
   expect tab.has_text(story.part(".exhibit-d .finding"), "The cup stood {stood} mm from falling")

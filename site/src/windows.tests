@@ -1,6 +1,6 @@
 // Tries the page in windows from the smallest up, and on both sides of each change of layout.
 import test_tabs { BoundingBox, BrowserTab, css, open_tab }
-import ./answers { stories }
+import ./answers { stories, story_of }
 import ./helpers { scroll_to_section }
 import ./snapshots { Observer }
 
@@ -30,7 +30,7 @@ fn misfits(tab: BrowserTab, window: BoundingBox) -> List<Text> {
   opening = tab.bounding_boxes(css(".title > *"))
   stages = tab.bounding_boxes(css(".stage"))
   staged = tab.bounding_boxes(css("{tabletop}, .tally span, .tally b, .reminder"))
-  cards = tab.bounding_boxes(css(".placard, .finding, .sign"))
+  cards = tab.bounding_boxes(css(".skip, .placard, .finding, .sign"))
   checks: List<(Text, Bool)> = [
     ("opening", opening.all(box => is_within(box, window))),
     (
@@ -60,6 +60,15 @@ test "the opening, the table, the tally and the cards fit any window from 320 by
   }
 
   expect faults == []
+}
+
+test "the saved and cured endings fit the smallest window of each layout" {
+  set_time_limit(10m)
+  tab = each(story_of(:back, 4), story_of(:front, 4)).open()
+  scroll_to_section(tab, "#opening", 0.0)
+  for (width, height) in [(320, 200), (320, 465), (625, 200)] {
+    expect misfits(tab, resized(tab, width, height)) == []
+  }
 }
 
 // A stage that leaves part of the window free has the cards pass under it.
