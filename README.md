@@ -20,8 +20,8 @@ It's HTML and SVG, written in Stet. Stet's pages are experimental, and this one 
 - **Both workbenches share one fold,** which starts at 12 mm. Choosing another changes no story and doesn't scroll, so the table on the workbench keeps the napkin that was wedged. A leg shows as pressed only if the chosen fold is under it.
 - **A napkin's leg is always named with its fold,** and a thicker napkin is drawn thicker.
 - **The scoreboard appears with the first napkin.** A square is tried once its napkin is wedged, and gives nothing away until then. Pressing one chooses its fold and wedges it.
-- **"Skip to the ending" only scrolls,** to the last tile's card, just before the slam.
-- **No tile touches the cup.** If the cup is in its way to the line, a tile slides around it, on the reader's side.
+- **"Skip to the ending" only scrolls,** to the last tile's card, just before the slam. With reduced motion it stops at the same place, where the step's one still picture already shows what the slam did.
+- **No tile touches the cup.** If the cup is in its way to the line, a tile slides around it, on the reader's side, and along the rim if it has to.
 - **The smallest window is 320 by 200,** which is 1280 by 800 at 400% zoom. The table is always at least 100 pixels wide, and nothing has to be scrolled sideways.
 - **In a small window, the cards take turns with the scene.** Each passes over it at its usual size, and then its step plays. That's a window up to 624 wide, unless it's upright and over 464 high. In any window up to 320 high, the tally stands beside the scene and leaves out the hands.
 - **The back leg's napkin is shown in an inset,** on the workbench and in the replay, since the top hides that leg.
@@ -44,26 +44,28 @@ The deal, the players' tempers and the table's constants were picked to make a g
 
 ## The rules that it keeps
 
-There are five stories: one with no napkin, and one for each leg. Each is drawn from an `Inquiry`, and the claims on the journey, the blame and the verdict are about that.
+There are seventeen stories: one with no napkin, and one for each leg and fold. "The first five" are the one with no napkin and those of 12 mm. Each is drawn from an `Inquiry`, and the claims on the journey, the ending, the blame and the verdict are about that.
 
 | Rule | Proved | Only tested |
 |-|-|-|
 | The game is legal | Touching tiles match. A tile comes from the hand of the player whose turn it is, and that very tile joins the line. Whoever has the double six has to open with it, and turns go in order. The game is over just when someone is out or nobody can play. Until then, a tile that matches its end is accepted, and a pass just if the player has no such tile. | The deal is a full set. The winners and the score are right. The tiles are laid out in one chain. |
 | It's skillfully played | | With all hands face up, no move could have done a point better. The search that says so is compared with a plain one on 25 endgames. |
-| A story has its own accident | An inquiry's table has the napkin that was asked for. Its hops are what the afternoon's slams do to that table, one each and in order, until the cup falls or the game ends. The trail has no gaps, and each hop is measured to the nearest millimeter. | How far and which way a slam moves the cup. The cup does fall in each story, and the replay stops on that tile. |
-| No tile touches the cup | | Seen from above, every tile on the table is clear of the cup at every tick from a slam until its tile joins the line, in all five stories. A page test reads back three of the slides. |
-| The blame adds up | Each player has one share, made of just their own hops. The four distances add up to the whole journey, and the percentages to 100, each within a point of exact. Moving a point between two players wouldn't bring them nearer, and a shorter distance never gets a larger percentage. | |
-| The verdict is fair | The culprit moved the cup, and nobody moved it farther. The ranking has all four shares in order, with the culprit first even in a tie. Nobody has a higher average force than the loudest, to the nearest newton. The loudest is cleared if someone moved the cup farther, and not if everyone else moved it less. On four equal legs, no slam moves the cup. | Three of the five verdicts clear the loudest player. |
-| A napkin changes the accident | No napkin cures the wobble. The table rocks on its taller pair of opposite legs, and its loose leg is neither of those. | How tall each leg stands, and how much the table wobbles. It's drawn standing on the legs that the caption names. On a desktop and a phone, each napkin shows under its leg with nothing over its middle. Each leg spills the cup on a different tile and onto a different thing, in the same game. Moving the napkin leaves none of the last story's words behind. |
-| The cup stays off the players' faces | | At every tenth tick of all five stories, ten points on the outline of the cup and its coffee are outside a circle around each head. |
-| Charts and captions come from the game | | In all five stories, page tests read back every card, finding and verdict word for word, every row of the notebook, each hop's or share's mark on the five charts, and the tally and the cup after every tile. The figures that they expect, in site/src/answers.tests, come from a separate model. |
-| Scrolling back undoes everything | The game at a playhead is the one after the last turn whose moment it has passed. The compiler checks that the page uses no clock, frame loop, random numbers or storage. | Which playhead a scroll position gives. Places, words, colors and opacities are the same on the way back, in all five stories, at 15 or 16 stops in the replay and 12 among the signs and the verdict. So are nine stops in the smallest window, and the whole page after a jump to the top. Nothing in the replay moves while the reader keeps still. |
-| Small screens and reduced motion work | | In 30 sizes of window from 320 by 200 up, the table is wide enough, and the opening, the tally and the cards are neither cut off nor on top of each other. In five small ones, tile 24's slam is uncovered and each line of its card comes into view, and in two, so does Exhibit A. The napkin's buttons are clear of each other and of the words in 36 sizes of window. With reduced motion, the opening and the first replay show each step as its movement would have left it. The fall isn't compared. |
+| A story has its own journey | An inquiry's table has the napkin that was asked for. Its hops are what the afternoon's slams do to that table, one each and in order, until the cup falls or the game ends. The trail has no gaps, and each hop is measured to the nearest millimeter. | How far and which way a slam moves the cup. If the cup falls, the replay stops on that tile. |
+| A story has the right ending | It's spilled just if the cup leaves the table, and cured just if the cup never moves. Unless it's spilled, the cup has lasted all the tiles. The replay's script has the fall and the damage just for a spill, and Exhibit A's trail just if the cup moves. No tile leaves the cup nearer the edge than the closest call, and no earlier one as near. | Which napkin has which ending. In each of the sixteen retrials, the replay, the signs, the verdict and the square agree on it. |
+| No tile touches the cup | | Seen from above, every tile on the table is clear of the cup at every tick from a slam until its tile joins the line, in all seventeen stories, and stays on the table. A page test reads back three of the slides. |
+| The blame adds up | Each player has one share, made of just their own hops. The four distances add up to the whole journey, even when that's nothing. If the cup has moved, the percentages add up to 100, each within a point of exact. Moving a point between two players wouldn't bring them nearer, and a shorter distance never gets a larger percentage. | |
+| The verdict is fair | A spill's culprit moved the cup, and nobody moved it farther. The ranking has all four shares in order, with the culprit first even in a tie. Nobody has a higher average force than the loudest, to the nearest newton. The loudest is cleared if someone moved the cup farther, and not if everyone else moved it less. On four equal legs, no slam moves the cup. | Three of the first five verdicts clear the loudest player. A saved story's judges nobody, and a cured one's convicts the table. |
+| A napkin changes the story | No 12 mm napkin cures the wobble. A table with no wobble has no line to rock on, and no slam tips it. Any other rocks on its taller pair of opposite legs, and its loose leg is neither of those. | How tall each leg stands, and how much the table wobbles or which way it leans. It's drawn standing on the legs that the caption names. On a desktop and a phone, each 12 mm napkin shows under its leg with nothing over its middle. Each fold is drawn thicker than the last. At 12 mm, each leg spills the cup on a different tile and onto a different thing, in the same game. Moving the napkin leaves none of the last story's words behind. |
+| The cup stays off the players' faces | | At every tenth tick of all seventeen stories, ten points on the outline of the cup and its coffee are outside a circle around each head. |
+| Charts and captions come from the game | | In all seventeen stories, page tests read back each tile's figures and remark, every row of the notebook, each hop's or share's mark on Exhibits A, C and D and the saucer, and the tally, the rings and the cup after every tile. In the first five, they read Exhibit B's dots, and every card, finding and verdict word for word. They do that for the closing cards and the verdict of the cured story and a saved one too. The figures that they expect, in site/src/answers.tests, come from a separate model. |
+| Folding, the scoreboard and skipping work | | Each works by keyboard and by touch. Choosing a fold moves nothing. Every square's words and trail are read back, and in four sizes of window the squares fit and share a scale. In four sizes, a skip stops before the last slam with its card in view. In two stories, it leaves the replay as scrolling there does, and scrolling back undoes it. |
+| Scrolling back undoes everything | The game at a playhead is the one after the last turn whose moment it has passed. The compiler checks that the page uses no clock, frame loop, random numbers or storage. | Which playhead a scroll position gives. Places, words, colors and opacities are the same on the way back, in the first five stories, at 15 or 16 stops in the replay and 12 among the signs and the verdict. So are four stops in a saved ending, three in the cured one, nine in the smallest window, and the whole page after a jump to the top. Nothing in the replay moves while the reader keeps still. |
+| Small screens and reduced motion work | | In 30 sizes of window from 320 by 200 up, the table is wide enough, and the opening, the tally and the cards are neither cut off nor on top of each other. A saved story and the cured one are tried in three of those. In five small ones, tile 24's slam is uncovered and each line of its card comes into view, and in two, so does Exhibit A. The napkin's buttons are clear of each other and of the words in 36 sizes of window. With reduced motion, the opening and the first replay show each step as its movement would have left it. The fall isn't compared. The relief and the party are still pictures. |
 
 Where the checks stop:
 
 - The proofs are about calls that return. None covers what a view draws, or which inquiry it's given.
-- That the cup has moved at all is checked at run time, whenever blame is shared out, and that it has left the table, whenever the page says what it landed on. That each of the afternoon's moves is one that the rules accept is checked when the page is built.
+- That the cup has left the table is checked at run time, whenever the page says what it landed on. That each of the afternoon's moves is one that the rules accept is checked when the page is built.
 - A tile is checked against the cup once it's on the table. In the drawing, the cup can still hide one that lies behind it, or one that's raised in a player's hand.
 - Window sizes are tested with whichever of the page's fonts the machine has, and the size of the cards' words has only been looked at.
 - Colors and opacities are compared by counting the elements that have each class, style, fill, stroke and opacity, and the elements inside and after those. Pixels aren't compared, since Chromium smooths an edge a little differently each time.
@@ -78,10 +80,10 @@ It's all in site/src. The first three folders have no vars or views.
 |-|-|
 | dominoes | The rules, the players' strategy, the judge and the afternoon's game |
 | physics | The table, the cup's journey and the line of tiles |
-| story | The blame, the words, and what happens at each scroll position |
+| story | The ending, the blame, the words, and what happens at each scroll position |
 | paint | The cup, the tiles, and a brush alphabet that was drawn for this page |
 | scene | The street and everyone in it |
-| charts | The five charts |
+| charts | The five charts, and the scoreboard's trails |
 | chapters | The sections of the page |
 
-The page uses Stet's look, its tooltips, and extra/data_table for the notebook. None of its other parts has a job here.
+The page uses Stet's look, its tooltips, and extra/data_table for the notebook. The scoreboard isn't a data_table, since it's a grid of buttons with no records to sort or filter. The folds are plain radio buttons. None of Stet's other parts has a job here.
