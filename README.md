@@ -17,9 +17,13 @@ It's HTML and SVG, written in Stet. Stet's pages are experimental, and this one 
 - **A saved story's Exhibit D is the closest call:** the tile that left the cup nearest the edge, the earliest in a tie. A cured story has no rings, no percentages, and only Exhibit B.
 - **A table with no wobble doesn't tip,** and has no seesaw. If it leans, Exhibit A shows which way.
 - **A slam that doesn't move the cup isn't a hop.** It keeps its card and its notebook row, but has no ring, stroke, block or remark. Only the earliest longest hop earns a bow.
+- **In Exhibit A, a stroke is as long as its hop,** and nothing is added to its ends. Where the hops are so short that the rings crowd together, they're drawn finer and paler, so that each is still a ring.
+- **Inches are given in two places:** under the centimeters on Exhibit C's sign, where a screen reader hears them too, and in brackets in a spilled or saved verdict's sentence. Everything else is metric, and so is all of a cured story. In a window 390 wide, the sign's inches are at least 10 pixels high, and touch no bar or other figure.
+- **Each distance is rounded to a tenth of an inch by itself,** at 25.4 mm to the inch. So the four neighbors' inches can miss the whole journey's by a tenth, though their centimeters always add up.
+- **A line never breaks inside a figure.** A number stays with its unit, which may be points or hops, and with "tile" or "tiles".
 - **Both workbenches share one fold,** which starts at 12 mm. Choosing another changes no story and doesn't scroll, so the table on the workbench keeps the napkin that was wedged. A leg shows as pressed only if the chosen fold is under it.
 - **A napkin's leg is always named with its fold,** and a thicker napkin is drawn thicker.
-- **The scoreboard appears with the first napkin.** A square is tried once its napkin is wedged, and gives nothing away until then. Pressing one chooses its fold and wedges it.
+- **The scoreboard appears with the first napkin.** A square is tried once its napkin is wedged, and gives nothing away until then. Pressing one chooses its fold and wedges it. In a window 390 wide, a square's words are at least 3 pixels from its border.
 - **"Skip to the ending" only scrolls,** to the last tile's card, just before the slam. With reduced motion it stops at the same place, where the step's one still picture already shows what the slam did.
 - **No tile touches the cup.** If the cup is in its way to the line, a tile slides around it, on the reader's side, and along the rim if it has to.
 - **The smallest window is 320 by 200,** which is 1280 by 800 at 400% zoom. The table is always at least 100 pixels wide, and nothing has to be scrolled sideways.
