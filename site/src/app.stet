@@ -9,6 +9,7 @@ import ./chapters/replay { Replay }
 import ./chapters/scoreboard { Scoreboard, square_count }
 import ./chapters/verdict { Verdict }
 import ./physics/wobble { Fold, Napkin, first_fold, shortfall }
+import ./story/figures { mm }
 import ./story/inquiry { Inquiry }
 
 const config = site.Config { base: "./" }
@@ -41,7 +42,7 @@ view Page() {
     <Investigation id="original" inquiry={@original}/>
     <Repair title="You fix it" fold={edit @fold} napkin={@napkin} on.wedge={wedge(value)}>
       <p>
-        "The leg is {shortfall} mm short. The napkin came folded, with great confidence, to {first_fold} mm."
+        "The leg is {mm(shortfall)} short. The napkin came folded, with great confidence, to {mm(first_fold)}."
       </p>
       <p>
         "Fold it as you like, wedge it under any leg, and they’ll play the very same game again."

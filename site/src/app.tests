@@ -1,4 +1,5 @@
 import test_tabs { css, open_tab, wait }
+import ./helpers { tied }
 
 with test_tabs
 
@@ -28,6 +29,6 @@ test "the opening and the napkin's invitation have the first story's figures" {
       + "Nobody touched the cup, and yet here it is, on its way to Don Fello’s Sunday hat.",
   ]
   expect tab.is_visible(
-    "The leg is 4 mm short. The napkin came folded, with great confidence, to 12 mm."
+    tied("The leg is 4 mm short. The napkin came folded, with great confidence, to 12 mm.")
   )
 }

@@ -1,7 +1,7 @@
 // Checks that each story is told as spilled, saved or cured from one end to the other.
 import test_tabs { css }
 import ./answers { cm, stories, story_of, total }
-import ./helpers { scroll_to_section }
+import ./helpers { scroll_to_section, tied }
 
 with test_tabs
 
@@ -32,7 +32,7 @@ test "a story's replay, signs, verdict and square agree on how it ends" {
   if story.fate != :cured {
     share = total(rows.filter(row => row.player == farthest))
     expect tab.has_text(story.part(".sentence"), "{farthest.label} moved the cup")
-    expect tab.has_text(story.part(".sentence"), " {cm(share)} of its {cm(total(rows))}")
+    expect tab.has_text(story.part(".sentence"), tied(" {cm(share)} of its {cm(total(rows))}"))
   }
 
   scroll_to_section(tab, "#retrial .verdict", 0.0)

@@ -1,4 +1,5 @@
 import test_tabs { BrowserTab, css, open_tab }
+import ./helpers { tied }
 
 with test_tabs
 
@@ -9,17 +10,17 @@ fn number(tab: BrowserTab, selector: Str, name: Str) -> F64? {
 test "force is charted against quality, with forced plays on a shelf" {
   tab = open_tab("/")
   expect tab.count(css(".dot")) == 25
-  best = css(`.dot.by-tata[data-tip="Tile 4, Doña Tata’s 6‑1: 56 newtons, worth 104 points"]`)
+  best = css(tied(`.dot.by-tata[data-tip="Tile 4, Doña Tata’s 6‑1: 56 newtons, worth 104 points"]`))
   expect tab.attribute(best, "transform") == "translate(138.4 66.0)"
-  forced = css(`.dot.by-ramon[data-tip="Tile 9, Ramón’s 3‑2: 265 newtons, no choice"]`)
+  forced = css(tied(`.dot.by-ramon[data-tip="Tile 9, Ramón’s 3‑2: 265 newtons, no choice"]`))
   expect tab.attribute(forced, "transform") == "translate(431.0 456.0)"
   expect tab.has_text(
     css(".exhibit-b"),
-    "Ramón hits hardest, at 295 newtons a tile, and had a choice on 1 of those 6 plays.",
+    tied("Ramón hits hardest, at 295 newtons a tile, and had a choice on 1 of those 6 plays."),
   )
   expect tab.has_text(
     css(".exhibit-b"),
-    "Doña Tata’s 6‑1. It was worth 104 points, and took 56 newtons.",
+    tied("Doña Tata’s 6‑1. It was worth 104 points, and took 56 newtons."),
   )
 }
 
@@ -28,17 +29,17 @@ test "the four distances are drawn to scale, and add up to the journey" {
   for (name, fare) in [
     ("tata", "12.8 cm"), ("ramon", "4.6 cm"), ("yesenia", "31.5 cm"), ("fello", "28.8 cm"),
   ] {
-    expect tab.attribute(css(".fare.by-{name} [data-words]"), "data-words") == fare
+    expect tab.attribute(css(".fare.by-{name} [data-words]"), "data-words") == tied(fare)
   }
 
-  expect tab.attribute(css(".whole [data-words]"), "data-words") == "77.7 cm"
+  expect tab.attribute(css(".whole [data-words]"), "data-words") == tied("77.7 cm")
 
   // Yesenia's last hop is 63 of her 315 mm, so it's the last fifth of a bar 360 long.
-  block = `.fare.by-yesenia [data-tip^="Tile 24,"]`
+  block = tied(`.fare.by-yesenia [data-tip^="Tile 24,"]`)
   expect number(tab, block, "x") == 288.0 and number(tab, block, "width") == 72.0
   expect tab.has_text(
     css(".exhibit-c"),
-    "Yesenia carried it farthest, 2.7 cm more than Don Fello. Ramón gave",
+    tied("Yesenia carried it farthest, 2.7 cm more than Don Fello. Ramón gave"),
   )
 }
 
@@ -46,19 +47,19 @@ test "the last sign shows the gentle tile that sent the cup over" {
   tab = open_tab("/")
   expect tab.has_text(
     css(".exhibit-d"),
-    "1 mm from falling when Doña Tata laid the 4‑2 with 21 newtons. It was the gentlest",
+    tied("1 mm from falling when Doña Tata laid the 4‑2 with 21 newtons. It was the gentlest"),
   )
   expect tab.count(css(".tile-columns")) == 25
-  expect number(tab, `.force[data-tip^="Tile 25,"]`, "height") == 7.35
-  expect number(tab, `.margin[data-tip="After tile 2: 31.6 cm"]`, "height") == 110.6
+  expect number(tab, tied(`.force[data-tip^="Tile 25,"]`), "height") == 7.35
+  expect number(tab, tied(`.margin[data-tip="After tile 2: 31.6 cm"]`), "height") == 110.6
   expect tab.count(css(`.callout [data-words="21 N"], .callout [data-words="1 mm"]`)) == 2
 }
 
 test "the verdict names Yesenia, clears Ramón, and fills the saucer" {
   tab = open_tab("/")
   expect tab.texts(css(".verdict :is(h2, h3)")) == ["It was Yesenia", "Cleared", "At large"]
-  expect tab.has_text(css(".verdict"), "Yesenia moved the cup 31.5 cm of its 77.7 cm")
-  expect tab.has_text(css(".verdict"), "Ramón, the loudest. But those slams land just 1.4 cm")
+  expect tab.has_text(css(".verdict"), tied("Yesenia moved the cup 31.5 cm of its 77.7 cm"))
+  expect tab.has_text(css(".verdict"), tied("Ramón, the loudest. But those slams land just 1.4 cm"))
   for (name, start, percent) in [
     ("yesenia", 0, 41), ("fello", 41, 37), ("tata", 78, 16), ("ramon", 94, 6),
   ] {

@@ -53,3 +53,26 @@ pub fn gap_to_cup(middle: Spot, along: Spot, cup: Spot) -> F64 {
   (lengthwise, crosswise) = if along.x == 0.0 { (apart.y, apart.x) } else { (apart.x, apart.y) }
   max(lengthwise.abs() - 30.0, 0.0).hypot(max(crosswise.abs() - 12.0, 0.0)) - 6.0 - 36.0
 }
+
+const units: List<Text> = ["cm", "mm", "in", "newton", "point", "hop", "tile"]
+
+fn is_figure(first: Str, second: Str) -> Bool {
+  if first.is_empty() or second.is_empty() { return false }
+  if second[0].is_digit() { return first.lower_ascii().ends_with("tile") }
+  first[first.size - 1].is_digit() and units.any(unit => second.starts_with(unit))
+}
+
+// The same words with a no-break space in each figure, as the page has them. `texts` turns those
+// back into plain spaces, but a tab's other questions don't.
+pub fn tied(plain: Str) -> Text {
+  words = plain.split(' ').list()
+  var joined: Text = words[0]
+  for i in 1..words.size {
+    joined.add(if is_figure(words[i - 1], words[i]) { "\u{a0}" } else { " " })
+    joined.add(words[i])
+  }
+
+  joined
+}
+
+expect tied("Tile 4, the 6‑1: 1.6 cm") == "Tile\u{a0}4, the 6‑1: 1.6\u{a0}cm"

@@ -1,6 +1,6 @@
 import test_tabs { BrowserTab, css, open_tab, wait }
 import ./answers { stories }
-import ./helpers { scroll_to_section, scroll_to_step }
+import ./helpers { scroll_to_section, scroll_to_step, tied }
 
 with test_tabs
 
@@ -28,7 +28,7 @@ test "each leg leads through the same game to an accident of its own" {
   expect tab.count(css("#retrial .hop")) == tiles and tab.count(css("#retrial .dot")) == tiles
   expect tab.attribute(css("#retrial .stain"), "transform") == "translate({stain}) scale(1)"
   expect tab.texts(css("#retrial .tally b")).join(" ") == tally
-  expect tab.has_text(css("#retrial .notice"), "with {25 - tiles} tile")
+  expect tab.has_text(css("#retrial .notice"), tied("with {25 - tiles} tile"))
   expect tab.texts(css(".verdict h2")) == ["It was Yesenia", "It was {culprit}"]
   expect tab.texts(css("#retrial .verdict h3"))[0]
     == (if culprit == "Ramón" { "Caught" } else { "Cleared" })

@@ -1,6 +1,6 @@
 import test_tabs { css, open_tab }
 import ./answers { stories }
-import ./helpers { gap_to_cup, numbers_in, pips, scroll_to_step }
+import ./helpers { gap_to_cup, numbers_in, pips, scroll_to_step, tied }
 import ./paint/spot { Spot }
 
 with test_tabs
@@ -85,12 +85,12 @@ test "the rings become a chart, with a stroke for each hop in its player's color
   // The second hop is from (42, 37) to (51, 84), and the scale is 0.54.
   expect tab.attribute(css(`.by-yesenia > .hop[data-tile="2"]`), "d") == "M2.7 42.7 L-17.8 72.9"
   expect tab.attribute(css(".hinge"), "d") == "M-486.0 0.0 L486.0 0.0"
-  expect tab.attribute(css(".leverage.by-ramon [data-words]"), "data-words") == "1.4 cm"
-  expect tab.attribute(css(".leverage.by-fello [data-words]"), "data-words") == "24.7 cm"
-  expect tab.has_text(css(".notice"), "None is longer than Yesenia’s 5‑4, at 6.3 cm.")
+  expect tab.attribute(css(".leverage.by-ramon [data-words]"), "data-words") == tied("1.4 cm")
+  expect tab.attribute(css(".leverage.by-fello [data-words]"), "data-words") == tied("24.7 cm")
+  expect tab.has_text(css(".notice"), tied("None is longer than Yesenia’s 5‑4, at 6.3 cm."))
   expect tab.has_text(css(".notice"), "left and right legs. Ramón slams closest")
   expect tab.has_text(css(".notice"), "Don Fello slams farthest out.")
-  expect tab.has_text(css(".notice"), "After 25 hops and 77.7 cm")
+  expect tab.has_text(css(".notice"), tied("After 25 hops and 77.7 cm"))
   expect tab.texts(css(".by-yesenia > .hop-label")).join(" ")
     == "6.3 cm 4.6 cm 5.8 cm 4.4 cm 5.6 cm 4.8 cm"
 

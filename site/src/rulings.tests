@@ -2,6 +2,7 @@
 // stories. endings.tests has the others.
 import test_tabs { css, open_tab, wait }
 import ./answers { cm, stories, total }
+import ./helpers { tied }
 
 with test_tabs
 
@@ -88,7 +89,8 @@ test "moving the napkin leaves nothing of the last accident, and lists every one
     fresh = story.open()
     for reader in [tab, fresh] { reader.press_in(story.part(".ledger summary"), "enter") }
     expect tab.texts(css("#retrial")) == fresh.texts(css("#retrial"))
-    expect tab.attribute(story.part(".whole [data-words]"), "data-words") == cm(total(story.rows()))
+    expect tab.attribute(story.part(".whole [data-words]"), "data-words")
+      == tied(cm(total(story.rows())))
     fresh.close()
   }
 

@@ -1,6 +1,6 @@
 import test_tabs { BrowserTab, css, open_blank_tab, open_tab, wait }
 import ./answers { Story, hops, stories }
-import ./helpers { scroll_to_section, wedge }
+import ./helpers { scroll_to_section, tied, wedge }
 import ./physics/wobble { Leg }
 
 with test_tabs
@@ -19,7 +19,7 @@ test "a square counts once, an untried one gives nothing away, and pressing one 
   for leg in Leg.all {
     for fold in [2, 4, 6, 12].filter(fold => not wedged.has((leg, fold))) {
       untried = square(leg, fold)
-      expect tab.name_of(css(untried)) == "{fold} mm, {leg.name} leg Not tried"
+      expect tab.name_of(css(untried)) == tied("{fold} mm, {leg.name} leg Not tried")
       expect tab.attribute(css(untried), "class") == "plain square"
       expect tab.count(css("{untried} :is(svg *, [data-ending])")) == 1
     }

@@ -1,7 +1,7 @@
 // Reads back every mark on the signs and the saucer, and the whole notebook.
 import test_tabs { role, wait }
 import ./answers { Row, cm, hops, journeys, stories, story_of, total }
-import ./helpers { drawn_tile, measures, numbers_in, scroll_to_section }
+import ./helpers { drawn_tile, measures, numbers_in, scroll_to_section, tied }
 import ./paint/spot { Spot }
 
 with test_tabs
@@ -13,7 +13,7 @@ fn slam_tip(row: Row) -> Text {
     some(points) => "worth {points} points"
   }
 
-  "Tile {row.number}, {row.player.label}’s {row.tile}: {row.force} newtons, {worth}"
+  tied("Tile {row.number}, {row.player.label}’s {row.tile}: {row.force} newtons, {worth}")
 }
 
 test "Exhibit B has a dot for each slam, at its force and its quality" {
@@ -86,7 +86,7 @@ test "each of Exhibit B's four crowded dots gives its own figures when it's poin
   for number in [3, 7, 15, 18] {
     tab.hover(story.part(":nth-child({number} of .dot)"))
     wait(500ms)
-    expect tab.texts(role(:tooltip)) == [slam_tip(story.rows()[number - 1])]
+    expect tab.texts(role(:tooltip)).map(tip => tied(tip)) == [slam_tip(story.rows()[number - 1])]
 
     // An open tooltip lies over the dots below its own.
     tab.press("escape")
@@ -98,8 +98,8 @@ test "Exhibit C lays each player's own hops end to end" {
   (tab, rows) = (story.open(), hops(story.rows()))
   rides = story.blame.map(((player, _)) => (player, rows.filter(row => row.player == player)))
   expect tab.name_of(story.part(".exhibit-c .chart > svg"))
-    == rides.map(((player, own)) => "{player.label} {cm(total(own))}").join(", ")
-  expect tab.attribute(story.part(".whole [data-words]"), "data-words") == cm(total(rows))
+    == rides.map(((player, own)) => tied("{player.label} {cm(total(own))}")).join(", ")
+  expect tab.attribute(story.part(".whole [data-words]"), "data-words") == tied(cm(total(rows)))
   expect tab.count(story.part(".fare > rect")) == rows.size
 
   scale = 360.0 / F64(total(rides[0].1))
@@ -107,9 +107,9 @@ test "Exhibit C lays each player's own hops end to end" {
     fare = ".fare.by-{player.name}"
     expect tab.attribute(story.part(fare), "transform") == "translate(100 {46 + 94 * place})"
     expect tab.texts(story.part("{fare} text")) == [player.label]
-    expect tab.attribute(story.part("{fare} [data-words]"), "data-words") == cm(total(own))
+    expect tab.attribute(story.part("{fare} [data-words]"), "data-words") == tied(cm(total(own)))
     for i, row in own {
-      tip = "Tile {row.number}, the {row.tile}: {cm(row.length)}"
+      tip = tied("Tile {row.number}, the {row.tile}: {cm(row.length)}")
       block = story.part("{fare} [data-tip='{tip}']")
       expect measures(tab, block, "x", F64(total(own[..i])) * scale)
       expect measures(tab, block, "width", F64(row.length) * scale)
@@ -131,7 +131,7 @@ test "Exhibit D has a column for each slam's force, and for the room that it lef
     if row.margin < 0 { break }
 
     margin = story.part("{pair} .margin")
-    expect tab.attribute(margin, "data-tip") == "After tile {row.number}: {cm(row.margin)}"
+    expect tab.attribute(margin, "data-tip") == tied("After tile {row.number}: {cm(row.margin)}")
     expect measures(tab, margin, "height", 0.35 * F64(row.margin))
     expect measures(tab, margin, "y", 420.0 - 0.35 * F64(row.margin))
   }
@@ -159,7 +159,10 @@ test "Exhibit D says how near the edge the cup stood, and paints how far past it
     each((0, 1, 1), (1, 58, 27), (2, 23, 46), (3, 76, 15), (4, 6, 8), (14, 35, 2))
   story = stories[index]
   (tab, last) = (story.open(), story.rows()[story.landings.size - 1])
-  expect tab.has_text(story.part(".exhibit-d .finding"), "The cup stood {stood} mm from falling")
+  expect tab.has_text(
+    story.part(".exhibit-d .finding"),
+    tied("The cup stood {stood} mm from falling"),
+  )
 
   callout = ".callout.by-{last.player.name}"
   painted = [1, 2].map(
@@ -206,7 +209,7 @@ test "a saved story's Exhibit D picks out the closest call, which needn't be the
     ":nth-child({number} of .tile-columns) .margin",
     ".band",
     "[data-words='{row.force} N']",
-    "[data-words='{cm(row.margin)}']",
+    "[data-words='{tied(cm(row.margin))}']",
   ].map(part => tab.bounding_box(story.part(".exhibit-d {part}"))) else panic("there are five")
   expect (bar.x + bar.width / 2.0 - band.x - band.width / 2.0).abs() < 4.0
   expect [force, margin].all(label => label.x + label.width < chart.x + chart.width)
@@ -220,7 +223,7 @@ test "the saucer is divided by its own story's blame" {
   expect tab.name_of(story.part(saucer))
     == story.blame.map(((player, percent)) => "{player.label} {percent}%").join(", ")
   expect tab.attribute(story.part("{saucer} > [data-words]"), "data-words")
-    == cm(total(story.rows()))
+    == tied(cm(total(story.rows())))
 
   var filled = 0
   for (player, percent) in story.blame {

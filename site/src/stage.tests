@@ -2,7 +2,7 @@
 import test_tabs
 import ./answers { Story, cm, hops, journeys, stories, story_of, total }
 import ./dominoes/players { Player }
-import ./helpers { drawn_tile, scroll_to_step }
+import ./helpers { drawn_tile, scroll_to_step, tied }
 
 with test_tabs
 
@@ -91,7 +91,7 @@ test "the seesaw is drawn on its own table's legs, with each player's distance f
   expect tab.attribute(story.part(".hinge"), "d") == line
   for i, player in Player.all {
     tag = story.part(".leverage.by-{player.name} [data-words]")
-    expect tab.attribute(tag, "data-words") == cm(levers[i])
+    expect tab.attribute(tag, "data-words") == tied(cm(levers[i]))
 
     // The dotted line runs straight from the player's favorite spot to the hinge.
     (x, y) = [(120, -300), (-190, 170), (40, 230), (260, 90)][i]

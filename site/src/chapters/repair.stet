@@ -6,6 +6,7 @@ import ../physics/journey { cup_start }
 import ../physics/wobble { Fold, Leg, Napkin, Table, folds, short_leg }
 import ../scene/furniture { FoldedNapkin, Tabletop, Undercarriage }
 import ../scene/motion
+import ../story/figures { mm }
 
 pub view Repair(
   title: Literal,
@@ -39,7 +40,7 @@ pub view Repair(
         >
           <NapkinIcon fold={@fold}/>
           <span>
-            <small>"{@fold} mm "</small>
+            <small>"{mm(@fold)} "</small>
             if leg == short_leg { "Short {leg.name} leg" } else { "{leg.name} leg" }
           </span>
         </button>
@@ -62,7 +63,7 @@ view FoldChooser(group: Literal, edit fold: Fold) {
           on.change={@fold = choice}
         />
         <NapkinIcon fold={choice}/>
-        "{choice} mm"
+        {mm(choice)}
       </label>
     }
   </fieldset>

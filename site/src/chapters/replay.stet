@@ -7,7 +7,8 @@ import ../paint/domino { Domino, Hand }
 import ../paint/lettering { Lettered }
 import ../scene/street { Street }
 import ../story/blame
-import ../story/captions { centimeters }
+import ../story/captions
+import ../story/figures { centimeters, counted, numbered }
 import ../story/findings
 import ../story/inquiry { Inquiry }
 import ../story/playhead { Playhead }
@@ -130,7 +131,7 @@ view Notice(kicker: Str, title: Str, words: Str) {
 view TurnCard(inquiry: Inquiry, turn: Turn) {
   <div class="placard">
     if turn.slam is some(slam) {
-      <p class="kicker">"Tile {slam.number}"</p>
+      <p class="kicker">{numbered("Tile", slam.number)}</p>
       <svg class="played" viewBox="-37 -19 74 38" aria-hidden="true">
         <Domino first={slam.tile.high} second={slam.tile.low}/>
       </svg>
@@ -142,7 +143,7 @@ view TurnCard(inquiry: Inquiry, turn: Turn) {
     if inquiry.hop_in(turn) is some(hop) {
       if captions.about_hop(inquiry, hop) is some(remark) { <p><em>{remark}</em></p> }
       <dl>
-        <div><dt>"Slam"</dt><dd>"{hop.slam.force} newtons"</dd></div>
+        <div><dt>"Slam"</dt><dd>{counted(hop.slam.force, "newton")}</dd></div>
         <div>
           <dt>
             if hop.length > 0 { "Cup hops" } else { "Cup moves" }

@@ -17,7 +17,7 @@ h2 { --face: var(--navy); --shade: var(--paper); font-size: clamp(2.6rem, 5.2vw,
   --shade: var(--ink);
   --justify: center;
   display: grid;
-  grid-template: auto repeat(4, 1fr) / 2.2em repeat(4, minmax(0, 1fr));
+  grid-template: auto repeat(4, 1fr) / auto repeat(4, minmax(0, 1fr));
   gap: .5rem;
   padding: .8rem;
   border: 4px solid var(--ink);

@@ -2,6 +2,7 @@
 import ../charts/small_trail { SmallTrail }
 import ../paint/lettering { Lettered }
 import ../physics/wobble { Leg, Napkin, folds }
+import ../story/figures { mm }
 import ../story/findings
 import ../story/inquiry { Ending, Inquiry }
 
@@ -32,7 +33,7 @@ pub view Scoreboard(original: Inquiry, tried: List<Napkin>, wedged: Napkin, on.w
         <div aria-hidden="true"><Lettered words={leg.name}/></div>
       }
       for fold in folds {
-        <div class="fold-heading" aria-hidden="true"><Lettered words="{fold} mm"/></div>
+        <div class="fold-heading" aria-hidden="true"><Lettered words={mm(fold)}/></div>
         for leg in Leg.all {
           napkin = Napkin(leg, fold)
           <button
@@ -41,7 +42,7 @@ pub view Scoreboard(original: Inquiry, tried: List<Napkin>, wedged: Napkin, on.w
             aria-current={napkin == wedged}
             on.click={on.wedge(napkin)}
           >
-            <b>"{fold} mm, " <span>"{leg.name} leg"</span></b>
+            <b>"{mm(fold)}, " <span>"{leg.name} leg"</span></b>
             if tried.has(napkin) { <Outcome inquiry={Inquiry(napkin)}/> } else { <Untried/> }
           </button>
         }

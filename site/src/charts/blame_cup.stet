@@ -3,7 +3,7 @@ import ../paint/lettering { Painted }
 import ../paint/spot { Spot }
 import ../scene/faces { Head }
 import ../story/blame { Share }
-import ../story/captions { centimeters }
+import ../story/figures { centimeters }
 import ../story/inquiry { Inquiry }
 
 pub view BlameCup(inquiry: Inquiry) {

@@ -3,7 +3,7 @@ import ../paint/lettering { Painted }
 import ../physics/journey
 import ../scene/faces { Head }
 import ../story/blame
-import ../story/captions { centimeters }
+import ../story/figures { centimeters, numbered }
 import ../story/inquiry { Inquiry }
 
 const longest_bar = 360.0
@@ -36,7 +36,7 @@ pub view Distances(inquiry: Inquiry) {
             fill="var(--own)"
             stroke="var(--paper)"
             stroke-width="1.5"
-            data-tip="Tile {hop.slam.number}, the {hop.slam.tile.label()}: {centimeters(hop.length)}"
+            data-tip="{numbered("Tile", hop.slam.number)}, the {hop.slam.tile.label()}: {centimeters(hop.length)}"
           />
         }
         <Painted

@@ -3,7 +3,7 @@ import ../paint/cup { Cup }
 import ../paint/domino { Domino }
 import ../paint/lettering { Painted }
 import ../physics/journey { Hop }
-import ../story/captions { centimeters }
+import ../story/figures { centimeters, numbered }
 import ../story/findings
 import ../story/inquiry { Inquiry }
 
@@ -43,8 +43,8 @@ pub view LastTile(inquiry: Inquiry) {
         <Columns hop={hop} width={@pitch - 4.0}/>
       </g>
     }
-    <text x="60" y="448">"Tile 1"</text>
-    <text x="506" y="448" text-anchor="end">"Tile {inquiry.hops.size}"</text>
+    <text x="60" y="448">{numbered("Tile", 1)}</text>
+    <text x="506" y="448" text-anchor="end">{numbered("Tile", inquiry.hops.size)}</text>
     if inquiry.ending() is :spilled(_) { <Callout last={inquiry.last_hop()}/> }
   </svg>
 }
@@ -75,7 +75,7 @@ view Columns(hop: Hop, width: F64) {
       height={margin}
       rx="3"
       fill="var(--coffee)"
-      data-tip="After tile {hop.slam.number}: {centimeters(hop.to.margin())}"
+      data-tip="After {numbered("tile", hop.slam.number)}: {centimeters(hop.to.margin())}"
     />
   }
 }
@@ -103,7 +103,7 @@ view ClosestCall(hop: Hop, left: F64, width: F64) {
     <g transform="translate(578 110) rotate(10) scale(1.25)">
       <Domino first={hop.slam.tile.high} second={hop.slam.tile.low}/>
     </g>
-    <text x="578" y="166" text-anchor="middle">"Tile {hop.slam.number}"</text>
+    <text x="578" y="166" text-anchor="middle">{numbered("Tile", hop.slam.number)}</text>
     <Painted words="{hop.slam.force} N" x={580.0} y={196.0} size={24.0} face="var(--own)"/>
     <path class="leader inked" d="M526 292 H{left + width + 2.0} m7 -6 l-7 6 l7 6" fill="none"/>
     <Painted

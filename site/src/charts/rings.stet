@@ -11,7 +11,7 @@ import ../scene/camera { Camera }
 import ../scene/faces { Head }
 import ../scene/furniture { Rings, Tabletop }
 import ../scene/motion
-import ../story/captions { centimeters }
+import ../story/figures { centimeters }
 import ../story/inquiry { Inquiry }
 import ../story/playhead { Playhead }
 import ../story/script

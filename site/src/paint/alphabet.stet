@@ -19,6 +19,7 @@ table decomposed(letter: Char) -> (Char, Str) {
   'Ó' or 'ó' => ('O', acute)
   'Ú' or 'ú' => ('U', acute)
   'Ñ' or 'ñ' => ('N', " M10 -26 Q20 -36 30 -29 Q40 -22 50 -32")
+  '\u{a0}'   => (' ', "")
   else       => (letter, "")
 }
 

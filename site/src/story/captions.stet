@@ -5,20 +5,18 @@ import ../dominoes/players { Player }
 import ../dominoes/tiles { Pips }
 import ../physics/journey { Hop, cup_radius }
 import ../physics/wobble { Table, short_leg, shortfall }
+import ./figures { centimeters, counted, mm }
 import ./inquiry { Inquiry }
-
-// A tenth of a centimeter is exact, so the figures that a reader sees add up too.
-pub fn centimeters(millimeters: Size) -> Text { "{millimeters / 10}.{millimeters % 10} cm" }
 
 pub fn setting(table: Table) -> Text {
   napkin = table.napkin
-    else return "Its {short_leg.name} leg is {shortfall} mm short, and it has never apologized. Someone has left a coffee on it to go cold."
+    else return "Its {short_leg.name} leg is {mm(shortfall)} short, and it has never apologized. Someone has left a coffee on it to go cold."
 
-  "With {napkin.fold} mm of napkin under its {napkin.leg.name} leg, the table {posture(table)}. Same deal, same slams."
+  "With {mm(napkin.fold)} of napkin under its {napkin.leg.name} leg, the table {posture(table)}. Same deal, same slams."
 }
 
 fn posture(table: Table) -> Text {
-  if table.wobble() > 0 { return "wobbles by {table.wobble()} mm and feels wonderful" }
+  if table.wobble() > 0 { return "wobbles by {mm(table.wobble())} and feels wonderful" }
   low = table.lean() else return "doesn’t wobble at all, and hardly knows itself"
   "doesn’t wobble, but leans toward its {low.name} leg"
 }
@@ -57,7 +55,7 @@ fn about_choice(turn: Turn, slam: Slam) -> Text {
   }
 
   worst = slam.worst_choice else panic("there was a choice")
-  "The {slam.tile.label()} leaves {left_open(turn.after)}. The {choice_label(game, worst)} would have ended {quality.with_noun("point", "points")} worse."
+  "The {slam.tile.label()} leaves {left_open(turn.after)}. The {choice_label(game, worst)} would have ended {counted(quality, "point")} worse."
 }
 
 fn left_open(game: Game) -> Text {
@@ -76,7 +74,7 @@ fn choice_label(game: Game, choice: Move) -> Text {
 
 fn about_win(turn: Turn, slam: Slam) -> Text {
   cry = if turn.before.choices().size == 2 { "It fits both ends: ¡capicúa!" } else { "¡Dominó!" }
-  "{cry} {slam.player.label} and {slam.player.partner().label} win {turn.after.points()} points."
+  "{cry} {slam.player.label} and {slam.player.partner().label} win {counted(turn.after.points(), "point")}."
 }
 
 fn wanted(game: Game) -> Text {
@@ -110,7 +108,7 @@ pub fn about_hop(inquiry: Inquiry, hop: Hop) -> Text? {
 }
 
 fn whole_journey(inquiry: Inquiry) -> Text {
-  "{journey.trail(inquiry.hops).size} hops and {centimeters(inquiry.distance())}"
+  "{counted(journey.trail(inquiry.hops).size, "hop")} and {centimeters(inquiry.distance())}"
 }
 
 pub fn fall(inquiry: Inquiry) -> Text {
@@ -122,7 +120,7 @@ pub fn splash(inquiry: Inquiry) -> Text {
   timing = if unplayed == 0 {
     "just as the game ends"
   } else {
-    "with {unplayed.with_noun("tile", "tiles")} still to play"
+    "with {counted(unplayed, "tile")} still to play"
   }
 
   "It lands on {inquiry.victim().label}, {timing}. Everyone has a theory."
@@ -135,7 +133,7 @@ pub fn relief(inquiry: Inquiry) -> Text {
 pub const thanks = "“Cold, but all there,” says Doña Tata. “Who’ll share it?” “After you, old friend,” says Don Fello. The table takes all the credit."
 
 pub fn cheer(inquiry: Inquiry) -> Text {
-  "{inquiry.hops.size} tiles, and the cup never moved. “Made to measure!” says Don Fello. “A full recovery,” says Yesenia. “Thank you, neighbor.”"
+  "{counted(inquiry.hops.size, "tile")}, and the cup never moved. “Made to measure!” says Don Fello. “A full recovery,” says Yesenia. “Thank you, neighbor.”"
 }
 
 pub const toast = "“Full marks, mi amor,” Doña Tata tells you. “Pull up a chair,” says Ramón. “The coffee’s on me!” The table sulks in a party hat."

@@ -1,3 +1,4 @@
+import ../helpers { tied }
 import ../physics/wobble { Fold, Leg, Napkin }
 
 // The tiles whose remarks have these words.
@@ -20,9 +21,9 @@ test "a slam that doesn't move the cup gets no remark" {
 
 test "the relief counts only the slams that moved the cup, and says where it ends up" {
   expect relief(Inquiry(Napkin(:back, 4)))
-    .starts_with("After 21 hops and 6.6 cm, the cup stops 30.5 cm")
+    .starts_with(tied("After 21 hops and 6.6 cm, the cup stops 30.5 cm"))
   expect relief(Inquiry(Napkin(:front, 6)))
-    .starts_with("After 25 hops and 76.7 cm, the cup stops 25.5 cm")
+    .starts_with(tied("After 25 hops and 76.7 cm, the cup stops 25.5 cm"))
 }
 
 test "a table with no wobble has no seesaw, and is said to lean only if it does" {

@@ -3,7 +3,7 @@ import ../dominoes/afternoon { Slam }
 import ../dominoes/players { Player }
 import ../physics/journey { Hop }
 import ./blame { Share }
-import ./captions { centimeters }
+import ./figures { centimeters, counted, mm, numbered }
 import ./inquiry { Inquiry }
 
 pub fn force_and_quality(inquiry: Inquiry) -> Text {
@@ -11,13 +11,13 @@ pub fn force_and_quality(inquiry: Inquiry) -> Text {
   own = inquiry.hops_by(loudest)
   choices = own.count(hop => hop.slam.quality is not none)
   best = inquiry.hops.max_by(hop => hop.slam.quality else 0)?.slam else panic("the cup has moved")
-  "{loudest.label} hits hardest, at {inquiry.average_force(loudest)} newtons a tile, and had a choice on {choices} of those {own.size} plays. "
-    + "The best play was {best.player.label}’s {best.tile.label()}. It was worth {best.quality else 0} points, and took {best.force} newtons."
+  "{loudest.label} hits hardest, at {counted(inquiry.average_force(loudest), "newton")} a tile, and had a choice on {choices} of those {own.size} plays. "
+    + "The best play was {best.player.label}’s {best.tile.label()}. It was worth {counted(best.quality else 0, "point")}, and took {counted(best.force, "newton")}."
 }
 
 pub fn about_slam(slam: Slam) -> Text {
-  worth = slam.quality.map(points => "worth {points.with_noun("point", "points")}") else "no choice"
-  "Tile {slam.number}, {slam.player.label}’s {slam.tile.label()}: {slam.force} newtons, {worth}"
+  worth = slam.quality.map(points => "worth {counted(points, "point")}") else "no choice"
+  "{numbered("Tile", slam.number)}, {slam.player.label}’s {slam.tile.label()}: {counted(slam.force, "newton")}, {worth}"
 }
 
 pub fn distances(inquiry: Inquiry) -> Text {
@@ -37,7 +37,7 @@ pub fn last_tile(inquiry: Inquiry) -> Text {
     "The cup had lived through {harder.with_noun("harder slam", "harder slams")}, but not this one."
   }
 
-  "The cup stood {last.from.margin()} mm from falling when {last.slam.player.label} laid the {last.slam.tile.label()} with {last.slam.force} newtons. {comparison}"
+  "The cup stood {mm(last.from.margin())} from falling when {last.slam.player.label} laid the {last.slam.tile.label()} with {counted(last.slam.force, "newton")}. {comparison}"
 }
 
 pub fn closest_call(inquiry: Inquiry, closest: Hop) -> Text {
@@ -50,7 +50,7 @@ pub fn closest_call(inquiry: Inquiry, closest: Hop) -> Text {
     "It thought better of it, and ended the game {centimeters(last.to.margin())} away."
   }
 
-  "Tile {slam.number}, {slam.player.label}’s {slam.tile.label()}, left the cup {centimeters(closest.to.margin())} from the edge. {afterward}"
+  "{numbered("Tile", slam.number)}, {slam.player.label}’s {slam.tile.label()}, left the cup {centimeters(closest.to.margin())} from the edge. {afterward}"
 }
 
 pub data Stamp { key word: Text, reason: Text }
@@ -118,14 +118,13 @@ fn about_loudest(inquiry: Inquiry) -> Text {
 
 pub fn napkin_label(inquiry: Inquiry) -> Text {
   napkin = inquiry.table.napkin else return "No napkin"
-  "{napkin.fold} mm under the {napkin.leg.name} leg"
+  "{mm(napkin.fold)} under the {napkin.leg.name} leg"
 }
 
 pub fn summary(inquiry: Inquiry) -> Text {
   match inquiry.ending() {
-    :spilled(culprit) => "Tile {inquiry.hops.size}, onto {inquiry.victim().label}. {culprit.player.label}, {culprit.percent}%."
-    :saved(closest) =>
-      "Closest call: {centimeters(closest.to.margin())}, on tile {closest.slam.number}."
+    :spilled(culprit) => "{numbered("Tile", inquiry.hops.size)}, onto {inquiry.victim().label}. {culprit.player.label}, {culprit.percent}%."
+    :saved(closest) => "Closest call: {centimeters(closest.to.margin())}, on {numbered("tile", closest.slam.number)}."
     :cured => "The cup never moved."
   }
 }

@@ -1,4 +1,5 @@
 import ../answers { stories }
+import ../helpers { tied }
 import ../physics/wobble { Napkin }
 
 test "a neighbor is convicted just when the cup spills, and nobody is judged when it's saved" {
@@ -15,6 +16,7 @@ test "a neighbor is convicted just when the cup spills, and nobody is judged whe
 }
 
 test "a saved verdict says who moved the cup farthest" {
-  expect ruling(Inquiry(Napkin(:front, 6))).sentence
-    == "Doña Tata moved the cup farthest, 25.3 cm of its 76.7 cm, or 33%, and owes nobody a pot."
+  expect ruling(Inquiry(Napkin(:front, 6))).sentence == tied(
+    "Doña Tata moved the cup farthest, 25.3 cm of its 76.7 cm, or 33%, and owes nobody a pot."
+  )
 }

@@ -1,0 +1,15 @@
+// How a number is written for the reader. Each is tied to its word by a space that a line doesn't
+// break at.
+
+const tie = "\u{a0}"
+
+// A tenth of a centimeter is exact, so the figures that a reader sees add up too.
+pub fn centimeters(millimeters: Size) -> Text { "{millimeters / 10}.{millimeters % 10}{tie}cm" }
+
+pub fn mm(millimeters: Int) -> Text { "{millimeters}{tie}mm" }
+
+// As in "1 point" or "56 newtons".
+pub fn counted(count: Int, unit: Str) -> Text { count.with_noun(unit).replace(" ", tie) }
+
+// As in "tile 25".
+pub fn numbered(word: Str, number: Int) -> Text { "{word}{tie}{number}" }
