@@ -248,6 +248,10 @@ pub fn total(rows: [Row]) -> Int { rows.sum(row => row.length) }
 
 pub fn cm(millimeters: Int) -> Text { "{(F64(millimeters) / 10.0).to_fixed(1)} cm" }
 
+pub fn inches(millimeters: Int) -> Text { "{(F64(millimeters) / 25.4).to_fixed(1)} in" }
+
+pub fn both(millimeters: Int) -> Text { "{cm(millimeters)} ({inches(millimeters)})" }
+
 pub fn Story.id(self) -> Text {
   if @napkin is none { "original" } else { "retrial" }
 }

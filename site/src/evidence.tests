@@ -29,10 +29,11 @@ test "the four distances are drawn to scale, and add up to the journey" {
   for (name, fare) in [
     ("tata", "12.8 cm"), ("ramon", "4.6 cm"), ("yesenia", "31.5 cm"), ("fello", "28.8 cm"),
   ] {
-    expect tab.attribute(css(".fare.by-{name} [data-words]"), "data-words") == tied(fare)
+    expect tab.attribute(css(".fare.by-{name} .centimeters [data-words]"), "data-words")
+      == tied(fare)
   }
 
-  expect tab.attribute(css(".whole [data-words]"), "data-words") == tied("77.7 cm")
+  expect tab.attribute(css(".whole .centimeters [data-words]"), "data-words") == tied("77.7 cm")
 
   // Yesenia's last hop is 63 of her 315 mm, so it's the last fifth of a bar 360 long.
   block = tied(`.fare.by-yesenia [data-tip^="Tile 24,"]`)

@@ -89,7 +89,7 @@ test "moving the napkin leaves nothing of the last accident, and lists every one
     fresh = story.open()
     for reader in [tab, fresh] { reader.press_in(story.part(".ledger summary"), "enter") }
     expect tab.texts(css("#retrial")) == fresh.texts(css("#retrial"))
-    expect tab.attribute(story.part(".whole [data-words]"), "data-words")
+    expect tab.attribute(story.part(".whole .centimeters [data-words]"), "data-words")
       == tied(cm(total(story.rows())))
     fresh.close()
   }

@@ -1,6 +1,6 @@
 // Reads back every mark on the signs and the saucer, and the whole notebook.
 import test_tabs { role, wait }
-import ./answers { Row, cm, hops, journeys, stories, story_of, total }
+import ./answers { Row, both, cm, hops, journeys, stories, story_of, total }
 import ./helpers { drawn_tile, measures, numbers_in, scroll_to_section, tied }
 import ./paint/spot { Spot }
 
@@ -97,9 +97,10 @@ test "Exhibit C lays each player's own hops end to end" {
   story = journeys[each(0..journeys.size)]
   (tab, rows) = (story.open(), hops(story.rows()))
   rides = story.blame.map(((player, _)) => (player, rows.filter(row => row.player == player)))
+  fares = rides.map(((player, own)) => "{player.label} {both(total(own))}")
   expect tab.name_of(story.part(".exhibit-c .chart > svg"))
-    == rides.map(((player, own)) => tied("{player.label} {cm(total(own))}")).join(", ")
-  expect tab.attribute(story.part(".whole [data-words]"), "data-words") == tied(cm(total(rows)))
+    == tied("{fares.join(", ")}, whole journey {both(total(rows))}")
+  expect tab.attribute(story.part(".whole .centimeters [data-words]"), "data-words") == tied(cm(total(rows)))
   expect tab.count(story.part(".fare > rect")) == rows.size
 
   scale = 360.0 / F64(total(rides[0].1))
@@ -107,7 +108,7 @@ test "Exhibit C lays each player's own hops end to end" {
     fare = ".fare.by-{player.name}"
     expect tab.attribute(story.part(fare), "transform") == "translate(100 {46 + 94 * place})"
     expect tab.texts(story.part("{fare} text")) == [player.label]
-    expect tab.attribute(story.part("{fare} [data-words]"), "data-words") == tied(cm(total(own)))
+    expect tab.attribute(story.part("{fare} .centimeters [data-words]"), "data-words") == tied(cm(total(own)))
     for i, row in own {
       tip = tied("Tile {row.number}, the {row.tile}: {cm(row.length)}")
       block = story.part("{fare} [data-tip='{tip}']")

@@ -24,7 +24,7 @@ pub view Evidence(inquiry: Inquiry) {
     title="Who moved it?"
     slogan="Se hacen mudanzas"
     finding={findings.distances(inquiry)}
-    footnote="The sign offers a moving service. Each block is one hop, charged to whoever slammed, whichever way it went."
+    footnote="The sign offers a moving service. Each block is one hop, charged to whoever slammed, whichever way it went. Inches courtesy of Don Fello’s tape."
   >
     <Distances inquiry={inquiry}/>
   </Exhibit>

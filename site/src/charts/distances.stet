@@ -3,22 +3,20 @@ import ../paint/lettering { Painted }
 import ../physics/journey
 import ../scene/faces { Head }
 import ../story/blame
-import ../story/figures { centimeters, numbered }
+import ../story/figures { centimeters, in_both_units, inches, numbered }
 import ../story/inquiry { Inquiry }
 
 const longest_bar = 360.0
 
 pub view Distances(inquiry: Inquiry) {
   live scale = longest_bar / F64(inquiry.largest_share().millimeters)
+  live fares =
+    inquiry.ranking().map(share => "{share.player.label} {in_both_units(share.millimeters)}")
 
   <svg
-    viewBox="0 0 640 470"
+    viewBox="0 0 640 500"
     role="img"
-    aria-label={
-      inquiry.ranking()
-        .map(share => "{share.player.label} {centimeters(share.millimeters)}")
-        .join(", ")
-    }
+    aria-label="{@fares.join(", ")}, whole journey {in_both_units(inquiry.distance())}"
   >
     for row, share in inquiry.ranking() {
       hops = journey.trail(inquiry.hops_by(share.player))
@@ -39,13 +37,7 @@ pub view Distances(inquiry: Inquiry) {
             data-tip="{numbered("Tile", hop.slam.number)}, the {hop.slam.tile.label()}: {centimeters(hop.length)}"
           />
         }
-        <Painted
-          words={centimeters(share.millimeters)}
-          x={452.0}
-          y={20.0}
-          size={30.0}
-          face="var(--own)"
-        />
+        <Price millimeters={share.millimeters} x={452.0} y={1.0} face="var(--own)"/>
       </g>
     }
     <path class="inked" d="M20 396 Q320 390 626 395 M30 403 Q320 398 616 402" fill="none"/>
@@ -58,14 +50,23 @@ pub view Distances(inquiry: Inquiry) {
       shade="var(--yellow)"
     />
     <g class="whole">
-      <Painted
-        words={centimeters(inquiry.distance())}
+      <Price
+        millimeters={inquiry.distance()}
         x={548.0}
         y={438.0}
-        size={30.0}
         face="var(--coffee)"
         shade="var(--yellow)"
       />
     </g>
   </svg>
+}
+
+// A phone shows the chart at about half this size, where the inches still have to be 10 pixels high.
+view Price(millimeters: Size, x: F64, y: F64, face: Literal, shade: Literal = "none") {
+  <g class="centimeters">
+    <Painted words={centimeters(millimeters)} x={x} y={y} size={30.0} face={face} shade={shade}/>
+  </g>
+  <g class="inches">
+    <Painted words={inches(millimeters)} x={x} y={y + 39.0} size={21.0} face={face} shade={shade}/>
+  </g>
 }

@@ -1,0 +1,68 @@
+// Reads back Don Fello's inches, and checks that they're nowhere else.
+import test_tabs { BoundingBox, BrowserTab, css }
+import ./answers { inches, journeys, story_of, total }
+import ./helpers { tied, wedge }
+
+with test_tabs
+
+const courtesy = "Inches courtesy of Don Fello’s tape."
+
+fn painted_inches(tab: BrowserTab, owner: Str) -> Text? {
+  tab.attribute(css("{owner} .inches [data-words]"), "data-words")
+}
+
+// Doña Tata's, Ramón's, Yesenia's and Don Fello's, and then the whole journey's.
+fn expect_sign(tab: BrowserTab, figures: [Str]) {
+  for i, owner in [".by-tata", ".by-ramon", ".by-yesenia", ".by-fello", ".whole"] {
+    expect painted_inches(tab, "#retrial {owner}") == tied("{figures[i]} in")
+  }
+}
+
+test "Exhibit C gives the inches that were worked out by hand" {
+  set_time_limit(120s)
+  expect_sign(story_of(:left, 2).open(), ["4.2", "1.2", "9.7", "11.6", "26.7"])
+  expect_sign(story_of(:right, 4).open(), ["4.9", "2.4", "12.8", "11.5", "31.6"])
+  expect_sign(story_of(:front, 6).open(), ["10.0", "7.8", "7.0", "5.4", "30.2"])
+}
+
+test "a screen reader hears the inches, and moving the napkin leaves none of them behind" {
+  set_time_limit(120s)
+  (tab, sign) = (story_of(:left, 12).open(), css("#retrial .exhibit-c .chart > svg"))
+  expect tab.name_of(sign).ends_with(tied("Ramón 1.7 cm (0.7 in), whole journey 58.3 cm (23.0 in)"))
+
+  wedge(tab, :front, 2)
+  expect tab.name_of(sign).ends_with(tied("Ramón 4.2 cm (1.7 in), whole journey 56.6 cm (22.3 in)"))
+  expect_sign(tab, ["5.0", "1.7", "7.1", "8.5", "22.3"])
+  expect tab.count(css("#retrial [data-words$='\u{a0}in']")) == 5
+}
+
+// A box leaves out the width of the brush, which takes up to 3.5 pixels of a gap on a phone.
+fn with_brush(box: BoundingBox) -> BoundingBox {
+  BoundingBox { x: box.x - 3.5, y: box.y - 3.5, width: box.width + 7.0, height: box.height + 7.0 }
+}
+
+test "on a phone, each distance's inches are just under its centimeters, large and in the clear" {
+  set_time_limit(120s)
+  story = journeys[each(0..journeys.size)]
+  (tab, rows) = (story.open(), story.rows())
+  tab.resize(390, 800)
+  for (player, _) in story.blame {
+    expect painted_inches(tab, "#{story.id()} .by-{player.name}")
+      == tied(inches(total(rows.filter(row => row.player == player))))
+  }
+
+  expect painted_inches(tab, "#{story.id()} .whole") == tied(inches(total(rows)))
+  expect tab.has_text(story.part(".exhibit-c .footnote"), courtesy)
+
+  chart = tab.bounding_box(story.part(".exhibit-c .chart > svg"))
+  above = tab.bounding_boxes(story.part(".centimeters"))
+  marks = tab.bounding_boxes(story.part(".exhibit-c .chart :is([data-words], rect, text, .inked)"))
+  for i, box in tab.bounding_boxes(story.part(".inches")) {
+    // The sign's tilt adds up to a pixel to a box's height.
+    expect box.height >= 11.0
+    expect 0.0 < box.y - above[i].y - above[i].height < 8.0
+    expect above[i].x < box.x < above[i].x + above[i].width - box.width
+    expect marks.count(mark => mark.overlaps(with_brush(box))) == 1
+    expect with_brush(box).y + with_brush(box).height < chart.y + chart.height
+  }
+}

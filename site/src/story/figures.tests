@@ -1,0 +1,11 @@
+import ../answers
+import ../helpers { tied }
+
+test "inches are rounded to a tenth, and keep their zero" {
+  expect [0, 1, 2, 252, 253, 254, 294, 1050].map(length => inches(length))
+    == ["0.0", "0.0", "0.1", "9.9", "10.0", "10.0", "11.6", "41.3"].map(n => "{n}\u{a0}in")
+}
+
+test "both units agree with floating point, to twice the longest journey" {
+  for length in 0..=2100 { expect in_both_units(length) == tied(answers.both(length)) }
+}
