@@ -1,6 +1,6 @@
 // Checks that each story is told as spilled, saved or cured from one end to the other.
 import test_tabs { css }
-import ./answers { cm, stories, story_of, total }
+import ./answers { both, stories, story_of, total }
 import ./helpers { scroll_to_section, tied }
 
 with test_tabs
@@ -32,7 +32,7 @@ test "a story's replay, signs, verdict and square agree on how it ends" {
   if story.fate != :cured {
     share = total(rows.filter(row => row.player == farthest))
     expect tab.has_text(story.part(".sentence"), "{farthest.label} moved the cup")
-    expect tab.has_text(story.part(".sentence"), tied(" {cm(share)} of its {cm(total(rows))}"))
+    expect tab.has_text(story.part(".sentence"), tied(" {both(share)} of its {both(total(rows))}"))
   }
 
   scroll_to_section(tab, "#retrial .verdict", 0.0)
@@ -53,7 +53,7 @@ test "a saved story that leans has its own words, and none about rocking" {
   expect tab.texts(story.part(".ruling > *")) == [
     "The verdict",
     "No harm done",
-    "Ramón moved the cup farthest, 3.8 cm of its 6.6 cm, or 58%, and owes nobody a pot.",
+    "Ramón moved the cup farthest, 3.8 cm (1.5 in) of its 6.6 cm (2.6 in), or 58%, and owes nobody a pot.",
     "No case The coffee is still on the table, and all four are still friends.",
     "At large On four equal legs, the cup wouldn’t have moved at all. The table declined to comment.",
   ]

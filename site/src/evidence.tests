@@ -59,7 +59,10 @@ test "the last sign shows the gentle tile that sent the cup over" {
 test "the verdict names Yesenia, clears Ramón, and fills the saucer" {
   tab = open_tab("/")
   expect tab.texts(css(".verdict :is(h2, h3)")) == ["It was Yesenia", "Cleared", "At large"]
-  expect tab.has_text(css(".verdict"), tied("Yesenia moved the cup 31.5 cm of its 77.7 cm"))
+  expect tab.has_text(
+    css(".verdict"),
+    tied("Yesenia moved the cup 31.5 cm (12.4 in) of its 77.7 cm (30.6 in)"),
+  )
   expect tab.has_text(css(".verdict"), tied("Ramón, the loudest. But those slams land just 1.4 cm"))
   for (name, start, percent) in [
     ("yesenia", 0, 41), ("fello", 41, 37), ("tata", 78, 16), ("ramon", 94, 6),

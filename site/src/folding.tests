@@ -12,7 +12,10 @@ test "the fold starts at 12 mm, and choosing another changes no story and doesn'
   expect tab.texts(css(".folds label")) == ["2 mm", "4 mm", "6 mm", "12 mm"]
   tab.click(css(".at-back"))
   expect tab.texts(css(pressed)) == ["12 mm back leg", "12 mm back leg"]
-  expect tab.has_text(css("#retrial .verdict"), tied("Ramón moved the cup 51.3 cm of its 85.4 cm"))
+  expect tab.has_text(
+    css("#retrial .verdict"),
+    tied("Ramón moved the cup 51.3 cm (20.2 in) of its 85.4 cm (33.6 in)"),
+  )
 
   bench = "#{each("original", "retrial")} + .repair"
   scroll_to_section(tab, bench, 0.0)

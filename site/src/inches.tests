@@ -6,6 +6,10 @@ import ./helpers { tied, wedge }
 with test_tabs
 
 const courtesy = "Inches courtesy of Don Fello’s tape."
+const inch = "\u{a0}in"
+
+// A sign has six of these: its five painted figures, and its name.
+const marked_in_inches = ":is([data-words*='{inch}'], [data-tip*='{inch}'], [aria-label*='{inch}'])"
 
 fn painted_inches(tab: BrowserTab, owner: Str) -> Text? {
   tab.attribute(css("{owner} .inches [data-words]"), "data-words")
@@ -33,7 +37,7 @@ test "a screen reader hears the inches, and moving the napkin leaves none of the
   wedge(tab, :front, 2)
   expect tab.name_of(sign).ends_with(tied("Ramón 4.2 cm (1.7 in), whole journey 56.6 cm (22.3 in)"))
   expect_sign(tab, ["5.0", "1.7", "7.1", "8.5", "22.3"])
-  expect tab.count(css("#retrial [data-words$='\u{a0}in']")) == 5
+  expect tab.count(css("#retrial {marked_in_inches}")) == 6
 }
 
 // A box leaves out the width of the brush, which takes up to 3.5 pixels of a gap on a phone.
@@ -54,6 +58,12 @@ test "on a phone, each distance's inches are just under its centimeters, large a
   expect painted_inches(tab, "#{story.id()} .whole") == tied(inches(total(rows)))
   expect tab.has_text(story.part(".exhibit-c .footnote"), courtesy)
 
+  // The verdict quotes the sign.
+  for owner in [".by-{story.blame[0].0.name}", ".whole"] {
+    figure = painted_inches(tab, "#{story.id()} {owner}") else panic("it's on the sign")
+    expect tab.has_text(story.part(".sentence"), "({figure})")
+  }
+
   chart = tab.bounding_box(story.part(".exhibit-c .chart > svg"))
   above = tab.bounding_boxes(story.part(".centimeters"))
   marks = tab.bounding_boxes(story.part(".exhibit-c .chart :is([data-words], rect, text, .inked)"))
@@ -65,4 +75,41 @@ test "on a phone, each distance's inches are just under its centimeters, large a
     expect marks.count(mark => mark.overlaps(with_brush(box))) == 1
     expect with_brush(box).y + with_brush(box).height < chart.y + chart.height
   }
+}
+
+test "a verdict's sentence has inches in brackets, and no other words or tips have any" {
+  set_time_limit(120s)
+  (story, sentence) = each(
+    (
+      story_of(:left, 2),
+      "Don Fello moved the cup 29.4 cm (11.6 in) of its 67.7 cm (26.7 in), and accepts with good grace the duty of buying the next pot.",
+    ),
+    (
+      story_of(:right, 4),
+      "Yesenia moved the cup farthest, 32.4 cm (12.8 in) of its 80.2 cm (31.6 in), or 40%, and owes nobody a pot.",
+    ),
+    (
+      story_of(:front, 6),
+      "Doña Tata moved the cup farthest, 25.3 cm (10.0 in) of its 76.7 cm (30.2 in), or 33%, and owes nobody a pot.",
+    ),
+  )
+  tab = story.open()
+  tab.press_in(story.part(".ledger summary"), "enter")
+  expect tab.texts(story.part(".sentence")) == [sentence]
+  others = ".replay, .account, .stamped, .ledger, .repair, .scoreboard"
+  expect not tab.has_text(css(others), inch) and tab.has_text(css(".sentence"), inch)
+  expect tab.count(story.part(marked_in_inches)) == 6
+  expect tab.count(story.part(".exhibit-c {marked_in_inches}:not([data-tip])")) == 6
+}
+
+test "the cured story has no inches, and no word of the tape" {
+  set_time_limit(120s)
+  story = story_of(:front, 4)
+  tab = story.open()
+  for words in [inch, "Inches", "tape"] {
+    expect tab.has_text(css("#original"), words) and not tab.has_text(css("#retrial"), words)
+  }
+
+  expect tab.count(story.part(":is(.exhibit-c, {marked_in_inches})")) == 0
+  expect tab.has_text(story.part(".sentence"), tied("moved the cup 0.0 cm. It was"))
 }

@@ -58,11 +58,11 @@ test "each verdict names its own culprit, and clears or catches the loudest" {
   caught = "Caught This time it really was the loudest. The table now rocks on a line 25.4 cm from "
     + "where Ramón slams, which is the napkin’s doing, and so a little bit yours."
   (index, culprit, moved, loudest) = each(
-    (0, "Yesenia", "31.5 cm of its 77.7 cm", cleared(6)),
-    (1, "Ramón", "65.2 cm of its 105.0 cm", caught),
-    (2, "Yesenia", "33.3 cm of its 83.5 cm", cleared(12)),
-    (3, "Ramón", "51.3 cm of its 85.4 cm", caught),
-    (4, "Don Fello", "25.6 cm of its 58.3 cm", cleared(3)),
+    (0, "Yesenia", "31.5 cm (12.4 in) of its 77.7 cm (30.6 in)", cleared(6)),
+    (1, "Ramón", "65.2 cm (25.7 in) of its 105.0 cm (41.3 in)", caught),
+    (2, "Yesenia", "33.3 cm (13.1 in) of its 83.5 cm (32.9 in)", cleared(12)),
+    (3, "Ramón", "51.3 cm (20.2 in) of its 85.4 cm (33.6 in)", caught),
+    (4, "Don Fello", "25.6 cm (10.1 in) of its 58.3 cm (23.0 in)", cleared(3)),
   )
   story = stories[index]
   expect story.open().texts(story.part(".ruling > *")) == [

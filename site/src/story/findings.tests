@@ -17,6 +17,6 @@ test "a neighbor is convicted just when the cup spills, and nobody is judged whe
 
 test "a saved verdict says who moved the cup farthest" {
   expect ruling(Inquiry(Napkin(:front, 6))).sentence == tied(
-    "Doña Tata moved the cup farthest, 25.3 cm of its 76.7 cm, or 33%, and owes nobody a pot."
+    "Doña Tata moved the cup farthest, 25.3 cm (10.0 in) of its 76.7 cm (30.2 in), or 33%, and owes nobody a pot."
   )
 }
