@@ -100,7 +100,8 @@ test "Exhibit C lays each player's own hops end to end" {
   fares = rides.map(((player, own)) => "{player.label} {both(total(own))}")
   expect tab.name_of(story.part(".exhibit-c .chart > svg"))
     == tied("{fares.join(", ")}, whole journey {both(total(rows))}")
-  expect tab.attribute(story.part(".whole .centimeters [data-words]"), "data-words") == tied(cm(total(rows)))
+  expect tab.attribute(story.part(".whole .centimeters [data-words]"), "data-words")
+    == tied(cm(total(rows)))
   expect tab.count(story.part(".fare > rect")) == rows.size
 
   scale = 360.0 / F64(total(rides[0].1))
@@ -108,7 +109,8 @@ test "Exhibit C lays each player's own hops end to end" {
     fare = ".fare.by-{player.name}"
     expect tab.attribute(story.part(fare), "transform") == "translate(100 {46 + 94 * place})"
     expect tab.texts(story.part("{fare} text")) == [player.label]
-    expect tab.attribute(story.part("{fare} .centimeters [data-words]"), "data-words") == tied(cm(total(own)))
+    expect tab.attribute(story.part("{fare} .centimeters [data-words]"), "data-words")
+      == tied(cm(total(own)))
     for i, row in own {
       tip = tied("Tile {row.number}, the {row.tile}: {cm(row.length)}")
       block = story.part("{fare} [data-tip='{tip}']")

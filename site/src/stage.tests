@@ -2,7 +2,7 @@
 import test_tabs
 import ./answers { Story, cm, hops, journeys, stories, story_of, total }
 import ./dominoes/players { Player }
-import ./helpers { drawn_tile, scroll_to_step, tied }
+import ./helpers { drawn_tile, numbers_in, scroll_to_step, tied }
 
 with test_tabs
 
@@ -54,6 +54,8 @@ test "the ring chart has every hop in its player's color, and labels the long on
   scroll_to_step(tab, story.id(), last + 4.9)
   expect tab.count(story.part(".ring-chart .ring")) == rows.size
   expect tab.count(story.part(".hop")) == rows.size
+  bold_rings = tab.count(story.part(".ring-chart .ring[stroke-width='4']"))
+  expect bold_rings == (if story == story_of(:back, 4) { 0 } else { rows.size })
   for row in rows {
     expect tab.count(story.part(".ring-chart .ring[cx='{row.from.0}'][cy='{row.from.1}']")) == 1
     stroke = story.part(".by-{row.player.name} > .hop[data-tile='{row.number}']")
@@ -72,6 +74,32 @@ test "the ring chart has every hop in its player's color, and labels the long on
     == (if story.fate == :spilled { [1, 0] } else { [0, 1] })
   signs = tab.bounding_boxes(story.part(":is(.hop-label, .flag rect, .ruler)"))
   expect signs.all(sign => signs.count(other => other.overlaps(sign)) == 1)
+}
+
+test "the shortest trail's rings stay apart, and each stroke is as long as its hop" {
+  set_time_limit(120s)
+  story = story_of(:back, 4)
+  (tab, rows) = (story.open(), hops(story.rows()))
+  scroll_to_step(tab, story.id(), step_of_tile(25) + 3.9)
+
+  // The nearest rings are 1.4 mm apart, so they have more table between them than line.
+  for row in rows {
+    ring = story.part(".ring-chart .ring[cx='{row.from.0}'][cy='{row.from.1}']")
+    expect 0.5 < numbers_in(tab, ring, "stroke-width")[0] < 0.7
+    expect numbers_in(tab, ring, "fill-opacity")[0] * F64(rows.size) < 0.5
+  }
+
+  // This trail runs straight down the screen, and the ruler is 100 mm long.
+  scale = tab.bounding_box(story.part(".ruler")).width / 100.0
+  for row in rows {
+    stroke = tab.bounding_box(story.part(".hop[data-tile='{row.number}']"))
+    expect (stroke.height / scale - F64(row.length)).abs() < 0.5
+  }
+
+  // A box leaves out a stroke's ends, so check that nothing rounds them, or covers them.
+  rounded = ":is([stroke-linecap], .inked)"
+  expect tab.count(story.part(":is(:has(> .hop) > {rounded}, {rounded}:has(.hop))")) == 0
+  expect tab.count(story.part(".flag")) == 2 and tab.count(story.part(".flag circle")) == 0
 }
 
 test "the seesaw is drawn on its own table's legs, with each player's distance from it" {

@@ -61,7 +61,8 @@ pub view Distances(inquiry: Inquiry) {
   </svg>
 }
 
-// A phone shows the chart at about half this size, where the inches still have to be 10 pixels high.
+// A phone shows the chart at about half this size, where the inches still have to be 10 pixels
+// high.
 view Price(millimeters: Size, x: F64, y: F64, face: Literal, shade: Literal = "none") {
   <g class="centimeters">
     <Painted words={centimeters(millimeters)} x={x} y={y} size={30.0} face={face} shade={shade}/>

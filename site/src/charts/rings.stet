@@ -33,6 +33,12 @@ fn close_up(hops: [Hop]) -> Camera {
   Camera { across: zoom, down: zoom, middle: center.times(-zoom) }
 }
 
+// Rings that are under 2 cm apart on average are drawn more lightly, or they'd merge into a lump.
+fn ring_strength(inquiry: Inquiry) -> F64 {
+  average_hop = F64(inquiry.distance()) / F64(journey.trail(inquiry.hops).size)
+  min(average_hop / 20.0, 1.0)
+}
+
 pub view RingChart(inquiry: Inquiry, now: Playhead) {
   live lifted = smooth(script.through(inquiry, now, :trail, 0, 400))
   live widened = smooth(script.through(inquiry, now, :stance, 0, 350))
@@ -46,7 +52,7 @@ pub view RingChart(inquiry: Inquiry, now: Playhead) {
     <g transform={@camera.matrix()}>
       <rect x="-416" y="-416" width="832" height="832" rx="14" fill="var(--red)"/>
       <Tabletop/>
-      <Rings hops={inquiry.hops}/>
+      <Rings hops={inquiry.hops} strength={ring_strength(inquiry)}/>
     </g>
     <g opacity={script.through(inquiry, now, :trail, 300, 460)}>
       <Strokes hops={inquiry.hops} camera={@camera}/>
@@ -63,10 +69,11 @@ view Strokes(hops: List<Hop>, camera: Camera) {
   // Close up, a stroke stops getting wider, or a tiny hop would be a blot.
   weight = min(camera.across, 1.5)
 
-  // The short hops are drawn last, so that a long one can't hide them.
+  // A stroke's ends are cut square, since round ones would add to its length. The short hops are
+  // drawn last, so that a long one can't hide them.
   for hop in journey.trail(hops).sorted_by(other => -other.length) key hop.slam.number {
     stroke = "M{camera.see(hop.from).pair()} L{camera.see(hop.to).pair()}"
-    <g class="by-{hop.slam.player.name}" stroke-linecap="round">
+    <g class="by-{hop.slam.player.name}">
       <path d={stroke} stroke="var(--paper)" stroke-width={weight * 15.0}/>
       <path
         class="hop"
@@ -129,10 +136,10 @@ view TrailLabels(inquiry: Inquiry, camera: Camera) {
   />
 }
 
+// Its pole has no dot at the foot, which would hide a short first or last hop.
 view Flag(at: Spot, label: Spot, words: Str) {
   <g class="flag inked">
     <path d="M{at.pair()} L{label.pair()}"/>
-    <circle cx={at.x} cy={at.y} r="7" fill="white"/>
     <rect
       x={label.x - 78.0}
       y={label.y - 25.0}

@@ -127,25 +127,29 @@ pub view Tabletop() {
   <path d="M-378 -378 H378 V378 H-378 Z" fill="none" stroke="#eec777" stroke-width="9"/>
 }
 
-pub view Rings(hops: List<Hop>) {
+// With a `strength` under 1, a ring has a finer line, smaller gaps and a paler stain.
+pub view Rings(hops: List<Hop>, strength: F64 = 1.0) {
   // This cuts off the part of a ring that would hang over the edge.
   <svg x="-400" y="-400" width="800" height="800" viewBox="-400 -400 800 800">
-    for hop in journey.trail(hops) key hop.slam.number { <Ring place={hop.from}/> }
+    for hop in journey.trail(hops) key hop.slam.number {
+      <Ring place={hop.from} strength={strength}/>
+    }
   </svg>
 }
 
-view Ring(place: Point) {
+view Ring(place: Point, strength: F64) {
   <circle
     class="ring"
     cx={place.x}
     cy={place.y}
     r={cup_radius * 2 / 3}
-    fill="#a8683020"
+    fill="#a86830"
+    fill-opacity={0.125 * strength}
     stroke="#7c4319"
     stroke-opacity=".6"
-    stroke-width="4"
+    stroke-width={4.0 * strength}
     stroke-linecap="round"
-    stroke-dasharray="92 7 40 12"
+    stroke-dasharray="92 {7.0 * strength} 40 {12.0 * strength}"
     stroke-dashoffset={place.x * 7}
   />
 }
