@@ -87,6 +87,29 @@ fn expect_trail(tab: BrowserTab, story: Story) {
     == "translate({on_square(story.landings[story.landings.size - 1])})"
 }
 
+// The border is 1 pixel wide on a phone, and wider elsewhere.
+fn expect_room_for_words(tab: BrowserTab) {
+  words = ":is(b, b span, .ending svg, .summary)"
+  expect not tab.overflows_horizontally(css(".square :is(b, .summary)"))
+  squares = tab.bounding_boxes(css(".square"))
+  for box in tab.bounding_boxes(css(".square {words}")) {
+    expect squares.any(own => {
+      (x, y) = (box.x - own.x, box.y - own.y)
+      4.0 <= x <= own.width - box.width - 4.0 and 4.0 <= y <= own.height - box.height - 4.0
+    })
+  }
+}
+
+test "on a phone, a square's figures are whole, and its words are 3 pixels from its border" {
+  set_time_limit(120s)
+  tab = open_tab("/")
+  tab.resize(390, 800)
+  wedge(tab, :right, 2)
+  wedge(tab, :left, 2)
+  expect tab.has_text(css(square(:right, 2)), "1.0\u{a0}cm, on tile\u{a0}25.")
+  expect_room_for_words(tab)
+}
+
 test "on a small screen, all sixteen squares can be pressed and read, and eight keep the coffee" {
   set_time_limit(10m)
   tab = open_blank_tab()
@@ -108,6 +131,7 @@ test "on a small screen, all sixteen squares can be pressed and read, and eight 
     tab.resize(width, height)
     expect tab.texts(css(".square")).join("\n") == full_board
     expect not tab.overflows_horizontally(css("html, .scoreboard, .square"))
+    expect_room_for_words(tab)
     squares = tab.bounding_boxes(css(".square"))
     for box in squares {
       expect 0.0 <= box.x <= F64(width) - box.width and box.height <= F64(height)

@@ -17,7 +17,7 @@ h2 { --face: var(--navy); --shade: var(--paper); font-size: clamp(2.6rem, 5.2vw,
   --shade: var(--ink);
   --justify: center;
   display: grid;
-  grid-template: auto repeat(4, 1fr) / auto repeat(4, minmax(0, 1fr));
+  grid-template: auto repeat(4, 1fr) / 2.2em repeat(4, minmax(0, 1fr));
   gap: .5rem;
   padding: .8rem;
   border: 4px solid var(--ink);
@@ -26,7 +26,7 @@ h2 { --face: var(--navy); --shade: var(--paper); font-size: clamp(2.6rem, 5.2vw,
   box-shadow: 10px 12px 0 #2b171240;
   font-size: clamp(1rem, 2.4vw, 1.6rem);
 }
-.fold-heading { align-self: center }
+.fold-heading { align-self: center; font-size: .66em }
 
 .square {
   --shade: none;
@@ -71,7 +71,8 @@ b span { white-space: nowrap }
   .scoreboard { padding-inline: 2px }
   .board { grid-template-columns: repeat(4, minmax(0, 1fr)); gap: 4px; padding: .5rem 3px; border-width: 2px; border-radius: 12px; box-shadow: none }
   .fold-heading { display: none }
-  .square { gap: 2px; padding: 3px 1px; border-width: 1px; font-size: .75rem; line-height: 1.1 }
-  .map { width: min(20vw, 28svh) }
+  .square { gap: 2px; padding: 5px 4px; border-width: 1px; border-radius: 6px 4px 7px 5px; font-size: .75rem; line-height: 1.1 }
+  b span { display: block }
+  .map { width: min(20vw, 22svh) }
   .ending { font-size: 1.15em }
 }
