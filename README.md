@@ -62,7 +62,10 @@ There are seventeen stories: one with no napkin, and one for each leg and fold. 
 | A napkin changes the story | No 12 mm napkin cures the wobble. A table with no wobble has no line to rock on, and no slam tips it. Any other rocks on its taller pair of opposite legs, and its loose leg is neither of those. | How tall each leg stands, and how much the table wobbles or which way it leans. It's drawn standing on the legs that the caption names. On a desktop and a phone, each 12 mm napkin shows under its leg with nothing over its middle. Each fold is drawn thicker than the last. At 12 mm, each leg spills the cup on a different tile and onto a different thing, in the same game. Moving the napkin leaves none of the last story's words behind. |
 | The cup stays off the players' faces | | At every tenth tick of all seventeen stories, ten points on the outline of the cup and its coffee are outside a circle around each head. |
 | Charts and captions come from the game | | In all seventeen stories, page tests read back each tile's figures and remark, every row of the notebook, each hop's or share's mark on Exhibits A, C and D and the saucer, and the tally, the rings and the cup after every tile. In the first five, they read Exhibit B's dots, and every card, finding and verdict word for word. They do that for the closing cards and the verdict of the cured story and a saved one too. The figures that they expect, in site/src/answers.tests, come from a separate model. |
-| Folding, the scoreboard and skipping work | | Each works by keyboard and by touch. Choosing a fold moves nothing. Every square's words and trail are read back, and in four sizes of window the squares fit and share a scale. In four sizes, a skip stops before the last slam with its card in view. In two stories, it leaves the replay as scrolling there does, and scrolling back undoes it. |
+| The inches are right | A distance is rounded to the nearest tenth of an inch, and a shorter one never gets more inches. | How they're written. In all sixteen stories where the cup moves, the sign, its name for a screen reader and the verdict have the inches that a separate formula gives, and at 390 wide the sign's are large enough and in the clear. In three of those, the cards, tips, tally, saucer and notebook have none, and the cured story has none at all. |
+| Exhibit A's shortest trail can be read | | With 4 mm under the back leg, a ring's line is under half as wide as the shortest hop, and each stroke measures its hop against the ruler. |
+| A figure stays on one line | | In all seventeen stories, no figure in the page's text has a space that a line could break at. The tips are read back with their no-break spaces. |
+| Folding, the scoreboard and skipping work | | Each works by keyboard and by touch. Choosing a fold moves nothing. Every square's words and trail are read back, and in four sizes of window the squares fit, share a scale and keep their words off their borders. In four sizes, a skip stops before the last slam with its card in view. In two stories, it leaves the replay as scrolling there does, and scrolling back undoes it. |
 | Scrolling back undoes everything | The game at a playhead is the one after the last turn whose moment it has passed. The compiler checks that the page uses no clock, frame loop, random numbers or storage. | Which playhead a scroll position gives. Places, words, colors and opacities are the same on the way back, in the first five stories, at 15 or 16 stops in the replay and 12 among the signs and the verdict. So are four stops in a saved ending, three in the cured one, nine in the smallest window, and the whole page after a jump to the top. Nothing in the replay moves while the reader keeps still. |
 | Small screens and reduced motion work | | In 30 sizes of window from 320 by 200 up, the table is wide enough, and the opening, the tally and the cards are neither cut off nor on top of each other. A saved story and the cured one are tried in three of those. In five small ones, tile 24's slam is uncovered and each line of its card comes into view, and in two, so does Exhibit A. The napkin's buttons are clear of each other and of the words in 36 sizes of window. With reduced motion, the opening and the first replay show each step as its movement would have left it. The fall isn't compared. The relief and the party are still pictures. |
 
@@ -73,6 +76,7 @@ Where the checks stop:
 - A tile is checked against the cup once it's on the table. In the drawing, the cup can still hide one that lies behind it, or one that's raised in a player's hand.
 - Window sizes are tested with whichever of the page's fonts the machine has, and the size of the cards' words has only been looked at.
 - Colors and opacities are compared by counting the elements that have each class, style, fill, stroke and opacity, and the elements inside and after those. Pixels aren't compared, since Chromium smooths an edge a little differently each time.
+- A page test can't see where a line breaks, so it looks at the spaces. The lines themselves were measured by hand, in every story and four sizes of window.
 - A page test can't see a sign swing, because that's a CSS animation. A test reads the style sheets instead, and refuses any transition, or any animation that doesn't follow the scroll.
 - The drawing itself, such as the faces, the gestures and the lettering's strokes, has only been looked at.
 
@@ -84,7 +88,7 @@ It's all in site/src. The first three folders have no vars or views.
 |-|-|
 | dominoes | The rules, the players' strategy, the judge and the afternoon's game |
 | physics | The table, the cup's journey and the line of tiles |
-| story | The ending, the blame, the words, and what happens at each scroll position |
+| story | The ending, the blame, the words and figures, and what happens at each scroll position |
 | paint | The cup, the tiles, and a brush alphabet that was drawn for this page |
 | scene | The street and everyone in it |
 | charts | The five charts, and the scoreboard's trails |
