@@ -48,30 +48,30 @@ The deal, the players' tempers and the table's constants were picked to make a g
 
 ## The rules that it keeps
 
-There are seventeen stories: one with no napkin, and one for each leg and fold. "The first five" are the one with no napkin and those of 12 mm. Each is drawn from an `Inquiry`, and the claims on the journey, the ending, the blame and the verdict are about that.
+There are seventeen stories: one with no napkin, and one for each leg and fold. "The first five" are the one with no napkin and those of 12 mm. The proofs are about the facts that are worked out for a story. That the page shows those facts, in its words, figures and drawings, is only tested.
 
 | Rule | Proved | Only tested |
 |-|-|-|
-| The game is legal | Touching tiles match. A tile comes from the hand of the player whose turn it is, and that very tile joins the line. Whoever has the double six has to open with it, and turns go in order. The game is over just when someone is out or nobody can play. Until then, a tile that matches its end is accepted, and a pass just if the player has no such tile. | The deal is a full set. The winners and the score are right. The tiles are laid out in one chain. |
+| The game is legal | The double six opens, and turns go in order. A player may lay any tile of their own that matches its end, and no other. That tile leaves their hand and joins the line, where touching tiles always match. They may pass only when nothing fits. The game ends when someone is out or nobody can play, and no sooner. | The deal is a full set. The slams are the tiles that were played, by those who played them. The winners and the score are right. The tiles are laid out in one chain. |
 | It's skillfully played | | With all hands face up, no move could have done a point better. The search that says so is compared with a plain one on 25 endgames. |
-| A story has its own journey | An inquiry's table has the napkin that was asked for. Its hops are what the afternoon's slams do to that table, one each and in order, until the cup falls or the game ends. The trail has no gaps, and each hop is measured to the nearest millimeter. | How far and which way a slam moves the cup. If the cup falls, the replay stops on that tile. |
-| A story has the right ending | It's spilled just if the cup leaves the table, and cured just if the cup never moves. Unless it's spilled, the cup has lasted all the tiles. The replay's script has the fall and the damage just for a spill, and Exhibit A's trail just if the cup moves. No tile leaves the cup nearer the edge than the closest call, and no earlier one as near. | Which napkin has which ending. In each of the sixteen retrials, the replay, the signs, the verdict and the square agree on it. |
+| A story has its own journey | A story is worked out for the napkin that it was given. Each slam acts on the cup once, in order, until the cup falls or the game ends. Each hop starts where the last one ended, and is measured to the nearest millimeter. | How far and which way a slam moves the cup. If the cup falls, the replay stops on that tile. |
+| A story has the right ending | It's spilled if the cup leaves the table, cured if the cup never moves, and otherwise saved. A saved or cured cup has lasted the whole game. Every spill has the fall and the damage, and no other story does. There's an Exhibit A whenever the cup moves, and only then. The closest call is the tile with the least distance left to the edge, the earliest in a tie. | Measuring the distance to the edge. Which napkin has which ending. In each of the sixteen retrials, the replay, the signs, the verdict and the square agree on it. |
 | No tile touches the cup | | Seen from above, every tile on the table is clear of the cup at every tick from a slam until its tile joins the line, in all seventeen stories, and stays on the table. A page test reads back three of the slides. |
-| The blame adds up | Each player has one share, made of just their own hops. The four distances add up to the whole journey, even when that's nothing. If the cup has moved, the percentages add up to 100, each within a point of exact. Moving a point between two players wouldn't bring them nearer, and a shorter distance never gets a larger percentage. | |
-| The verdict is fair | A spill's culprit moved the cup, and nobody moved it farther. The ranking has all four shares in order, with the culprit first even in a tie. Nobody has a higher average force than the loudest, to the nearest newton. The loudest is cleared if someone moved the cup farther, and not if everyone else moved it less. On four equal legs, no slam moves the cup. | Three of the first five verdicts clear the loudest player. A saved story's judges nobody, and a cured one's convicts the table. |
-| A napkin changes the story | No 12 mm napkin cures the wobble. A table with no wobble has no line to rock on, and no slam tips it. Any other rocks on its taller pair of opposite legs, and its loose leg is neither of those. | How tall each leg stands, and how much the table wobbles or which way it leans. It's drawn standing on the legs that the caption names. On a desktop and a phone, each 12 mm napkin shows under its leg with nothing over its middle. Each fold is drawn thicker than the last. At 12 mm, each leg spills the cup on a different tile and onto a different thing, in the same game. Moving the napkin leaves none of the last story's words behind. |
+| The blame adds up | Each player has one share, made of just their own hops. The four distances add up to the whole journey, even when that's nothing. If the cup has moved, the percentages add up to 100, each within a point of exact. Moving a point from one player to another wouldn't make them more exact. A shorter distance never gets a larger percentage. | |
+| The verdict is fair | A spill's culprit moved the cup, and nobody moved it farther. The four are ranked by distance, with the culprit first even in a tie. The loudest has the highest average force, to the nearest newton. In a spill, the loudest is cleared if someone moved the cup farther, and caught if everyone else moved it less. With no short leg and no napkin, no slam would move the cup. | The cup also keeps still when 4 mm of napkin makes up for the short leg. Three of the first five verdicts clear the loudest player. A saved story's judges nobody, and a cured one's convicts the table. |
+| A napkin changes the story | With 12 mm under any leg, the table still wobbles. A table with no wobble has no line to rock on, and no slam tips it. If it wobbles, the line joins its taller pair of opposite legs, and the leg in the air is one of the other two. | How tall each leg stands, how much the table wobbles, which way it leans, and how far from the line a slam lands. It's drawn standing on the legs that the caption names. On a desktop and a phone, each 12 mm napkin shows under its leg with nothing over its middle. Each fold is drawn thicker than the last. At 12 mm, each leg spills the cup on a different tile and onto a different thing, in the same game. Moving the napkin leaves none of the last story's words behind. |
 | The cup stays off the players' faces | | At every tenth tick of all seventeen stories, ten points on the outline of the cup and its coffee are outside a circle around each head. |
 | Charts and captions come from the game | | In all seventeen stories, page tests read back each tile's figures and remark, every row of the notebook, each hop's or share's mark on Exhibits A, C and D and the saucer, and the tally, the rings and the cup after every tile. In the first five, they read Exhibit B's dots, and every card, finding and verdict word for word. They do that for the closing cards and the verdict of the cured story and a saved one too. The figures that they expect, in site/src/answers.tests, come from a separate model. |
 | The inches are right | A distance is rounded to the nearest tenth of an inch, and a shorter one never gets more inches. | How they're written. In all sixteen stories where the cup moves, the sign, its name for a screen reader and the verdict have the inches that a separate formula gives, and at 390 wide the sign's are large enough and in the clear. In three of those, the cards, tips, tally, saucer and notebook have none, and the cured story has none at all. |
 | Exhibit A's shortest trail can be read | | With 4 mm under the back leg, a ring's line is under half as wide as the shortest hop, and each stroke measures its hop against the ruler. |
 | A figure stays on one line | | In all seventeen stories, no figure in the page's text has a space that a line could break at. The tips are read back with their no-break spaces. |
 | Folding, the scoreboard and skipping work | | Each works by keyboard and by touch. Choosing a fold moves nothing. Every square's words and trail are read back, and in four sizes of window the squares fit, share a scale and keep their words off their borders. In four sizes, a skip stops before the last slam with its card in view. In two stories, it leaves the replay as scrolling there does, and scrolling back undoes it. |
-| Scrolling back undoes everything | The game at a playhead is the one after the last turn whose moment it has passed. The compiler checks that the page uses no clock, frame loop, random numbers or storage. | Which playhead a scroll position gives. Places, words, colors and opacities are the same on the way back, in the first five stories, at 15 or 16 stops in the replay and 12 among the signs and the verdict. So are four stops in a saved ending, three in the cured one, nine in the smallest window, and the whole page after a jump to the top. Nothing in the replay moves while the reader keeps still. |
+| Scrolling back undoes everything | At any point in the replay, the game stands as the turns before that point left it, however the reader got there. The page uses no clock, frame loop, random numbers or storage. | Which point in the replay a scroll position gives. Places, words, colors and opacities are the same on the way back, in the first five stories, at 15 or 16 stops in the replay and 12 among the signs and the verdict. So are four stops in a saved ending, three in the cured one, nine in the smallest window, and the whole page after a jump to the top. Nothing in the replay moves on a timer while the reader keeps still. |
 | Small screens and reduced motion work | | In 30 sizes of window from 320 by 200 up, the table is wide enough, and the opening, the tally and the cards are neither cut off nor on top of each other. A saved story and the cured one are tried in three of those. In five small ones, tile 24's slam is uncovered and each line of its card comes into view, and in two, so does Exhibit A. The napkin's buttons are clear of each other and of the words in 36 sizes of window. With reduced motion, the opening and the first replay show each step as its movement would have left it. The fall isn't compared. The relief and the party are still pictures. |
 
 Where the checks stop:
 
-- The proofs are about calls that return. None covers what a view draws, or which inquiry it's given.
+- The proofs don't rule out the page stopping with an error, or showing one story's facts in another's place.
 - That the cup has left the table is checked at run time, whenever the page says what it landed on. That each of the afternoon's moves is one that the rules accept is checked when the page is built.
 - A tile is checked against the cup once it's on the table. In the drawing, the cup can still hide one that lies behind it, or one that's raised in a player's hand.
 - Window sizes are tested with whichever of the page's fonts the machine has, and the size of the cards' words has only been looked at.
