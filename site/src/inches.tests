@@ -1,6 +1,6 @@
 // Reads back Don Fello's inches, and checks that they're nowhere else.
 import test_tabs { BoundingBox, BrowserTab, css }
-import ./answers { inches, journeys, story_of, total }
+import ./answers { Story, inches, journeys, stories, story_of, total }
 import ./helpers { tied, wedge }
 
 with test_tabs
@@ -16,17 +16,29 @@ fn painted_inches(tab: BrowserTab, owner: Str) -> Text? {
 }
 
 // Doña Tata's, Ramón's, Yesenia's and Don Fello's, and then the whole journey's.
-fn expect_sign(tab: BrowserTab, figures: [Str]) {
+fn expect_sign(tab: BrowserTab, id: Str, figures: [Str]) {
   for i, owner in [".by-tata", ".by-ramon", ".by-yesenia", ".by-fello", ".whole"] {
-    expect painted_inches(tab, "#retrial {owner}") == tied("{figures[i]} in")
+    expect painted_inches(tab, "#{id} {owner}") == tied("{figures[i]} in")
   }
 }
 
+const worked_by_hand: List<(Story, List<Text>)> = [
+  (stories[0], ["5.1", "1.8", "12.4", "11.3", "30.6"]),
+  (story_of(:right, 2), ["5.0", "2.2", "12.6", "11.4", "31.2"]),
+  (story_of(:left, 2), ["4.2", "1.2", "9.7", "11.6", "26.7"]),
+  (story_of(:right, 4), ["4.9", "2.4", "12.8", "11.5", "31.6"]),
+  (story_of(:back, 4), ["0.1", "1.5", "0.8", "0.2", "2.6"]),
+  (story_of(:left, 4), ["4.2", "1.0", "9.7", "11.6", "26.5"]),
+  (story_of(:front, 6), ["10.0", "7.8", "7.0", "5.4", "30.2"]),
+  (story_of(:front, 12), ["7.1", "25.7", "5.1", "3.4", "41.3"]),
+  (story_of(:right, 12), ["4.5", "3.9", "13.1", "11.4", "32.9"]),
+  (story_of(:back, 12), ["5.7", "20.2", "4.5", "3.2", "33.6"]),
+]
+
 test "Exhibit C gives the inches that were worked out by hand" {
   set_time_limit(120s)
-  expect_sign(story_of(:left, 2).open(), ["4.2", "1.2", "9.7", "11.6", "26.7"])
-  expect_sign(story_of(:right, 4).open(), ["4.9", "2.4", "12.8", "11.5", "31.6"])
-  expect_sign(story_of(:front, 6).open(), ["10.0", "7.8", "7.0", "5.4", "30.2"])
+  (story, figures) = worked_by_hand[each(0..worked_by_hand.size)]
+  expect_sign(story.open(), story.id(), figures)
 }
 
 test "a screen reader hears the inches, and moving the napkin leaves none of them behind" {
@@ -36,7 +48,7 @@ test "a screen reader hears the inches, and moving the napkin leaves none of the
 
   wedge(tab, :front, 2)
   expect tab.name_of(sign).ends_with(tied("Ramón 4.2 cm (1.7 in), whole journey 56.6 cm (22.3 in)"))
-  expect_sign(tab, ["5.0", "1.7", "7.1", "8.5", "22.3"])
+  expect_sign(tab, "retrial", ["5.0", "1.7", "7.1", "8.5", "22.3"])
   expect tab.count(css("#retrial {marked_in_inches}")) == 6
 }
 
