@@ -41,6 +41,24 @@ test "Exhibit C gives the inches that were worked out by hand" {
   expect_sign(story.open(), story.id(), figures)
 }
 
+// The figures on the sign in one unit, with their points left out.
+fn amount(tab: BrowserTab, owner: Str, unit: Str) -> Int {
+  written =
+    tab.attribute(css("{owner} .{unit} [data-words]"), "data-words") else panic("it's painted")
+  written.cut_text("\u{a0}").0.replace(".", "").to_int() else panic("it's a number")
+}
+
+test "a reader who adds up the sign's four prices gets the whole journey, in either unit" {
+  set_time_limit(120s)
+  story = journeys[each(0..journeys.size)]
+  tab = story.open()
+  for unit in ["centimeters", "inches"] {
+    prices = story.blame.map(((player, _)) => amount(tab, "#{story.id()} .by-{player.name}", unit))
+    expect prices.sum() == amount(tab, "#{story.id()} .whole", unit)
+    expect prices == prices.sorted().reversed()
+  }
+}
+
 test "a screen reader hears the inches, and moving the napkin leaves none of them behind" {
   set_time_limit(120s)
   (tab, sign) = (story_of(:left, 12).open(), css("#retrial .exhibit-c .chart > svg"))

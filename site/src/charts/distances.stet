@@ -5,18 +5,19 @@ import ../scene/faces { Head }
 import ../story/blame
 import ../story/figures { centimeters, in_both_units, inches, numbered }
 import ../story/inquiry { Inquiry }
+import ../story/tape { Reading }
 
 const longest_bar = 360.0
 
 pub view Distances(inquiry: Inquiry) {
   live scale = longest_bar / F64(inquiry.largest_share().millimeters)
   live fares =
-    inquiry.ranking().map(share => "{share.player.label} {in_both_units(share.millimeters)}")
+    inquiry.ranking().map(share => "{share.player.label} {in_both_units(share.reading())}")
 
   <svg
     viewBox="0 0 640 500"
     role="img"
-    aria-label="{@fares.join(", ")}, whole journey {in_both_units(inquiry.distance())}"
+    aria-label="{@fares.join(", ")}, whole journey {in_both_units(inquiry.whole_journey())}"
   >
     for row, share in inquiry.ranking() {
       hops = journey.trail(inquiry.hops_by(share.player))
@@ -37,7 +38,7 @@ pub view Distances(inquiry: Inquiry) {
             data-tip="{numbered("Tile", hop.slam.number)}, the {hop.slam.tile.label()}: {centimeters(hop.length)}"
           />
         }
-        <Price millimeters={share.millimeters} x={452.0} y={1.0} face="var(--own)"/>
+        <Price length={share.reading()} x={452.0} y={1.0} face="var(--own)"/>
       </g>
     }
     <path class="inked" d="M20 396 Q320 390 626 395 M30 403 Q320 398 616 402" fill="none"/>
@@ -51,7 +52,7 @@ pub view Distances(inquiry: Inquiry) {
     />
     <g class="whole">
       <Price
-        millimeters={inquiry.distance()}
+        length={inquiry.whole_journey()}
         x={548.0}
         y={438.0}
         face="var(--coffee)"
@@ -63,11 +64,18 @@ pub view Distances(inquiry: Inquiry) {
 
 // A phone shows the chart at about half this size, where the inches still have to be 10 pixels
 // high.
-view Price(millimeters: Size, x: F64, y: F64, face: Literal, shade: Literal = "none") {
+view Price(length: Reading, x: F64, y: F64, face: Literal, shade: Literal = "none") {
   <g class="centimeters">
-    <Painted words={centimeters(millimeters)} x={x} y={y} size={30.0} face={face} shade={shade}/>
+    <Painted
+      words={centimeters(length.millimeters)}
+      x={x}
+      y={y}
+      size={30.0}
+      face={face}
+      shade={shade}
+    />
   </g>
   <g class="inches">
-    <Painted words={inches(millimeters)} x={x} y={y + 39.0} size={21.0} face={face} shade={shade}/>
+    <Painted words={inches(length)} x={x} y={y + 39.0} size={21.0} face={face} shade={shade}/>
   </g>
 }

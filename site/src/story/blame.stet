@@ -1,8 +1,12 @@
 // Divides the cup's journey among the four players.
 import ../dominoes/players { Player }
 import ../physics/journey { Hop }
+import ./tape { Reading }
 
-pub data Share { key player: Player, millimeters: Int, percent: Int }
+// `tenths` are tenths of an inch.
+pub data Share { key player: Player, millimeters: Int, tenths: Int, percent: Int }
+
+pub fn Share.reading(self) -> Reading { Reading { millimeters: @millimeters, tenths: @tenths } }
 
 pub fn distance(hops: [Hop]) -> Int { hops.sum(hop => hop.length) }
 
@@ -50,12 +54,14 @@ pub fn shares(hops: [Hop]) -> List<Share> {
     }
   }
 
-  rides = List.filled_by(4, i => distance_by(hops, Player.all[i]))
+  rides: List<Size> = List.filled_by(4, i => distance_by(hops, Player.all[i]))
   proof every_hop_has_one_owner(hops)
   percents = if distance(hops) > 0 { percentages(rides, distance(hops)) } else { List.filled(4, 0) }
+  tenths = tape.split(rides)
   List.filled_by(4, i => Share {
     player: Player.all[i],
     millimeters: rides[i],
+    tenths: tenths[i],
     percent: percents[i],
   })
 }

@@ -4,6 +4,7 @@ import ../dominoes/players { Player }
 import ../physics/journey { Hop, Victim, cup_start }
 import ../physics/wobble { Napkin, Table, shortfall }
 import ./blame { Share }
+import ./tape { Reading }
 
 // Only a spill has a culprit.
 pub type Ending = spilled(culprit: Share) | saved(closest_call: Hop) | cured
@@ -61,6 +62,17 @@ pub type Inquiry {
     }
   }
 
+  // The shares' inches add up to the journey's, and each is under a tenth from exact.
+  claim @shares.sum(share => share.tenths) == tape.nearest_tenth(@hops.sum(hop => hop.length))
+  claim every share in @shares { -254 < 254 * share.tenths - 100 * share.millimeters < 254 }
+
+  // Nobody is shown with more inches than someone who moved the cup farther.
+  claim every one in @shares {
+    every other in @shares {
+      one.millimeters >= other.millimeters or one.tenths <= other.tenths
+    }
+  }
+
 // This is kept apart from `blame.distance_by`, so that a slip there can't change the claims too.
 spec fn moved_by(hops: [Hop], player: Player) -> Int {
   hops.sum(hop => if hop.slam.player == player { hop.length } else { 0 })
@@ -95,6 +107,14 @@ pub fn Inquiry.distance(self) -> Int {
   claim result == @shares.sum(share => share.millimeters)
 
   blame.distance(@hops)
+}
+
+pub fn Inquiry.whole_journey(self) -> Reading {
+  // The bill adds up in both units.
+  claim result.millimeters == @shares.sum(share => share.reading().millimeters)
+  claim result.tenths == @shares.sum(share => share.reading().tenths)
+
+  Reading { millimeters: @distance(), tenths: tape.nearest_tenth(@distance()) }
 }
 
 pub fn Inquiry.victim(self) -> Victim { journey.victim_under(@last_hop().to) }
