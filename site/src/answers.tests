@@ -252,6 +252,30 @@ pub fn inches(millimeters: Int) -> Text { "{(F64(millimeters) / 25.4).to_fixed(1
 
 pub fn both(millimeters: Int) -> Text { "{cm(millimeters)} ({inches(millimeters)})" }
 
+// The inches of a sign's distances, from the top down. Those that would lose most by being rounded
+// down are rounded up, as many as it takes to make up the whole.
+pub fn billed_inches(lengths: [Int]) -> List<Text> {
+  exact = lengths.map(length => F64(length) / 2.54 + 1e-9)
+  spare = (F64(lengths.sum()) / 2.54).round() - exact.sum(tenths => tenths.floor())
+  losses = exact.map(tenths => (tenths - tenths.floor()).round_to(6))
+  List.filled_by(lengths.size, i => {
+    ahead = losses.count(loss => loss > losses[i]) + losses[..i].count(loss => loss == losses[i])
+    tenths = if F64(ahead) < spare { exact[i].ceil() } else { exact[i].floor() }
+    "{(tenths / 10.0).to_fixed(1)} in"
+  })
+}
+
+// A line of Exhibit C's sign.
+pub data Fare { player: Player, cm: Text, inches: Text }
+
+pub fn Fare.both(self) -> Text { "{@cm} ({@inches})" }
+
+pub fn Story.fares(self) -> List<Fare> {
+  lengths = @blame.map(((player, _)) => total(@rows().filter(row => row.player == player)))
+  billed = billed_inches(lengths)
+  List.filled_by(4, i => Fare { player: @blame[i].0, cm: cm(lengths[i]), inches: billed[i] })
+}
+
 pub fn Story.id(self) -> Text {
   if @napkin is none { "original" } else { "retrial" }
 }

@@ -30,9 +30,9 @@ test "a story's replay, signs, verdict and square agree on how it ends" {
   expect tab.texts(css("[aria-current=true] .ending")) == [square]
   expect tab.count(story.part(".dot")) == rows.size
   if story.fate != :cured {
-    share = total(rows.filter(row => row.player == farthest))
+    share = story.fares()[0].both()
     expect tab.has_text(story.part(".sentence"), "{farthest.label} moved the cup")
-    expect tab.has_text(story.part(".sentence"), tied(" {both(share)} of its {both(total(rows))}"))
+    expect tab.has_text(story.part(".sentence"), tied(" {share} of its {both(total(rows))}"))
   }
 
   scroll_to_section(tab, "#retrial .verdict", 0.0)

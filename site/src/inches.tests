@@ -80,9 +80,8 @@ test "on a phone, each distance's inches are just under its centimeters, large a
   story = journeys[each(0..journeys.size)]
   (tab, rows) = (story.open(), story.rows())
   tab.resize(390, 800)
-  for (player, _) in story.blame {
-    expect painted_inches(tab, "#{story.id()} .by-{player.name}")
-      == tied(inches(total(rows.filter(row => row.player == player))))
+  for fare in story.fares() {
+    expect painted_inches(tab, "#{story.id()} .by-{fare.player.name}") == tied(fare.inches)
   }
 
   expect painted_inches(tab, "#{story.id()} .whole") == tied(inches(total(rows)))

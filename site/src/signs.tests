@@ -97,7 +97,7 @@ test "Exhibit C lays each player's own hops end to end" {
   story = journeys[each(0..journeys.size)]
   (tab, rows) = (story.open(), hops(story.rows()))
   rides = story.blame.map(((player, _)) => (player, rows.filter(row => row.player == player)))
-  fares = rides.map(((player, own)) => "{player.label} {both(total(own))}")
+  fares = story.fares().map(fare => "{fare.player.label} {fare.both()}")
   expect tab.name_of(story.part(".exhibit-c .chart > svg"))
     == tied("{fares.join(", ")}, whole journey {both(total(rows))}")
   expect tab.attribute(story.part(".whole .centimeters [data-words]"), "data-words")

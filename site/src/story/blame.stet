@@ -6,7 +6,11 @@ import ./tape { Reading }
 // `tenths` are tenths of an inch.
 pub data Share { key player: Player, millimeters: Int, tenths: Int, percent: Int }
 
-pub fn Share.reading(self) -> Reading { Reading { millimeters: @millimeters, tenths: @tenths } }
+pub fn Share.reading(self) -> Reading {
+  claim result.millimeters == @millimeters and result.tenths == @tenths
+
+  Reading { millimeters: @millimeters, tenths: @tenths }
+}
 
 pub fn distance(hops: [Hop]) -> Int { hops.sum(hop => hop.length) }
 
@@ -32,8 +36,9 @@ pub fn shares(hops: [Hop]) -> List<Share> {
     share.player == Player.all[i] and share.millimeters == distance_by(hops, share.player)
   }
 
-  // No millimeter and no percentage point is lost or counted twice.
+  // No millimeter, tenth of an inch or percentage point is lost or counted twice.
   claim result.sum(share => share.millimeters) == hops.sum(hop => hop.length)
+  claim -127 < 254 * result.sum(share => share.tenths) - 100 * hops.sum(hop => hop.length) < 127
   claim if distance(hops) > 0 {
     result.sum(share => share.percent) == 100
   } else {

@@ -63,8 +63,18 @@ pub type Inquiry {
   }
 
   // The shares' inches add up to the journey's, and each is under a tenth from exact.
-  claim @shares.sum(share => share.tenths) == tape.nearest_tenth(@hops.sum(hop => hop.length))
-  claim every share in @shares { -254 < 254 * share.tenths - 100 * share.millimeters < 254 }
+  claim -127 < 254 * @shares.sum(share => share.tenths) - 100 * @hops.sum(hop => hop.length) < 127
+  claim every share in @shares { -254 < loss(share) < 254 }
+
+  // Those that are rounded up would have lost most by being rounded down. In a tie, they're the
+  // higher on the sign.
+  claim every up in @shares {
+    every down in @shares {
+      if loss(up) < 0 <= loss(down) {
+        loss(up) + 254 > loss(down) or (loss(up) + 254 == loss(down) and is_above(up, down))
+      }
+    }
+  }
 
   // Nobody is shown with more inches than someone who moved the cup farther.
   claim every one in @shares {
@@ -76,6 +86,15 @@ pub type Inquiry {
 // This is kept apart from `blame.distance_by`, so that a slip there can't change the claims too.
 spec fn moved_by(hops: [Hop], player: Player) -> Int {
   hops.sum(hop => if hop.slam.player == player { hop.length } else { 0 })
+}
+
+// What a share has lost by rounding, in hundredths of a millimeter. A tenth of an inch is 254.
+spec fn loss(share: Share) -> Int { 100 * share.millimeters - 254 * share.tenths }
+
+// The order on Exhibit C's sign.
+spec fn is_above(one: Share, other: Share) -> Bool {
+  one.millimeters > other.millimeters
+    or (one.millimeters == other.millimeters and Int(one.player) < Int(other.player))
 }
 
 pub fn Inquiry.new(napkin: Napkin?) -> Inquiry {
@@ -111,8 +130,8 @@ pub fn Inquiry.distance(self) -> Int {
 
 pub fn Inquiry.whole_journey(self) -> Reading {
   // The bill adds up in both units.
-  claim result.millimeters == @shares.sum(share => share.reading().millimeters)
-  claim result.tenths == @shares.sum(share => share.reading().tenths)
+  claim result.millimeters == @shares.sum(share => share.millimeters)
+  claim result.tenths == @shares.sum(share => share.tenths)
 
   Reading { millimeters: @distance(), tenths: tape.nearest_tenth(@distance()) }
 }
@@ -187,7 +206,7 @@ pub fn Inquiry.loudest(self) -> Share {
 // From the most to blame to the least.
 pub fn Inquiry.ranking(self) -> List<Share> {
   claim is_permutation(result, @shares)
-  claim every i in 1..result.size { result[i - 1].millimeters >= result[i].millimeters }
+  claim every i in 1..result.size { is_above(result[i - 1], result[i]) }
 
   // Even in a tie, the charts don't put one player first while the verdict names another.
   claim result[0] == @largest_share()
