@@ -1,6 +1,7 @@
 // Reads the replay by Page Down, Page Up and Space.
 import test_tabs { BrowserTab, css, open_tab, wait }
-import ./helpers { wedge }
+import ./answers { story_of }
+import ./helpers { scroll_to_section, wedge }
 
 with test_tabs
 
@@ -51,4 +52,38 @@ test "in an upright window, paging shows every card under the scene" {
     "space",
     () => top_of(tab, "#retrial .exhibit-b") <= 0.0,
   ) == []
+}
+
+// The cards have the window's whole height, unless the stage leaves them a part of it.
+fn room_for_cards(tab: BrowserTab, height: Int) -> F64 {
+  stage = tab.bounding_box(css("#retrial .stage"))
+  if stage.height < F64(height) { F64(height) - stage.height } else { F64(height) }
+}
+
+// A reader may have left the focus anywhere, and Space only scrolls if that isn't on a control.
+test "in any layout, a press scrolls most of the room that the cards have, and no farther" {
+  set_time_limit(10m)
+  (width, height) = each(
+    (320, 200),
+    (320, 464),
+    (320, 465),
+    (624, 624),
+    (625, 625),
+    (740, 360),
+    (1080, 1920),
+    (1280, 800),
+  )
+  tab = story_of(:left, 12).open()
+  tab.resize(width, height)
+  room = room_for_cards(tab, height)
+  for focused in ["#retrial", ".skip", "#original summary", "#original + .repair :checked"] {
+    tab.focus(css(focused))
+    scroll_to_section(tab, "#retrial .steps > li:nth-child(9)", 0.0)
+    presses = [("pagedown", 1.0), ("pageup", -1.0), ("space", 1.0), ("shift+space", -1.0)]
+    for (key, way) in presses[..if focused == "#retrial" { 4 } else { 2 }] {
+      before = top_of(tab, "main")
+      press(tab, key)
+      expect room / 2.0 < way * (before - top_of(tab, "main")) <= room
+    }
+  }
 }
