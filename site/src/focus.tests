@@ -1,6 +1,6 @@
 // Checks that a reader can see whatever has the keyboard's focus.
 import test_tabs { BoundingBox, BrowserTab, css, open_tab, wait }
-import ./helpers { wedge }
+import ./helpers { scroll_to_section, wedge }
 
 with test_tabs
 
@@ -28,12 +28,19 @@ fn focus_mark(tab: BrowserTab) -> BoundingBox {
   }
 }
 
-// A stage that leaves part of the window free is drawn over what passes under it.
+// A stage that leaves part of the window free is drawn over what passes under it. A control that's
+// too tall to show whole, as the notebook is, has to fill half of the window.
 fn is_focus_in_view(tab: BrowserTab, width: Int, height: Int) -> Bool {
-  mark = focus_mark(tab)
-  covers = tab.bounding_boxes(css(".stage")).filter(stage => stage.height < F64(height))
-  0.0 <= mark.x <= F64(width) - mark.width
-    and 0.0 <= mark.y <= F64(height) - mark.height
+  (mark, bottom) = (focus_mark(tab), F64(height))
+  covers = tab.bounding_boxes(css(".stage")).filter(stage => stage.height < bottom)
+  is_level = if mark.height + 16.0 > bottom {
+    min(mark.y + mark.height, bottom) - max(mark.y, 0.0) >= bottom / 2.0
+  } else {
+    0.0 <= mark.y <= bottom - mark.height
+  }
+
+  is_level
+    and 0.0 <= mark.x <= F64(width) - mark.width
     and not covers.any(stage => stage.overlaps(mark))
 }
 
@@ -57,4 +64,48 @@ test "tabbing back to the skip shows all of it, and it still stops before the la
   // The reading line is four fifths of the way down, and three tenths of the step is past it.
   step = tab.bounding_box(css("#last-tile"))
   expect (step.y + 0.3 * step.height - 0.8 * F64(height)).abs() < 1.0
+}
+
+// Each story has a notebook with 8 stops and a workbench with 5. Then there's the skip, and 16
+// squares.
+const stop_count = 2 * (8 + 5) + 1 + 16
+
+test "every control that Tab reaches comes into view with its mark, from either direction" {
+  set_time_limit(10m)
+  (width, height) = each((320, 200), (320, 465), (960, 1000), (1280, 800))
+  tab = open_tab("/")
+  tab.resize(width, height)
+  wedge(tab, :left, 12)
+  for id in ["retrial", "original"] { tab.press_in(css("#{id} summary"), "enter") }
+
+  var hidden = List<Text>()
+  for (key, last) in [("tab", ".board > :last-child"), ("shift+tab", "#original summary")] {
+    for _ in 1..stop_count {
+      tab.press(key)
+      if not is_focus_in_view(tab, width, height) {
+        hidden.push("{key}: {tab.name_of(css(":focus"))}")
+      }
+    }
+
+    expect tab.is_focused(css(last))
+  }
+
+  expect hidden == []
+}
+
+test "a control that only just shows is moved until its mark does too" {
+  set_time_limit(5m)
+  tab = open_tab("/")
+  tab.resize(390, 800)
+  wedge(tab, :left, 12)
+  for (before, control, top) in [
+    ("#original + .repair .at-left", ".skip", 481.0),
+    ("#original summary", "#original + .repair :checked", 4.0),
+    ("#original + .repair :checked", "#original + .repair .at-front", 755.0),
+  ] {
+    tab.focus(css(before))
+    scroll_to_section(tab, control, top)
+    press(tab, "tab")
+    expect tab.is_focused(css(control)) and is_focus_in_view(tab, 390, 800)
+  }
 }
