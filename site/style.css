@@ -24,7 +24,7 @@
 }
 
 /* The scroll position is the story's only clock, so nothing may adjust it. */
-html { overflow-anchor: none; scroll-behavior: auto; scroll-padding: 0 }
+html { overflow-anchor: none; scroll-behavior: auto }
 
 main { overflow-x: clip; background: var(--paper); color: var(--ink); font: 1.2rem/1.45 var(--font-story) }
 h1, h2, h3, p, figure, ol, ul { margin: 0; padding: 0 }
@@ -47,13 +47,23 @@ svg text { fill: var(--ink); font-family: var(--font-sans); font-weight: 700 }
 
 /* A step of the replay plays while it lies across the whole of this line. */
 #reading-line { position: fixed; top: var(--reading-line) }
-:root { --reading-line: 50svh }
-@media (max-aspect-ratio: 1/1) { :root { --reading-line: 80svh } }
+:root { --reading-line: 50svh; --covered: 0px }
+@media (max-aspect-ratio: 1/1) { :root { --reading-line: 80svh; --covered: 60svh } }
 
 /* In a small window the line is so thick that a step's card has gone by before it plays. */
 @media (max-width: 39rem) and (min-aspect-ratio: 1/1), (max-width: 39rem) and (max-height: 29rem) {
   #reading-line { top: calc(-1 * var(--card-room)); height: calc(var(--card-room) + 100svh) }
+  :root { --covered: 0px }
 }
+
+/* The cards pass under a stage that covers this much of the window. The browser leaves that out when
+   it scrolls by a page, or to a control. */
+html { scroll-padding: var(--covered) 0 0 }
+article { scroll-margin-top: calc(-1 * var(--covered)) }
+
+/* No stage covers these, so the page needn't move when they're used. A reader may still page away
+   from them, into a replay. */
+html:has(main:not(.paging) :is(.ledger, .repair, .scoreboard):focus-within) { scroll-padding-top: 0 }
 
 footer { padding: 1.4rem 5vw; background: var(--ink); color: var(--paper); font: .9rem/1.4 var(--font-sans); text-align: center }
 article:focus { outline: none }

@@ -36,7 +36,15 @@ fn wedge(chosen: Napkin) {
 }
 
 view Page() {
-  <main class="light">
+  // style.css goes by this to keep a press from scrolling past a card.
+  var is_paging = false
+
+  <main
+    class="light"
+    class.paging={@is_paging}
+    on.keydown={@is_paging = event.key is "PageDown" | "PageUp" | " "}
+    on.keyup={@is_paging = false}
+  >
     <Opening inquiry={@original}/>
     <Cast dealt={@original.turns[0].before}/>
     <Investigation id="original" inquiry={@original}/>

@@ -87,3 +87,23 @@ test "in any layout, a press scrolls most of the room that the cards have, and n
     }
   }
 }
+
+test "where there's no stage, choosing a fold or sorting at the top of the window moves nothing" {
+  set_time_limit(120s)
+  tab = open_tab("/")
+  tab.resize(390, 800)
+  tab.press_in(css("summary"), "enter")
+  for (section, control, key) in [
+    (".ledger", "th:first-child button", "tab"),
+    (".folds", "[value='2']", "right"),
+  ] {
+    press(tab, "pagedown")
+    scroll_to_section(tab, section, 100.0)
+    place = top_of(tab, "main")
+    tab.click(css("{section} {control}"))
+    press(tab, key)
+    expect top_of(tab, "main") == place
+  }
+
+  expect tab.texts(css(".folds label:has(:checked)")) == ["4 mm"]
+}

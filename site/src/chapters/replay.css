@@ -36,7 +36,7 @@
 
 /* A skip stops three tenths of the way through this step, while the tile is still in the air. Its
    card is at the top of the step, so as to be in view by then. */
-#last-tile { align-content: start; outline: none; scroll-margin-top: calc(var(--reading-line) - .3 * var(--step)) }
+#last-tile { align-content: start; outline: none; scroll-margin-top: calc(var(--reading-line) - var(--covered) - .3 * var(--step)) }
 
 .skip {
   justify-self: start;
@@ -87,7 +87,7 @@ dd { margin: 0; font-size: .9em; font-weight: 700 }
 
 /* On a tall screen the stage has the top, and the cards pass under it. */
 @media (max-aspect-ratio: 1/1) {
-  .replay { --column: 0px; --stage: 60svh; --step: max(42svh, 18rem); background: var(--navy) }
+  .replay { --column: 0px; --stage: var(--covered); --step: max(42svh, 18rem); background: var(--navy) }
   .replay::after { height: 20svh }
   .stage { z-index: 1; border-bottom: 4px solid var(--ink) }
   .steps { width: min(100%, 34rem); margin: 0 auto }
