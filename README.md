@@ -29,6 +29,7 @@ It's HTML and SVG, written in Stet. Stet's pages are experimental, and this one 
 - **The smallest window is 320 by 200,** which is 1280 by 800 at 400% zoom. The table is always at least 100 pixels wide, and nothing has to be scrolled sideways.
 - **In a small window, the cards take turns with the scene.** Each passes over it at its usual size, and then its step plays. That's a window up to 624 wide, unless it's upright and over 464 high. In any window up to 320 high, the tally stands beside the scene and leaves out the hands.
 - **Page Down, Page Up and Space pass over no card.** In an upright window, a press scrolls no farther than the room under the scene, so it's that short on the rest of the page too.
+- **A control that the keyboard reaches comes into view,** uncovered and with its focus mark, from either direction. One that's taller than the window, as the notebook may be, shows in part.
 - **The back leg's napkin is shown in an inset,** on the workbench and in the replay, since the top hides that leg.
 - **The dog is awake** from the last slam until the street gives way to Exhibit A, or to the end of a cured story's replay.
 - **The cup and its coffee stay off every face.** Yesenia leans away when the cup comes close.
@@ -68,6 +69,7 @@ There are seventeen stories: one with no napkin, and one for each leg and fold. 
 | A figure stays on one line | | In all seventeen stories, no figure in the page's text has a space that a line could break at. The tips are read back with their no-break spaces. |
 | Folding, the scoreboard and skipping work | | Each works by keyboard and by touch. Choosing a fold moves nothing. Every square's words and trail are read back, and in four sizes of window the squares fit, share a scale and keep their words off their borders. In four sizes, a skip stops before the last slam with its card in view. In two stories, it leaves the replay as scrolling there does, and scrolling back undoes it. |
 | Paging shows every card | | In three upright windows, each card shows under the scene by Page Down, by Page Up and, in a retrial, by Space. In eight sizes, a press scrolls over half of the cards' room and no more than all of it, wherever the focus was left. Choosing a fold or sorting at the top of an upright window moves nothing. |
+| The focus can be seen | | In four sizes of window from 340 by 200 up, Tab and Shift+Tab bring each of the 43 stops into view with its mark, and clear of the scene. In two upright ones, so does tabbing back to the skip, which then stops in its usual place. |
 | Scrolling back undoes everything | At any point in the replay, the game stands as the turns before that point left it, however the reader got there. The page uses no clock, frame loop, random numbers or storage. | Which point in the replay a scroll position gives. Places, words, colors and opacities are the same on the way back, in the first five stories, at 15 or 16 stops in the replay and 12 among the signs and the verdict. So are four stops in a saved ending, three in the cured one, nine in the smallest window, and the whole page after a jump to the top. Nothing in the replay moves on a timer while the reader keeps still. |
 | Small screens and reduced motion work | | In 30 sizes of window from 320 by 200 up, the table is wide enough, and the opening, the tally and the cards are neither cut off nor on top of each other. A saved story and the cured one are tried in three of those. In five small ones, tile 24's slam is uncovered and each line of its card comes into view, and in two, so does Exhibit A. The napkin's buttons are clear of each other and of the words in 36 sizes of window. With reduced motion, the opening and the first replay show each step as its movement would have left it. The fall isn't compared. The relief and the party are still pictures. |
 

@@ -56,14 +56,15 @@ svg text { fill: var(--ink); font-family: var(--font-sans); font-weight: 700 }
   :root { --covered: 0px }
 }
 
-/* The cards pass under a stage that covers this much of the window. The browser leaves that out when
-   it scrolls by a page, or to a control. */
-html { scroll-padding: var(--covered) 0 0 }
-article { scroll-margin-top: calc(-1 * var(--covered)) }
+/* When the browser scrolls by a page or to a control, it keeps clear of what a stage covers, and
+   leaves room for the focus's mark. A scroll to an exact place has to take --clearance off again. */
+:root { --mark-room: 12px; --clearance: calc(var(--covered) + var(--mark-room)) }
+html { scroll-padding-block: var(--clearance) var(--mark-room) }
+article { scroll-margin-top: calc(-1 * var(--clearance)) }
 
 /* No stage covers these, so the page needn't move when they're used. A reader may still page away
    from them, into a replay. */
-html:has(main:not(.paging) :is(.ledger, .repair, .scoreboard):focus-within) { scroll-padding-top: 0 }
+html:has(main:not(.paging) :is(.ledger, .repair, .scoreboard):focus-within) { scroll-padding-top: var(--mark-room) }
 
 footer { padding: 1.4rem 5vw; background: var(--ink); color: var(--paper); font: .9rem/1.4 var(--font-sans); text-align: center }
 article:focus { outline: none }

@@ -36,7 +36,7 @@
 
 /* A skip stops three tenths of the way through this step, while the tile is still in the air. Its
    card is at the top of the step, so as to be in view by then. */
-#last-tile { align-content: start; outline: none; scroll-margin-top: calc(var(--reading-line) - var(--covered) - .3 * var(--step)) }
+#last-tile { align-content: start; outline: none; scroll-margin-top: calc(var(--reading-line) - var(--clearance) - .3 * var(--step)) }
 
 .skip {
   justify-self: start;
@@ -102,7 +102,7 @@ dd { margin: 0; font-size: .9em; font-weight: 700 }
   .steps { width: min(100%, 28rem); margin: 0 auto }
   .steps > li { align-content: start; padding: 1.5rem 4% 0 }
   .steps:has(.skip) { margin-top: -80svh }
-  #last-tile { scroll-margin-top: -1.5rem }
+  #last-tile { scroll-margin-top: calc(-1.5rem - var(--clearance)) }
 }
 
 /* In a low window the tally stands beside the scene, and leaves out the hands. */
