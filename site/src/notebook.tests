@@ -1,5 +1,6 @@
 // Tries the notebook in narrow windows. signs.tests reads back all of its rows.
-import test_tabs { BrowserTab, css, open_tab }
+import test_tabs { BrowserTab, css, open_tab, role }
+import ./answers { stories }
 import ./helpers { wedge }
 
 with test_tabs
@@ -29,4 +30,41 @@ test "on a phone, a slam's figures are all in sight, and the longest hop can be 
   wedge(tab, :front, 12)
   tab.press_in(css("#retrial summary"), "enter")
   expect in_sight(tab, "retrial", 17, width) == ["17", "Ramón", "3‑1", "342", "", "136"]
+}
+
+const headings: List<Text> = ["No.", "Player", "Tile", "Force (N)", "Quality (points)", "Hop (mm)"]
+
+test "from 320 wide up, nothing in either notebook has to be scrolled sideways or is cut short" {
+  set_time_limit(5m)
+  tab = stories[1].open()
+  for id in ["original", "retrial"] { tab.press_in(css("#{id} summary"), "enter") }
+  for width in [320, 360, 412, 480, 590, 640, 704, 705, 768, 1280] {
+    tab.resize(width, 800)
+    expect not tab.overflows_horizontally(css("html, .ledger [role=region], .ledger td"))
+    boxes = tab.bounding_boxes(css(".ledger :is(td, th span)"))
+    expect boxes.all(box => 0.0 <= box.x <= F64(width) - box.width)
+
+    // A screen reader tells the figures apart by their columns, so a row keeps even an empty cell.
+    expect boxes.size == 6 * (1 + 25 + 1 + 17)
+    expect tab.texts(role(:columnheader)) == headings + headings
+
+    // The headings have the smallest type, on lines 1.4 times its size.
+    expect tab.bounding_boxes(css(".ledger th span")).all(heading => heading.height >= 1.4 * 12.0)
+  }
+}
+
+test "in the narrowest window, a tap on any heading sorts by it, and a second turns it around" {
+  set_time_limit(5m)
+  tab = open_tab("/")
+  tab.resize(320, 568)
+  tab.tap(css("summary"))
+  for (column, least, most) in [
+    (6, "5", "63"), (5, "0", "104"), (4, "21", "366"), (3, "0‑0", "6‑6"),
+    (2, "Don Fello", "Yesenia"), (1, "1", "25"),
+  ] {
+    for first in [least, most] {
+      tab.tap(headings[column - 1])
+      expect in_sight(tab, "original", 1, 320)[column - 1] == first
+    }
+  }
 }
