@@ -30,6 +30,7 @@ It's HTML and SVG, written in Stet. Stet's pages are experimental, and this one 
 - **In a small window, the cards take turns with the scene.** Each passes over it at its usual size, and then its step plays. That's a window up to 624 wide, unless it's upright and over 464 high. In any window up to 320 high, the tally stands beside the scene and leaves out the hands.
 - **Page Down, Page Up and Space pass over no card.** In an upright window, a press scrolls no farther than the room under the scene, so it's that short on the rest of the page too.
 - **A control that the keyboard reaches comes into view,** uncovered and with its focus mark, from either direction. One that's taller than the window, as the notebook may be, shows in part.
+- **The notebook is a table at every width,** in type of at least 12 pixels. Up to 704 wide its columns close up, and each still sorts both ways.
 - **The back leg's napkin is shown in an inset,** on the workbench and in the replay, since the top hides that leg.
 - **The dog is awake** from the last slam until the street gives way to Exhibit A, or to the end of a cured story's replay.
 - **The cup and its coffee stay off every face.** Yesenia leans away when the cup comes close.
@@ -70,6 +71,7 @@ There are seventeen stories: one with no napkin, and one for each leg and fold. 
 | Folding, the scoreboard and skipping work | | Each works by keyboard and by touch. Choosing a fold moves nothing. Every square's words and trail are read back, and in four sizes of window the squares fit, share a scale and keep their words off their borders. In four sizes, a skip stops before the last slam with its card in view. In two stories, it leaves the replay as scrolling there does, and scrolling back undoes it. |
 | Paging shows every card | | In three upright windows, each card shows under the scene by Page Down, by Page Up and, in a retrial, by Space. In eight sizes, a press scrolls over half of the cards' room and no more than all of it, wherever the focus was left. Choosing a fold or sorting at the top of an upright window moves nothing. |
 | The focus can be seen | | In four sizes of window from 340 by 200 up, Tab and Shift+Tab bring each of the 43 stops into view with its mark, and clear of the scene. In two upright ones, so does tabbing back to the skip, which then stops in its usual place. |
+| The notebook fits a phone | | In ten widths from 320 up, two stories' notebooks have six cells to a row under six headings, with nothing cut short or off to the side. The headings' type is at least 12 pixels. At 320, each column sorts both ways by touch. |
 | Scrolling back undoes everything | At any point in the replay, the game stands as the turns before that point left it, however the reader got there. The page uses no clock, frame loop, random numbers or storage. | Which point in the replay a scroll position gives. Places, words, colors and opacities are the same on the way back, in the first five stories, at 15 or 16 stops in the replay and 12 among the signs and the verdict. So are four stops in a saved ending, three in the cured one, nine in the smallest window, and the whole page after a jump to the top. Nothing in the replay moves on a timer while the reader keeps still. |
 | Small screens and reduced motion work | | In 30 sizes of window from 320 by 200 up, the table is wide enough, and the opening, the tally and the cards are neither cut off nor on top of each other. A saved story and the cured one are tried in three of those. In five small ones, tile 24's slam is uncovered and each line of its card comes into view, and in two, so does Exhibit A. The napkin's buttons are clear of each other and of the words in 36 sizes of window. With reduced motion, the opening and the first replay show each step as its movement would have left it. The fall isn't compared. The relief and the party are still pictures. |
 
@@ -78,7 +80,7 @@ Where the checks stop:
 - The proofs don't rule out the page stopping with an error, or showing one story's facts in another's place.
 - That the cup has left the table is checked at run time, whenever the page says what it landed on. That each of the afternoon's moves is one that the rules accept is checked when the page is built.
 - A tile is checked against the cup once it's on the table. In the drawing, the cup can still hide one that lies behind it, or one that's raised in a player's hand.
-- Window sizes are tested with whichever of the page's fonts the machine has, and the size of the cards' words has only been looked at.
+- Window sizes are tested with whichever of the page's fonts the machine has, and the size of the cards' words and of the notebook's figures has only been checked by hand.
 - Colors and opacities are compared by counting the elements that have each class, style, fill, stroke and opacity, and the elements inside and after those. Pixels aren't compared, since Chromium smooths an edge a little differently each time.
 - A page test can't see where a line breaks, so it looks at the spaces. The lines themselves were measured by hand, in every story and four sizes of window.
 - A page test can't see a sign swing, because that's a CSS animation. A test reads the style sheets instead, and refuses any transition, or any animation that doesn't follow the scroll.
@@ -98,4 +100,4 @@ It's all in site/src. The first three folders have no vars or views.
 | charts | The five charts, and the scoreboard's trails |
 | chapters | The sections of the page |
 
-The page uses Stet's look, its tooltips, and extra/data_table for the notebook. The scoreboard isn't a data_table, since it's a grid of buttons with no records to sort or filter. The folds are plain radio buttons. None of Stet's other parts has a job here.
+The page uses Stet's look, its tooltips, and extra/data_table for the notebook. That doesn't use the table's cards on a phone, since a screen reader would get their figures with no headings. The scoreboard isn't a data_table, since it's a grid of buttons with no records to sort or filter. The folds are plain radio buttons. None of Stet's other parts has a job here.

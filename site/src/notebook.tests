@@ -1,5 +1,5 @@
 // Tries the notebook in narrow windows. signs.tests reads back all of its rows.
-import test_tabs { BrowserTab, css, open_tab, role }
+import test_tabs { BrowserTab, css, open_blank_tab, open_tab, role }
 import ./answers { stories }
 import ./helpers { wedge }
 
@@ -55,9 +55,12 @@ test "from 320 wide up, nothing in either notebook has to be scrolled sideways o
 
 test "in the narrowest window, a tap on any heading sorts by it, and a second turns it around" {
   set_time_limit(5m)
-  tab = open_tab("/")
+  tab = open_blank_tab()
+  tab.add_touch_screen()
   tab.resize(320, 568)
+  tab.visit("/")
   tab.tap(css("summary"))
+  expect not tab.overflows_horizontally(css(".ledger [role=region]"))
   for (column, least, most) in [
     (6, "5", "63"), (5, "0", "104"), (4, "21", "366"), (3, "0‑0", "6‑6"),
     (2, "Don Fello", "Yesenia"), (1, "1", "25"),
