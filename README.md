@@ -18,6 +18,7 @@ It's HTML and SVG, written in Stet. Stet's pages are experimental, and this one 
 - **A table with no wobble doesn't tip,** and has no seesaw. If it leans, Exhibit A shows which way.
 - **A slam that doesn't move the cup isn't a hop.** It keeps its card and its notebook row, but has no ring, stroke, block or remark. Only the earliest longest hop earns a bow.
 - **In Exhibit A, a stroke is as long as its hop,** and nothing is added to its ends. Where the hops are so short that the rings crowd together, they're drawn finer and paler, so that each is still a ring.
+- **Once Exhibit A has settled, its flags, labels and ruler are wholly in view,** and no label covers another. "Start" stands above its place, and "Over!" or "Safe" hangs below.
 - **Inches are given in two places:** under the centimeters on Exhibit C's sign, where a screen reader hears them too, and in brackets in a spilled or saved verdict's sentence. Everything else is metric, and so is all of a cured story. In a window 390 wide, the sign's inches are at least 10 pixels high, and touch no bar or other figure.
 - **The four shares add up to the whole journey, in inches too.** The journey is rounded to the nearest tenth, at 25.4 mm to the inch. Each share is rounded down, and then those that lost most are rounded up until the four add up. In a tie, the one higher on the sign goes first. So a share needn't be at its nearest tenth, but in one story a shorter distance never gets more. The verdict and a screen reader give the sign's figures.
 - **A line never breaks inside a figure.** A number stays with its unit, which may be points or hops, and with "tile" or "tiles".
@@ -67,6 +68,7 @@ There are seventeen stories: one with no napkin, and one for each leg and fold. 
 | Charts and captions come from the game | | In all seventeen stories, page tests read back each tile's figures and remark, every row of the notebook, each hop's or share's mark on Exhibits A, C and D and the saucer, and the tally, the rings and the cup after every tile. In the first five, they read Exhibit B's dots, and every card, finding and verdict word for word. They do that for the closing cards and the verdict of the cured story and a saved one too. The figures that they expect, in site/src/answers.tests, come from a separate model. |
 | The inches are right | The four shares' inches add up to the whole journey's, which is the nearest tenth. Each share is under a tenth from exact. Those that are rounded up would have lost most by being rounded down, and in a tie they're the higher in the ranking. In one story, a shorter distance never gets more inches. | How they're written, and that the sign follows the ranking. In all sixteen stories where the cup moves, the painted figures add up in both units. The sign, its name for a screen reader and the verdict have the inches that a separate model gives, and at 390 wide the sign's are large enough and in the clear. In three of those, the cards, tips, tally, saucer and notebook have none, and the cured story has none at all. |
 | Exhibit A's shortest trail can be read | | With 4 mm under the back leg, a ring's line is under half as wide as the shortest hop, and each stroke measures its hop against the ruler. |
+| Exhibit A's labels are in view | | In all sixteen stories that have it, both views' labels and the ruler are clear of each other, and inside the square that any window shows. Each flag's and hop's line runs from its label to its true place. With 12 mm under the front leg, they're measured in three windows too. |
 | A figure stays on one line | | In all seventeen stories, no figure in the page's text has a space that a line could break at. The tips are read back with their no-break spaces. |
 | Folding, the scoreboard and skipping work | | Each works by keyboard and by touch. Choosing a fold moves nothing. Every square's words and trail are read back, and in four sizes of window the squares fit, share a scale and keep their words off their borders. In four sizes, a skip stops before the last slam with its card in view. In two stories, it leaves the replay as scrolling there does, and scrolling back undoes it. |
 | Paging shows every card | | In three upright windows, each card shows under the scene by Page Down, by Page Up and, in a retrial, by Space. In eight sizes, a press scrolls over half of the cards' room and no more than all of it, wherever the focus was left. Choosing a fold or sorting at the top of an upright window moves nothing. |

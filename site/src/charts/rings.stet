@@ -128,7 +128,8 @@ view TrailLabels(inquiry: Inquiry, camera: Camera) {
       </g>
     </g>
   }
-  <Flag at={start} label={start.minus(onward.times(70.0)).raised(10.0)} words="Start"/>
+  // The flags are wider than they're tall, so there's room for them above and below any trail.
+  <Flag at={start} label={start.raised(80.0)} words="Start"/>
   <Flag
     at={end}
     label={end.raised(-80.0)}
