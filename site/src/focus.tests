@@ -1,15 +1,10 @@
 // Checks that a reader can see whatever has the keyboard's focus.
-import test_tabs { BoundingBox, BrowserTab, css, open_tab, wait }
-import ./helpers { scroll_to_section, wedge }
+import test_tabs { BoundingBox, BrowserTab, css, open_tab }
+import ./helpers { grown, press, scroll_to_section, wedge }
 
 with test_tabs
 
 const skip = "Skip to the ending"
-
-fn press(tab: BrowserTab, key: Str) {
-  tab.press(key)
-  wait(100ms)
-}
 
 // A fold's mark is drawn around its label, and is wider than the others.
 fn focus_mark(tab: BrowserTab) -> BoundingBox {
@@ -19,13 +14,7 @@ fn focus_mark(tab: BrowserTab) -> BoundingBox {
     (":focus", 4.0)
   }
 
-  box = tab.bounding_box(css(marked))
-  BoundingBox {
-    x: box.x - reach,
-    y: box.y - reach,
-    width: box.width + 2.0 * reach,
-    height: box.height + 2.0 * reach,
-  }
+  grown(tab.bounding_box(css(marked)), reach)
 }
 
 // A stage that leaves part of the window free is drawn over what passes under it. A control that's

@@ -1,7 +1,7 @@
 // Checks that Exhibit A's flags, labels and ruler can be seen once it has settled.
 import test_tabs { BoundingBox, BrowserTab, css }
 import ./answers { Story, hops, journeys, story_of }
-import ./helpers { numbers_in, scroll_to_section }
+import ./helpers { grown, numbers_in, scroll_to_section }
 import ./paint/spot { Spot }
 
 with test_tabs
@@ -11,16 +11,6 @@ fn settle(tab: BrowserTab, story: Story, from_end: Int) {
   step = "#{story.id()} .steps > li:nth-last-child({from_end})"
   line = tab.bounding_box(css("#reading-line")).y
   scroll_to_section(tab, step, line - 0.7 * tab.bounding_box(css(step)).height)
-}
-
-// A box leaves out half of the line that's drawn around it.
-fn grown(box: BoundingBox, by: F64) -> BoundingBox {
-  BoundingBox {
-    x: box.x - by,
-    y: box.y - by,
-    width: box.width + 2.0 * by,
-    height: box.height + 2.0 * by,
-  }
 }
 
 fn is_within(inner: BoundingBox, outer: BoundingBox) -> Bool {

@@ -1,14 +1,9 @@
 // Reads the replay by Page Down, Page Up and Space.
-import test_tabs { BrowserTab, css, open_tab, wait }
+import test_tabs { BrowserTab, css, open_tab }
 import ./answers { story_of }
-import ./helpers { scroll_to_section, wedge }
+import ./helpers { press, scroll_to_section, wedge }
 
 with test_tabs
-
-fn press(tab: BrowserTab, key: Str) {
-  tab.press(key)
-  wait(100ms)
-}
 
 // Presses a key until `is_done`, and gives the places of the cards that never showed under the
 // scene.

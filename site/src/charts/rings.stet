@@ -128,6 +128,7 @@ view TrailLabels(inquiry: Inquiry, camera: Camera) {
       </g>
     </g>
   }
+
   // The flags are wider than they're tall, so there's room for them above and below any trail.
   <Flag at={start} label={start.raised(80.0)} words="Start"/>
   <Flag
