@@ -41,6 +41,13 @@ It's HTML and SVG, written in Stet. Stet's pages are experimental, and this one 
 - **A reload forgets the napkin,** the fold and the scoreboard.
 - **Turning a phone may shift the reader's place.**
 
+## Limits
+
+- The drawing may show the cup in front of a fist or a raised tile.
+- In Exhibit A, a hop may cover an earlier one.
+- Tips need a pointer. On a phone, the notebook has the figures.
+- In a high-contrast theme, the chosen fold isn't marked, and in a dark one some of the signs' words can't be read.
+
 ## What's made up
 
 The deal, the players' tempers and the table's constants were picked to make a good story. The moves, hops, charts and figures are worked out from them.
@@ -72,7 +79,7 @@ There are seventeen stories: one with no napkin, and one for each leg and fold. 
 | A figure stays on one line | | In all seventeen stories, no figure in the page's text has a space that a line could break at. The tips are read back with their no-break spaces. |
 | Folding, the scoreboard and skipping work | | Each works by keyboard and by touch. Choosing a fold moves nothing. Every square's words and trail are read back, and in four sizes of window the squares fit, share a scale and keep their words off their borders. In four sizes, a skip stops before the last slam with its card in view. In two stories, it leaves the replay as scrolling there does, and scrolling back undoes it. |
 | Paging shows every card | | In three upright windows, each card shows under the scene by Page Down, by Page Up and, in a retrial, by Space. In eight sizes, a press scrolls over half of the cards' room and no more than all of it, wherever the focus was left. Choosing a fold or sorting at the top of an upright window moves nothing. |
-| The focus can be seen | | In four sizes of window from 340 by 200 up, Tab and Shift+Tab bring each of the 43 stops into view with its mark, and clear of the scene. In two upright ones, so does tabbing back to the skip, which then stops in its usual place. |
+| The focus can be seen | | In four sizes of window from 340 by 200 up, Tab and Shift+Tab bring each of the 43 stops into view with its mark, and clear of the scene, or fill half the window with one that's too tall. In two upright ones, so does tabbing back to the skip, which then stops in its usual place. |
 | The notebook fits a phone | | In ten widths from 320 up, two stories' notebooks have six cells to a row under six headings, with nothing cut short or off to the side. The headings' type is at least 12 pixels. At 320, each column sorts both ways by touch. |
 | Scrolling back undoes everything | At any point in the replay, the game stands as the turns before that point left it, however the reader got there. The page uses no clock, frame loop, random numbers or storage. | Which point in the replay a scroll position gives. Places, words, colors and opacities are the same on the way back, in the first five stories, at 15 or 16 stops in the replay and 12 among the signs and the verdict. So are four stops in a saved ending, three in the cured one, nine in the smallest window, and the whole page after a jump to the top. Nothing in the replay moves on a timer while the reader keeps still. |
 | Small screens and reduced motion work | | In 30 sizes of window from 320 by 200 up, the table is wide enough, and the opening, the tally and the cards are neither cut off nor on top of each other. A saved story and the cured one are tried in three of those. In five small ones, tile 24's slam is uncovered and each line of its card comes into view, and in two, so does Exhibit A. The napkin's buttons are clear of each other and of the words in 36 sizes of window. With reduced motion, the opening and the first replay show each step as its movement would have left it. The fall isn't compared. The relief and the party are still pictures. |
@@ -84,6 +91,7 @@ Where the checks stop:
 - A tile is checked against the cup once it's on the table. In the drawing, the cup can still hide one that lies behind it, or one that's raised in a player's hand.
 - Window sizes are tested with whichever of the page's fonts the machine has, and the size of the cards' words and of the notebook's figures has only been checked by hand.
 - Colors and opacities are compared by counting the elements that have each class, style, fill, stroke and opacity, and the elements inside and after those. Pixels aren't compared, since Chromium smooths an edge a little differently each time.
+- Under 330 wide, a page test measures the page a little taller than it is when a key is pressed. So the focus was followed by hand at 320.
 - A page test can't see where a line breaks, so it looks at the spaces. The lines themselves were measured by hand, in every story and four sizes of window.
 - A page test can't see a sign swing, because that's a CSS animation. A test reads the style sheets instead, and refuses any transition, or any animation that doesn't follow the scroll.
 - The drawing itself, such as the faces, the gestures and the lettering's strokes, has only been looked at.
