@@ -78,7 +78,7 @@ There are seventeen stories: one with no napkin, and one for each leg and fold. 
 | Exhibit A's labels are in view | | In all sixteen stories that have it, both views' labels and the ruler are clear of each other, and inside the square that any window shows. Each flag's and hop's line runs from its label to its true place. With 12 mm under the front leg, they're measured in three windows too. |
 | A figure stays on one line | | In all seventeen stories, no figure in the page's text has a space that a line could break at. The tips are read back with their no-break spaces. |
 | Folding, the scoreboard and skipping work | | Each works by keyboard and by touch. Choosing a fold moves nothing. Every square's words and trail are read back, and in four sizes of window the squares fit, share a scale and keep their words off their borders. In four sizes, a skip stops before the last slam with its card in view. In two stories, it leaves the replay as scrolling there does, and scrolling back undoes it. |
-| Paging shows every card | | In three upright windows, each card shows under the scene by Page Down, by Page Up and, in a retrial, by Space. In eight sizes, a press scrolls over half of the cards' room and no more than all of it, wherever the focus was left. Choosing a fold or sorting at the top of an upright window moves nothing. |
+| Paging shows every card | | In three upright windows, each card shows under the scene by Page Down, by Page Up and, in a retrial, by Space. In eight sizes, a press scrolls over half of the cards' room and no more than all of it, with the focus left in each of four places. Choosing a fold or sorting at the top of an upright window moves nothing. |
 | The focus can be seen | | In four sizes of window from 340 by 200 up, Tab and Shift+Tab bring each of the 43 stops into view with its mark, and clear of the scene, or fill half the window with one that's too tall. In two upright ones, so does tabbing back to the skip, which then stops in its usual place. |
 | The notebook fits a phone | | In ten widths from 320 up, two stories' notebooks have six cells to a row under six headings, with nothing cut short or off to the side. The headings' type is at least 12 pixels. At 320, each column sorts both ways by touch. |
 | Scrolling back undoes everything | At any point in the replay, the game stands as the turns before that point left it, however the reader got there. The page uses no clock, frame loop, random numbers or storage. | Which point in the replay a scroll position gives. Places, words, colors and opacities are the same on the way back, in the first five stories, at 15 or 16 stops in the replay and 12 among the signs and the verdict. So are four stops in a saved ending, three in the cured one, nine in the smallest window, and the whole page after a jump to the top. Nothing in the replay moves on a timer while the reader keeps still. |

@@ -129,7 +129,7 @@ view TrailLabels(inquiry: Inquiry, camera: Camera) {
     </g>
   }
 
-  // The flags are wider than they're tall, so there's room for them above and below any trail.
+  // The close-up leaves room for a flag above or below a trail's end, but not beside it.
   <Flag at={start} label={start.raised(80.0)} words="Start"/>
   <Flag
     at={end}
