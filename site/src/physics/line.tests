@@ -1,4 +1,4 @@
-import ../answers { stories }
+import ../testing/answers { stories }
 import ./journey { cup_radius }
 import ./wobble { Table }
 

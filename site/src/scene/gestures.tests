@@ -1,4 +1,4 @@
-import ../answers { stories }
+import ../testing/answers { stories }
 
 // The corners of the cup's drawing, and the tips of its coffee, which are measured from its mouth.
 const cup_outline = [(-16.0, 6.0), (16.0, 6.0), (41.0, -26.0), (26.0, -53.0), (-26.0, -53.0)]

@@ -1,4 +1,4 @@
-import ../answers { stories }
+import ../testing/answers { stories }
 import ../physics/wobble { Leg, Napkin }
 
 fn every_tenth_tick(inquiry: Inquiry) -> List<Playhead> {

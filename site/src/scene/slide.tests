@@ -1,6 +1,6 @@
 // A playhead is a whole number of ticks, so these try every place where a tile can be drawn.
-import ../answers { stories }
-import ../helpers { gap_to_cup }
+import ../testing/answers { stories }
+import ../testing/helpers { gap_to_cup }
 import ../story/inquiry { Inquiry }
 import ../story/script { impact, landing }
 

@@ -1,4 +1,4 @@
-import ../helpers { tied }
+import ../testing/helpers { tied }
 import ../physics/wobble { Fold, Leg, Napkin }
 
 // The tiles whose remarks have these words.

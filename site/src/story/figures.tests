@@ -1,5 +1,5 @@
-import ../answers
-import ../helpers { tied }
+import ../testing/answers
+import ../testing/helpers { tied }
 
 fn alone(millimeters: Size) -> Reading {
   Reading { millimeters, tenths: tape.nearest_tenth(millimeters) }

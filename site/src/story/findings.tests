@@ -1,5 +1,5 @@
-import ../answers { stories }
-import ../helpers { tied }
+import ../testing/answers { stories }
+import ../testing/helpers { tied }
 import ../physics/wobble { Napkin }
 
 test "a neighbor is convicted just when the cup spills, and nobody is judged when it's saved" {

@@ -1,4 +1,4 @@
-import ../answers { stories, story_of, total }
+import ../testing/answers { stories, story_of, total }
 import ../physics/wobble { Fold, Leg }
 
 fn millimeters(napkin: Napkin?) -> List<Int> {

@@ -1,4 +1,4 @@
-import ../answers { billed_inches }
+import ../testing/answers { billed_inches }
 
 // These are 127 mm apart, or exactly 5 inches, so all four lose the same and the two longest go up.
 expect split([14, 395, 268, 141]) == [5, 156, 106, 55]

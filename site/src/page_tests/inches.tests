@@ -1,7 +1,7 @@
 // Reads back Don Fello's inches, and checks that they're nowhere else.
 import test_tabs { BoundingBox, BrowserTab, css }
-import ./answers { Story, inches, journeys, stories, story_of, total }
-import ./helpers { tied, wedge }
+import ../testing/answers { Story, inches, journeys, stories, story_of, total }
+import ../testing/helpers { tied, wedge }
 
 with test_tabs
 

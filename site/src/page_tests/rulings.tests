@@ -1,8 +1,8 @@
 // Reads back the words beside the signs, the verdict and the scoreboard, in the first five
 // stories. endings.tests has the others.
 import test_tabs { css, open_tab, wait }
-import ./answers { cm, stories, total }
-import ./helpers { tied }
+import ../testing/answers { cm, stories, total }
+import ../testing/helpers { tied }
 
 with test_tabs
 

@@ -1,5 +1,5 @@
 import test_tabs { css, open_blank_tab, open_tab, wait }
-import ./helpers { scroll_to_section, tied }
+import ../testing/helpers { scroll_to_section, tied }
 
 with test_tabs
 

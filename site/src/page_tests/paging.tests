@@ -1,7 +1,7 @@
 // Reads the replay by Page Down, Page Up and Space.
 import test_tabs { BrowserTab, css, open_tab }
-import ./answers { story_of }
-import ./helpers { press, scroll_to_section, wedge }
+import ../testing/answers { story_of }
+import ../testing/helpers { press, scroll_to_section, wedge }
 
 with test_tabs
 

@@ -1,8 +1,8 @@
 // Reads back the tally, the cup and the ring chart, in all seventeen stories.
 import test_tabs
-import ./answers { Story, cm, hops, journeys, stories, story_of, total }
-import ./dominoes/players { Player }
-import ./helpers { drawn_tile, numbers_in, scroll_to_step, tied }
+import ../testing/answers { Story, cm, hops, journeys, stories, story_of, total }
+import ../dominoes/players { Player }
+import ../testing/helpers { drawn_tile, numbers_in, scroll_to_step, tied }
 
 with test_tabs
 

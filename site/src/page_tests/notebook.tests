@@ -1,7 +1,7 @@
 // Tries the notebook in narrow windows. signs.tests reads back all of its rows.
 import test_tabs { BrowserTab, css, open_blank_tab, open_tab, role }
-import ./answers { stories }
-import ./helpers { wedge }
+import ../testing/answers { stories }
+import ../testing/helpers { wedge }
 
 with test_tabs
 

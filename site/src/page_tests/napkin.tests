@@ -1,6 +1,6 @@
 import test_tabs { BrowserTab, css, open_tab, wait }
-import ./answers { stories }
-import ./helpers { scroll_to_section, scroll_to_step, tied }
+import ../testing/answers { stories }
+import ../testing/helpers { scroll_to_section, scroll_to_step, tied }
 
 with test_tabs
 

@@ -1,6 +1,6 @@
 import test_tabs { BoundingBox, BrowserTab, css, wait }
-import ./paint/spot { Spot }
-import ./physics/wobble { Leg }
+import ../paint/spot { Spot }
+import ../physics/wobble { Leg }
 
 // Uses the first workbench, by keyboard.
 pub fn wedge(tab: BrowserTab, leg: Leg, fold: Int) {

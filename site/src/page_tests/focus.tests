@@ -1,6 +1,6 @@
 // Checks that a reader can see whatever has the keyboard's focus.
 import test_tabs { BoundingBox, BrowserTab, css, open_tab }
-import ./helpers { grown, press, scroll_to_section, wedge }
+import ../testing/helpers { grown, press, scroll_to_section, wedge }
 
 with test_tabs
 

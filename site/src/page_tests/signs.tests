@@ -1,8 +1,8 @@
 // Reads back every mark on the signs and the saucer, and the whole notebook.
 import test_tabs { role, wait }
-import ./answers { Row, both, cm, hops, journeys, stories, story_of, total }
-import ./helpers { drawn_tile, measures, numbers_in, scroll_to_section, tied }
-import ./paint/spot { Spot }
+import ../testing/answers { Row, both, cm, hops, journeys, stories, story_of, total }
+import ../testing/helpers { drawn_tile, measures, numbers_in, scroll_to_section, tied }
+import ../paint/spot { Spot }
 
 with test_tabs
 

@@ -1,8 +1,8 @@
 // Checks that Exhibit A's flags, labels and ruler can be seen once it has settled.
 import test_tabs { BoundingBox, BrowserTab, css }
-import ./answers { Story, hops, journeys, story_of }
-import ./helpers { grown, numbers_in, scroll_to_section }
-import ./paint/spot { Spot }
+import ../testing/answers { Story, hops, journeys, story_of }
+import ../testing/helpers { grown, numbers_in, scroll_to_section }
+import ../paint/spot { Spot }
 
 with test_tabs
 

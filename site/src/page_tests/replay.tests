@@ -1,7 +1,7 @@
 import test_tabs { css, open_tab }
-import ./answers { stories }
-import ./helpers { gap_to_cup, numbers_in, pips, scroll_to_step, tied }
-import ./paint/spot { Spot }
+import ../testing/answers { stories }
+import ../testing/helpers { gap_to_cup, numbers_in, pips, scroll_to_step, tied }
+import ../paint/spot { Spot }
 
 with test_tabs
 

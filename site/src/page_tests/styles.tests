@@ -1,11 +1,11 @@
 // A page test measures shapes as if there were no CSS animations, so it can't see a sign swing.
 // This reads the style sheets instead, for anything that would run by the clock and not by the
 // scroll.
-const page_styles: Str = embed "../style.css"
-const chapter_files = embed "chapters/"
-const chart_files = embed "charts/"
-const paint_files = embed "paint/"
-const scene_files = embed "scene/"
+const page_styles: Str = embed "../../style.css"
+const chapter_files = embed "../chapters/"
+const chart_files = embed "../charts/"
+const paint_files = embed "../paint/"
+const scene_files = embed "../scene/"
 
 fn style_rules() -> List<Text> {
   var styles: Text = page_styles

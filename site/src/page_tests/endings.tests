@@ -1,7 +1,7 @@
 // Checks that each story is told as spilled, saved or cured from one end to the other.
 import test_tabs { css }
-import ./answers { both, stories, story_of, total }
-import ./helpers { scroll_to_section, tied }
+import ../testing/answers { both, stories, story_of, total }
+import ../testing/helpers { scroll_to_section, tied }
 
 with test_tabs
 

@@ -1,8 +1,8 @@
 import test_tabs { BrowserTab, css, open_blank_tab, wait }
-import ./answers { Story, cm, story_of, total }
-import ./dominoes/players { Player }
-import ./helpers { scroll_to_section, wedge }
-import ./snapshots { Observer }
+import ../testing/answers { Story, cm, story_of, total }
+import ../dominoes/players { Player }
+import ../testing/helpers { scroll_to_section, wedge }
+import ../testing/snapshots { Observer }
 
 with test_tabs
 

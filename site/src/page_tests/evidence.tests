@@ -1,5 +1,5 @@
 import test_tabs { BrowserTab, css, open_tab }
-import ./helpers { tied }
+import ../testing/helpers { tied }
 
 with test_tabs
 

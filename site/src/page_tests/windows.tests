@@ -1,8 +1,8 @@
 // Tries the page in windows from the smallest up, and on both sides of each change of layout.
 import test_tabs { BoundingBox, BrowserTab, css, open_tab }
-import ./answers { stories, story_of }
-import ./helpers { scroll_to_section }
-import ./snapshots { Observer }
+import ../testing/answers { stories, story_of }
+import ../testing/helpers { scroll_to_section }
+import ../testing/snapshots { Observer }
 
 with test_tabs
 

@@ -1,8 +1,8 @@
 // Reads back which of the table's legs are drawn on the ground.
 import test_tabs { BrowserTab, css }
-import ./answers { Story, stories, story_of }
-import ./helpers { scroll_to_step }
-import ./physics/wobble { Leg }
+import ../testing/answers { Story, stories, story_of }
+import ../testing/helpers { scroll_to_step }
+import ../physics/wobble { Leg }
 
 with test_tabs
 

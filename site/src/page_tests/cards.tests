@@ -1,8 +1,8 @@
 // Reads back every card of the replay, word for word.
 import test_tabs { css, open_tab }
-import ./answers { cm, stories, story_of, total }
-import ./helpers { drawn_tile }
-import ./physics/wobble { Leg }
+import ../testing/answers { cm, stories, story_of, total }
+import ../testing/helpers { drawn_tile }
+import ../physics/wobble { Leg }
 
 with test_tabs
 

@@ -1,5 +1,5 @@
 import test_tabs { css, open_tab, wait }
-import ./helpers { tied }
+import ../testing/helpers { tied }
 
 with test_tabs
 

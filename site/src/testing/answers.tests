@@ -1,9 +1,9 @@
 // What happens in each of the seventeen stories. These figures come from a separate model, and
 // nothing here calls the page's own physics or wording, so a slip there can't change both.
 import test_tabs { BrowserTab, css, open_tab, wait }
-import ./dominoes/players { Player }
+import ../dominoes/players { Player }
 import ./helpers { wedge }
-import ./physics/wobble { Fold, Leg, Napkin }
+import ../physics/wobble { Fold, Leg, Napkin }
 
 // Who laid each tile, with how many newtons, and how many points the choice was worth.
 table play(number: Int) -> (Player, Text, Int, Int?) {

@@ -1,7 +1,7 @@
 // A test can't see where a line breaks, so this looks for a space in a figure where one could.
 import test_tabs { css }
-import ./answers { stories, story_of }
-import ./helpers { tied }
+import ../testing/answers { stories, story_of }
+import ../testing/helpers { tied }
 
 with test_tabs
 

@@ -1,7 +1,7 @@
 import test_tabs { BrowserTab, css, open_blank_tab, open_tab, wait }
-import ./answers { stories, story_of }
-import ./helpers { scroll_to_section, scroll_to_step }
-import ./snapshots { Observer }
+import ../testing/answers { stories, story_of }
+import ../testing/helpers { scroll_to_section, scroll_to_step }
+import ../testing/snapshots { Observer }
 
 with test_tabs
 
