@@ -7,7 +7,7 @@ with test_tabs
 
 test "no figure on the page has a space that a line could break at" {
   set_time_limit(120s)
-  lines = stories[each(0..stories.size)].open().screen().lines().map(line => "{line}")
+  lines = each(stories).open().screen().lines().map(line => "{line}")
   expect lines.any(line => line.contains(tied("After 25 hops and 77.7 cm")))
   expect lines.filter(line => tied(line) != line) == []
 }

@@ -1,8 +1,8 @@
 // Reads back every card of the replay, word for word.
-import test_tabs { css, open_tab }
-import ../testing/answers { cm, stories, story_of, total }
+import test_tabs { css }
+import ../physics/wobble { Fold, Leg }
+import ../testing/answers { Story, cm, first_story, stories, story_of, total }
 import ../testing/helpers { drawn_tile }
-import ../physics/wobble { Leg }
 
 with test_tabs
 
@@ -38,9 +38,14 @@ const commentary = """
   """
 
 test "the cards tell the same game in every story, and stop at the spill" {
-  (index, turns, passes) =
-    each((0, 28, 3), (1, 17, 0), (2, 26, 2), (3, 13, 0), (4, 20, 1), (9, 28, 3))
-  story = stories[index]
+  (story, turns, passes) = each(
+    (first_story, 28, 3),
+    (story_of(:front, 12), 17, 0),
+    (story_of(:right, 12), 26, 2),
+    (story_of(:back, 12), 13, 0),
+    (story_of(:left, 12), 20, 1),
+    (story_of(:front, 4), 28, 3),
+  )
   tab = story.open()
   (headlines, reasons) = (tab.texts(story.part(".turn h3")), tab.texts(story.part(".turn .words")))
   expect headlines.size == turns
@@ -51,7 +56,7 @@ test "the cards tell the same game in every story, and stop at the spill" {
 }
 
 test "each tile's card has its own story's figures" {
-  story = stories[each(0..stories.size)]
+  story = each(stories)
   (tab, rows) = (story.open(), story.rows())
   expect tab.texts(story.part(".turn:has(dl) .kicker")) == rows.map(row => "Tile {row.number}")
   expect tab.texts(story.part(".turn dl")) == rows.map(row => {
@@ -73,31 +78,35 @@ const fallen = "The cup has run out of table."
 
 // With 6 or 12 mm under the right leg, the longest hop is the one that falls. With 12 mm under the
 // back leg, the cup comes to just its own radius from the edge, and so never looks over.
-const remarks: List<List<(Int, Text)>> = [
-  [(1, unmoved), (17, unmoved), (21, overhanging), (24, longest), (25, fallen)],
-  [(1, longest), (15, overhanging), (17, fallen)],
-  [(21, overhanging), (24, fallen)],
-  [(1, longest), (13, fallen)],
-  [(1, unmoved), (14, longest), (17, unmoved), (18, overhanging), (19, fallen)],
-  [(1, unmoved), (3, longest), (17, unmoved)],
-  [(1, unmoved), (17, unmoved), (21, overhanging), (24, longest)],
-  [(1, unmoved), (3, longest), (17, unmoved)],
-  [(1, unmoved), (14, longest), (17, unmoved), (21, fallen)],
-  [],
-  [(1, unmoved), (17, unmoved), (21, overhanging), (24, longest)],
-  [(1, longest), (17, unmoved)],
-  [(1, unmoved), (14, longest), (17, unmoved), (20, overhanging), (21, fallen)],
-  [(8, longest)],
-  [(17, unmoved), (21, overhanging), (24, fallen)],
-  [(8, longest)],
-  [(1, unmoved), (14, longest), (17, unmoved), (19, overhanging), (21, fallen)],
-]
+table retrial_remarks(leg: Leg, fold: Fold) -> List<(Int, Text)> {
+  :front | 2  => [(1, unmoved), (3, longest), (17, unmoved)]
+  :front | 4  => []
+  :front | 6  => [(8, longest)]
+  :front | 12 => [(1, longest), (15, overhanging), (17, fallen)]
+  :right | 2  => [(1, unmoved), (17, unmoved), (21, overhanging), (24, longest)]
+  :right | 4  => [(1, unmoved), (17, unmoved), (21, overhanging), (24, longest)]
+  :right | 6  => [(17, unmoved), (21, overhanging), (24, fallen)]
+  :right | 12 => [(21, overhanging), (24, fallen)]
+  :back  | 2  => [(1, unmoved), (3, longest), (17, unmoved)]
+  :back  | 4  => [(1, longest), (17, unmoved)]
+  :back  | 6  => [(8, longest)]
+  :back  | 12 => [(1, longest), (13, fallen)]
+  :left  | 2  => [(1, unmoved), (14, longest), (17, unmoved), (21, fallen)]
+  :left  | 4  => [(1, unmoved), (14, longest), (17, unmoved), (20, overhanging), (21, fallen)]
+  :left  | 6  => [(1, unmoved), (14, longest), (17, unmoved), (19, overhanging), (21, fallen)]
+  :left  | 12 => [(1, unmoved), (14, longest), (17, unmoved), (18, overhanging), (19, fallen)]
+}
+
+// The tiles that have a remark, and what it is.
+fn remarks(story: Story) -> List<(Int, Text)> {
+  if story.napkin is some(napkin) { return retrial_remarks(napkin.leg, napkin.fold) }
+  [(1, unmoved), (17, unmoved), (21, overhanging), (24, longest), (25, fallen)]
+}
 
 test "a remark is only made of a hop that it's true of" {
-  index = each(0..stories.size)
-  story = stories[index]
+  story = each(stories)
   expect story.open().texts(story.part(".turn:has(em) :is(.kicker, em)")).join(" ")
-    == remarks[index].map(((number, remark)) => "Tile {number} {remark}").join(" ")
+    == remarks(story).map(((number, remark)) => "Tile {number} {remark}").join(" ")
 }
 
 test "a napkin's story begins by saying where it is, and how much the table now wobbles" {
@@ -121,26 +130,50 @@ test "a napkin's story begins by saying where it is, and how much the table now 
 test "the last four cards describe their own story's accident" {
   crosswise = ("left and right", "Ramón", "Don Fello")
   lengthwise = ("front and back", "Don Fello", "Doña Tata")
-  (index, damage, record, (legs, closest, farthest)) = each(
-    (0, "Don Fello’s Sunday hat, just as the game ends", "Yesenia’s 5‑4, at 6.3", crosswise),
-    (1, "the bachata speaker, with 8 tiles still to play", "Ramón’s 6‑6, at 13.6", lengthwise),
-    (2, "the dog’s water dish, with 1 tile still to play", "Yesenia’s 5‑4, at 6.9", crosswise),
+  (story, damage, record, (legs, closest, farthest)) = each(
     (
-      3,
+      first_story,
+      "Don Fello’s Sunday hat, just as the game ends",
+      "Yesenia’s 5‑4, at 6.3",
+      crosswise,
+    ),
+    (
+      story_of(:front, 12),
+      "the bachata speaker, with 8 tiles still to play",
+      "Ramón’s 6‑6, at 13.6",
+      lengthwise,
+    ),
+    (
+      story_of(:right, 12),
+      "the dog’s water dish, with 1 tile still to play",
+      "Yesenia’s 5‑4, at 6.9",
+      crosswise,
+    ),
+    (
+      story_of(:back, 12),
       "Yesenia’s white sneakers, with 12 tiles still to play",
       "Ramón’s 6‑6, at 13.5",
       lengthwise,
     ),
     (
-      4,
+      story_of(:left, 12),
       "Don Fello’s two-tone shoes, with 6 tiles still to play",
       "Yesenia’s 1‑1, at 5.6",
       crosswise,
     ),
-    (8, "Don Fello’s Sunday hat, with 4 tiles still to play", "Yesenia’s 1‑1, at 5.7", crosswise),
-    (14, "the dog’s water dish, with 1 tile still to play", "Yesenia’s 5‑4, at 6.7", crosswise),
+    (
+      story_of(:left, 2),
+      "Don Fello’s Sunday hat, with 4 tiles still to play",
+      "Yesenia’s 1‑1, at 5.7",
+      crosswise,
+    ),
+    (
+      story_of(:right, 6),
+      "the dog’s water dish, with 1 tile still to play",
+      "Yesenia’s 5‑4, at 6.7",
+      crosswise,
+    ),
   )
-  story = stories[index]
   rows = story.rows()
   expect story.open().texts(story.part(".turn ~ .notice .words")) == [
     "After {rows.size} hops and {cm(total(rows))}, the cup steps off. The table looks the other way.",

@@ -1,13 +1,13 @@
 // Checks that each story is told as spilled, saved or cured from one end to the other.
 import test_tabs { css }
-import ../testing/answers { both, stories, story_of, total }
+import ../testing/answers { both, retrials, story_of, total }
 import ../testing/helpers { scroll_to_section, tied }
 
 with test_tabs
 
 test "a story's replay, signs, verdict and square agree on how it ends" {
   set_time_limit(120s)
-  story = stories[each(1..stories.size)]
+  story = each(retrials)
   (tab, rows) = (story.open(), story.rows())
   (farthest, _) = story.blame[0]
   stance = if story == story_of(:back, 4) { "The lean" } else { "The seesaw" }

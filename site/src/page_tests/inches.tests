@@ -1,6 +1,6 @@
 // Reads back Don Fello's inches, and checks that they're nowhere else.
 import test_tabs { BoundingBox, BrowserTab, css }
-import ../testing/answers { Story, inches, journeys, stories, story_of, total }
+import ../testing/answers { Story, first_story, inches, journeys, story_of, total }
 import ../testing/helpers { tied, wedge }
 
 with test_tabs
@@ -23,7 +23,7 @@ fn expect_sign(tab: BrowserTab, id: Str, figures: [Str]) {
 }
 
 const worked_by_hand: List<(Story, List<Text>)> = [
-  (stories[0], ["5.1", "1.8", "12.4", "11.3", "30.6"]),
+  (first_story, ["5.1", "1.8", "12.4", "11.3", "30.6"]),
   (story_of(:right, 2), ["5.0", "2.2", "12.6", "11.4", "31.2"]),
   (story_of(:left, 2), ["4.2", "1.2", "9.7", "11.6", "26.7"]),
   (story_of(:right, 4), ["4.9", "2.4", "12.8", "11.5", "31.6"]),
@@ -37,7 +37,7 @@ const worked_by_hand: List<(Story, List<Text>)> = [
 
 test "Exhibit C gives the inches that were worked out by hand" {
   set_time_limit(120s)
-  (story, figures) = worked_by_hand[each(0..worked_by_hand.size)]
+  (story, figures) = each(worked_by_hand)
   expect_sign(story.open(), story.id(), figures)
 }
 
@@ -50,7 +50,7 @@ fn amount(tab: BrowserTab, owner: Str, unit: Str) -> Int {
 
 test "a reader who adds up the sign's four prices gets the whole journey, in either unit" {
   set_time_limit(120s)
-  story = journeys[each(0..journeys.size)]
+  story = each(journeys)
   tab = story.open()
   for unit in ["centimeters", "inches"] {
     prices = story.blame.map(((player, _)) => amount(tab, "#{story.id()} .by-{player.name}", unit))
@@ -77,7 +77,7 @@ fn with_brush(box: BoundingBox) -> BoundingBox {
 
 test "on a phone, each distance's inches are just under its centimeters, large and in the clear" {
   set_time_limit(120s)
-  story = journeys[each(0..journeys.size)]
+  story = each(journeys)
   (tab, rows) = (story.open(), story.rows())
   tab.resize(390, 800)
   for fare in story.fares() {

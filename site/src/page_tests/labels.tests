@@ -1,8 +1,8 @@
 // Checks that Exhibit A's flags, labels and ruler can be seen once it has settled.
 import test_tabs { BoundingBox, BrowserTab, css }
+import ../paint/spot { Spot }
 import ../testing/answers { Story, hops, journeys, story_of }
 import ../testing/helpers { grown, numbers_in, scroll_to_section }
-import ../paint/spot { Spot }
 
 with test_tabs
 
@@ -57,7 +57,7 @@ fn ends(tab: BrowserTab, line: Str) -> (Spot, Spot) {
 
 test "in every story, each label is in view in any window, clear of the rest, and points at its place" {
   set_time_limit(120s)
-  story = journeys[each(0..journeys.size)]
+  story = each(journeys)
   (tab, rows) = (story.open(), hops(story.rows()))
   settle(tab, story, 2)
   expect_in_view_and_apart(tab, story, ".flag rect, .hop-label")

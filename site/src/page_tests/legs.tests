@@ -1,8 +1,8 @@
 // Reads back which of the table's legs are drawn on the ground.
-import test_tabs { BrowserTab, css }
-import ../testing/answers { Story, stories, story_of }
-import ../testing/helpers { scroll_to_step }
+import test_tabs { BrowserTab }
 import ../physics/wobble { Leg }
+import ../testing/answers { Story, main_stories, story_of }
+import ../testing/helpers { scroll_to_step }
 
 with test_tabs
 
@@ -29,7 +29,7 @@ fn legs_in_the_air(tab: BrowserTab, story: Story, drawing: Str) -> List<Leg> {
 
 test "the table stands on the legs that it's said to rock on, and at rest has just one in the air" {
   set_time_limit(120s)
-  story = (stories[..5] + [story_of(:front, 2), story_of(:front, 6)])[each(0..7)]
+  story = each(main_stories + [story_of(:front, 2), story_of(:front, 6)])
   tab = story.open()
   caption = tab.texts(story.part(".notice:last-child .words"))[0]
   standing = Leg.all.filter(leg => caption.contains(leg.name))

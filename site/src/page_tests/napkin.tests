@@ -1,5 +1,6 @@
 import test_tabs { BrowserTab, css, open_tab, wait }
-import ../testing/answers { stories }
+import ../physics/wobble { Leg }
+import ../testing/answers { story_of }
 import ../testing/helpers { scroll_to_section, scroll_to_step, tied }
 
 with test_tabs
@@ -97,8 +98,8 @@ fn expect_napkin(tab: BrowserTab, drawing: Str, leg: Str, window_width: Int) {
 
 test "each leg's napkin can be seen under it, in the replay and on the workbench" {
   set_time_limit(5m)
-  (index, leg) = each((1, "front"), (2, "right"), (3, "back"), (4, "left"))
-  tab = stories[index].open()
+  wedged = each(Leg.front, Leg.right, Leg.back, Leg.left)
+  (tab, leg) = (story_of(wedged, 12).open(), wedged.name)
   turns = F64(tab.count(css("#retrial .turn")))
 
   // During a slam, the dog or a player may pass in front of the three that are on the open floor.

@@ -1,6 +1,6 @@
 // Tries the notebook in narrow windows. signs.tests reads back all of its rows.
 import test_tabs { BrowserTab, css, open_blank_tab, open_tab, role }
-import ../testing/answers { stories }
+import ../testing/answers { story_of }
 import ../testing/helpers { wedge }
 
 with test_tabs
@@ -36,7 +36,7 @@ const headings: List<Text> = ["No.", "Player", "Tile", "Force (N)", "Quality (po
 
 test "from 320 wide up, nothing in either notebook has to be scrolled sideways or is cut short" {
   set_time_limit(5m)
-  tab = stories[1].open()
+  tab = story_of(:front, 12).open()
   for id in ["original", "retrial"] { tab.press_in(css("#{id} summary"), "enter") }
   for width in [320, 360, 412, 480, 590, 640, 704, 705, 768, 1280] {
     tab.resize(width, 800)

@@ -1,7 +1,7 @@
 import test_tabs { css, open_tab }
-import ../testing/answers { stories }
-import ../testing/helpers { gap_to_cup, numbers_in, pips, scroll_to_step, tied }
 import ../paint/spot { Spot }
+import ../testing/answers { first_story, main_stories, story_of }
+import ../testing/helpers { gap_to_cup, numbers_in, pips, scroll_to_step, tied }
 
 with test_tabs
 
@@ -57,7 +57,7 @@ test "the dog jumps at a hard slam, and stays down for a pass" {
 
 test "the dog is awake from the fall until the street has gone, and asleep again on the way back" {
   set_time_limit(120s)
-  story = stories[each(0..5)]
+  story = each(main_stories)
   tab = story.open()
   fall = F64(tab.count(story.part(".turn")) + 1)
   for step in [0.0, 0.5, 1.0, 1.5, 2.1].map(share => fall + share) + [0.5] {
@@ -109,8 +109,7 @@ test "the tiles on the table and on the card have the pips that were played" {
 
 test "a tile is drawn clear of the cup on its way to the line" {
   set_time_limit(120s)
-  (index, number) = each((2, 2), (0, 2), (1, 1))
-  story = stories[index]
+  (story, number) = each((story_of(:right, 12), 2), (first_story, 2), (story_of(:front, 12), 1))
   (tab, (x, y)) = (story.open(), story.landings[number - 1])
   for tick in 620..=800 by 15 {
     scroll_to_step(tab, story.id(), F64(number) + F64(tick) / 1000.0)

@@ -1,14 +1,20 @@
-// Reads back the words beside the signs, the verdict and the scoreboard, in the first five
+// Reads back the words beside the signs, the verdict and the scoreboard, in the main
 // stories. endings.tests has the others.
 import test_tabs { css, open_tab, wait }
-import ../testing/answers { cm, stories, total }
+import ../physics/wobble { Leg }
+import ../testing/answers { cm, first_story, story_of, total }
 import ../testing/helpers { tied }
 
 with test_tabs
 
 test "Exhibit B's finding counts only the slams before the spill" {
-  (index, force, plays) = each((0, 295, 6), (1, 301, 5), (2, 295, 6), (3, 290, 4), (4, 301, 5))
-  story = stories[index]
+  (story, force, plays) = each(
+    (first_story, 295, 6),
+    (story_of(:front, 12), 301, 5),
+    (story_of(:right, 12), 295, 6),
+    (story_of(:back, 12), 290, 4),
+    (story_of(:left, 12), 301, 5),
+  )
   expect story.open().texts(story.part(".exhibit-b .finding")) == [
     "Ramón hits hardest, at {force} newtons a tile, and had a choice on 1 of those {plays} plays. "
       + "The best play was Doña Tata’s 6‑1. It was worth 104 points, and took 56 newtons.",
@@ -16,14 +22,13 @@ test "Exhibit B's finding counts only the slams before the spill" {
 }
 
 test "Exhibit C's finding has the whole journey, the leader's lead and who came last" {
-  (index, whole, lead) = each(
-    (0, "77.7", "2.7"),
-    (1, "105.0", "47.2"),
-    (2, "83.5", "4.4"),
-    (3, "85.4", "36.7"),
-    (4, "58.3", "5.9"),
+  (story, whole, lead) = each(
+    (first_story, "77.7", "2.7"),
+    (story_of(:front, 12), "105.0", "47.2"),
+    (story_of(:right, 12), "83.5", "4.4"),
+    (story_of(:back, 12), "85.4", "36.7"),
+    (story_of(:left, 12), "58.3", "5.9"),
   )
-  story = stories[index]
   names = story.blame.map(((player, _)) => player.label)
   expect story.open().texts(story.part(".exhibit-c .finding")) == [
     "The cup traveled {whole} cm and never paid a fare. "
@@ -33,14 +38,13 @@ test "Exhibit C's finding has the whole journey, the leader's lead and who came 
 }
 
 test "Exhibit D's finding counts the slams that were harder than the last" {
-  (index, comparison) = each(
-    (0, "It was the gentlest tile of the game, and it was enough."),
-    (1, "The cup had lived through 1 harder slam, but not this one."),
-    (2, "The cup had lived through 6 harder slams, but not this one."),
-    (3, "The cup had lived through 3 harder slams, but not this one."),
-    (4, "The cup had lived through 10 harder slams, but not this one."),
+  (story, comparison) = each(
+    (first_story, "It was the gentlest tile of the game, and it was enough."),
+    (story_of(:front, 12), "The cup had lived through 1 harder slam, but not this one."),
+    (story_of(:right, 12), "The cup had lived through 6 harder slams, but not this one."),
+    (story_of(:back, 12), "The cup had lived through 3 harder slams, but not this one."),
+    (story_of(:left, 12), "The cup had lived through 10 harder slams, but not this one."),
   )
-  story = stories[index]
   rows = story.rows()
   (before, last) = (rows[rows.size - 2], rows[rows.size - 1])
   expect story.open().texts(story.part(".exhibit-d .finding")) == [
@@ -57,14 +61,13 @@ fn cleared(percent: Int) -> Text {
 test "each verdict names its own culprit, and clears or catches the loudest" {
   caught = "Caught This time it really was the loudest. The table now rocks on a line 25.4 cm from "
     + "where Ramón slams, which is the napkin’s doing, and so a little bit yours."
-  (index, culprit, moved, loudest) = each(
-    (0, "Yesenia", "31.5 cm (12.4 in) of its 77.7 cm (30.6 in)", cleared(6)),
-    (1, "Ramón", "65.2 cm (25.7 in) of its 105.0 cm (41.3 in)", caught),
-    (2, "Yesenia", "33.3 cm (13.1 in) of its 83.5 cm (32.9 in)", cleared(12)),
-    (3, "Ramón", "51.3 cm (20.2 in) of its 85.4 cm (33.6 in)", caught),
-    (4, "Don Fello", "25.6 cm (10.1 in) of its 58.3 cm (23.0 in)", cleared(3)),
+  (story, culprit, moved, loudest) = each(
+    (first_story, "Yesenia", "31.5 cm (12.4 in) of its 77.7 cm (30.6 in)", cleared(6)),
+    (story_of(:front, 12), "Ramón", "65.2 cm (25.7 in) of its 105.0 cm (41.3 in)", caught),
+    (story_of(:right, 12), "Yesenia", "33.3 cm (13.1 in) of its 83.5 cm (32.9 in)", cleared(12)),
+    (story_of(:back, 12), "Ramón", "51.3 cm (20.2 in) of its 85.4 cm (33.6 in)", caught),
+    (story_of(:left, 12), "Don Fello", "25.6 cm (10.1 in) of its 58.3 cm (23.0 in)", cleared(3)),
   )
-  story = stories[index]
   expect story.open().texts(story.part(".ruling > *")) == [
     "The verdict",
     "It was {culprit}",
@@ -77,8 +80,8 @@ test "each verdict names its own culprit, and clears or catches the loudest" {
 test "moving the napkin leaves nothing of the last accident, and lists every one that was tried" {
   set_time_limit(120s)
   tab = open_tab("/")
-  for i, story in stories[1..5] {
-    leg = story.napkin?.leg else panic("only the first story has no napkin")
+  for i, leg in Leg.all {
+    story = story_of(leg, 12)
     tab.press_in(css("#original + .repair .at-{leg.name}"), "enter")
     wait(100ms)
     expect tab.count(css(".at-{leg.name}[aria-pressed=true]")) == 2

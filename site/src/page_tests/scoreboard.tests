@@ -1,7 +1,7 @@
 import test_tabs { BrowserTab, css, open_blank_tab, open_tab, wait }
+import ../physics/wobble { Leg }
 import ../testing/answers { Story, hops, stories }
 import ../testing/helpers { scroll_to_section, tied, wedge }
-import ../physics/wobble { Leg }
 
 with test_tabs
 

@@ -1,5 +1,5 @@
 import test_tabs { BrowserTab, css, open_blank_tab, open_tab, wait }
-import ../testing/answers { stories, story_of }
+import ../testing/answers { main_stories, story_of }
 import ../testing/helpers { scroll_to_section, scroll_to_step }
 import ../testing/snapshots { Observer }
 
@@ -7,7 +7,7 @@ with test_tabs
 
 test "scrolling back through a replay restores every shape's place, color and opacity" {
   set_time_limit(10m)
-  story = stories[each(0..5)]
+  story = each(main_stories)
   (tab, id) = (story.open(), story.id())
   var observer = Observer(tab)
 
@@ -32,7 +32,7 @@ test "scrolling back through a replay restores every shape's place, color and op
 
 test "scrolling back past the shop signs and the verdict restores them too" {
   set_time_limit(10m)
-  story = stories[each(0..5)]
+  story = each(main_stories)
   (tab, id) = (story.open(), story.id())
   var observer = Observer(tab)
 

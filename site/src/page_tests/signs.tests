@@ -1,8 +1,11 @@
 // Reads back every mark on the signs and the saucer, and the whole notebook.
 import test_tabs { role, wait }
-import ../testing/answers { Row, both, cm, hops, journeys, stories, story_of, total }
-import ../testing/helpers { drawn_tile, measures, numbers_in, scroll_to_section, tied }
+import ../dominoes/players { Player }
 import ../paint/spot { Spot }
+import ../testing/answers {
+  Row, both, cm, first_story, hops, journeys, main_stories, stories, story_of, total,
+}
+import ../testing/helpers { drawn_tile, measures, numbers_in, scroll_to_section, tied }
 
 with test_tabs
 
@@ -17,7 +20,7 @@ fn slam_tip(row: Row) -> Text {
 }
 
 test "Exhibit B has a dot for each slam, at its force and its quality" {
-  story = stories[each(0..5)]
+  story = each(main_stories)
   (tab, rows) = (story.open(), story.rows())
   expect tab.texts(story.part(".dot")) == rows.map(row => "{row.number}")
   var marks = List<(Spot, F64)>()
@@ -67,7 +70,7 @@ test "Exhibit B has a dot for each slam, at its force and its quality" {
 }
 
 test "on a phone, the numbers in Exhibit B's dots are in 10-pixel type, and fit their dots" {
-  story = stories[0]
+  story = first_story
   tab = story.open()
   tab.resize(390, 800)
   expect tab.count(story.part(".dot > [r='16'] + [font-size='21']")) == 25
@@ -80,7 +83,7 @@ test "on a phone, the numbers in Exhibit B's dots are in 10-pixel type, and fit 
 
 test "each of Exhibit B's four crowded dots gives its own figures when it's pointed at" {
   set_time_limit(120s)
-  story = stories[0]
+  story = first_story
   tab = story.open()
   scroll_to_section(tab, ".exhibit-b", 0.0)
   for number in [3, 7, 15, 18] {
@@ -94,7 +97,7 @@ test "each of Exhibit B's four crowded dots gives its own figures when it's poin
 }
 
 test "Exhibit C lays each player's own hops end to end" {
-  story = journeys[each(0..journeys.size)]
+  story = each(journeys)
   (tab, rows) = (story.open(), hops(story.rows()))
   rides = story.blame.map(((player, _)) => (player, rows.filter(row => row.player == player)))
   fares = story.fares().map(fare => "{fare.player.label} {fare.both()}")
@@ -121,7 +124,7 @@ test "Exhibit C lays each player's own hops end to end" {
 }
 
 test "Exhibit D has a column for each slam's force, and for the room that it left the cup" {
-  story = journeys[each(0..journeys.size)]
+  story = each(journeys)
   (tab, rows) = (story.open(), story.rows())
   expect tab.count(story.part(".force")) == rows.size
   expect tab.count(story.part(".margin")) == rows.size - Int(story.fate == :spilled)
@@ -158,9 +161,14 @@ test "Exhibit D has a column for each slam's force, and for the room that it lef
 
 // Both are 1 mm with no napkin, so it's the other stories that can tell them apart.
 test "Exhibit D says how near the edge the cup stood, and paints how far past it the cup went" {
-  (index, stood, overshot) =
-    each((0, 1, 1), (1, 58, 27), (2, 23, 46), (3, 76, 15), (4, 6, 8), (14, 35, 2))
-  story = stories[index]
+  (story, stood, overshot) = each(
+    (first_story, 1, 1),
+    (story_of(:front, 12), 58, 27),
+    (story_of(:right, 12), 23, 46),
+    (story_of(:back, 12), 76, 15),
+    (story_of(:left, 12), 6, 8),
+    (story_of(:right, 6), 35, 2),
+  )
   (tab, last) = (story.open(), story.rows()[story.landings.size - 1])
   expect tab.has_text(
     story.part(".exhibit-d .finding"),
@@ -177,7 +185,7 @@ test "Exhibit D says how near the edge the cup stood, and paints how far past it
 
 test "Exhibit D's line runs from the last bar to its label, and the tile leaves the bar room" {
   set_time_limit(120s)
-  story = stories[each(0..5)]
+  story = each(main_stories)
   tab = story.open()
   [chart, bar, leader, label, tile] = [
     ".chart > svg",
@@ -220,7 +228,7 @@ test "a saved story's Exhibit D picks out the closest call, which needn't be the
 
 test "the saucer is divided by its own story's blame" {
   set_time_limit(120s)
-  story = journeys[each(0..journeys.size)]
+  story = each(journeys)
   tab = story.open()
   saucer = ".verdict svg[role=img]"
   expect tab.name_of(story.part(saucer))
@@ -249,7 +257,7 @@ test "the saucer is divided by its own story's blame" {
 }
 
 test "the notebook has its own story's slams, as far as the spill" {
-  story = stories[each(0..stories.size)]
+  story = each(stories)
   tab = story.open()
   tab.press_in(story.part(".ledger summary"), "enter")
   expect tab.texts(story.part(".ledger thead tr"))

@@ -1,6 +1,6 @@
 import test_tabs { BrowserTab, css, open_blank_tab, wait }
-import ../testing/answers { Story, cm, story_of, total }
 import ../dominoes/players { Player }
+import ../testing/answers { Story, cm, story_of, total }
 import ../testing/helpers { scroll_to_section, wedge }
 import ../testing/snapshots { Observer }
 

@@ -1,7 +1,7 @@
 // Reads back the tally, the cup and the ring chart, in all seventeen stories.
 import test_tabs
-import ../testing/answers { Story, cm, hops, journeys, stories, story_of, total }
 import ../dominoes/players { Player }
+import ../testing/answers { Story, cm, first_story, hops, journeys, stories, story_of, total }
 import ../testing/helpers { drawn_tile, numbers_in, scroll_to_step, tied }
 
 with test_tabs
@@ -18,7 +18,7 @@ fn drops(story: Story) -> (F64, F64) {
 
 test "after each tile, the tally, the hands, the rings and the cup are as the game has left them" {
   set_time_limit(120s)
-  story = stories[each(0..stories.size)]
+  story = each(stories)
   (x_drop, y_drop) = drops(story)
   (tab, rows) = (story.open(), story.rows())
   for row in rows {
@@ -49,7 +49,7 @@ fn overhead(place: (Int, Int)) -> Text {
 
 test "the ring chart has every hop in its player's color, and labels the long ones" {
   set_time_limit(120s)
-  story = journeys[each(0..journeys.size)]
+  story = each(journeys)
   (tab, rows, last) = (story.open(), hops(story.rows()), step_of_tile(story.landings.size))
   scroll_to_step(tab, story.id(), last + 4.9)
   expect tab.count(story.part(".ring-chart .ring")) == rows.size
@@ -105,15 +105,14 @@ test "the shortest trail's rings stay apart, and each stroke is as long as its h
 test "the seesaw is drawn on its own table's legs, with each player's distance from it" {
   crosswise = ("M-486.0 0.0 L486.0 0.0", [127, 14, 190, 247])
   lengthwise = ("M0.0 486.0 L0.0 -486.0", [296, 254, 134, 120])
-  (index, (line, levers)) = each(
-    (0, crosswise),
-    (1, lengthwise),
-    (2, crosswise),
-    (3, lengthwise),
-    (4, crosswise),
-    (13, lengthwise),
+  (story, (line, levers)) = each(
+    (first_story, crosswise),
+    (story_of(:front, 12), lengthwise),
+    (story_of(:right, 12), crosswise),
+    (story_of(:back, 12), lengthwise),
+    (story_of(:left, 12), crosswise),
+    (story_of(:front, 6), lengthwise),
   )
-  story = stories[index]
   tab = story.open()
   scroll_to_step(tab, story.id(), step_of_tile(story.landings.size) + 4.9)
   expect tab.attribute(story.part(".hinge"), "d") == line

@@ -1,6 +1,6 @@
 // Tries the page in windows from the smallest up, and on both sides of each change of layout.
 import test_tabs { BoundingBox, BrowserTab, css, open_tab }
-import ../testing/answers { stories, story_of }
+import ../testing/answers { story_of }
 import ../testing/helpers { scroll_to_section }
 import ../testing/snapshots { Observer }
 
@@ -49,7 +49,7 @@ fn misfits(tab: BrowserTab, window: BoundingBox) -> List<Text> {
 
 test "the opening, the table, the tally and the cards fit any window from 320 by 200 up" {
   set_time_limit(10m)
-  tab = stories[1].open()
+  tab = story_of(:front, 12).open()
   var faults = List<Text>()
   scroll_to_section(tab, "#opening", 0.0)
   for width in [320, 427, 624, 625, 1490] {

@@ -30,7 +30,7 @@ test "the tiles lie on the table in one chain, and touch only where their number
 }
 
 test "the cup never lands on a tile" {
-  napkin = stories[each(0..stories.size)].napkin
+  napkin = each(stories).napkin
   for hop in journey.walk(Table { napkin }, afternoon.slams) {
     for (place, _) in placed[..hop.slam.number].flat_map(halves) {
       apart = hop.to.minus(place)

@@ -12,7 +12,7 @@ const head_radius = 90.0
 
 test "neither the cup nor its coffee ever crosses a player's head" {
   set_time_limit(120s)
-  inquiry = Inquiry(stories[each(0..stories.size)].napkin)
+  inquiry = Inquiry(each(stories).napkin)
   for ticks in 0..script.step_count(inquiry) * 1000 by 10 {
     now = Playhead { ticks }
     cup = motion.cup(inquiry, now)

@@ -1,5 +1,5 @@
-import ../testing/answers { stories }
 import ../physics/wobble { Leg, Napkin }
+import ../testing/answers { stories }
 
 fn every_tenth_tick(inquiry: Inquiry) -> List<Playhead> {
   List.filled_by(script.step_count(inquiry) * 100, i => Playhead { ticks: i * 10 })
@@ -20,7 +20,7 @@ test "a cured table's cup never lifts, leans or sloshes" {
 }
 
 test "after the last tile the dog is awake, and only a spilled cup goes anywhere" {
-  story = stories[each(0..stories.size)]
+  story = each(stories)
   inquiry = Inquiry(story.napkin)
   (x, y) = story.landings[story.landings.size - 1]
   standing = CupPose { place: table_at_rest(inquiry.table).see(Point(x, y)) }

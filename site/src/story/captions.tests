@@ -1,5 +1,5 @@
-import ../testing/helpers { tied }
 import ../physics/wobble { Fold, Leg, Napkin }
+import ../testing/helpers { tied }
 
 // The tiles whose remarks have these words.
 fn remarked_on(leg: Leg, fold: Fold, words: Str) -> List<Int> {

@@ -1,9 +1,9 @@
+import ../physics/wobble { Napkin }
 import ../testing/answers { stories }
 import ../testing/helpers { tied }
-import ../physics/wobble { Napkin }
 
 test "a neighbor is convicted just when the cup spills, and nobody is judged when it's saved" {
-  story = stories[each(0..stories.size)]
+  story = each(stories)
   verdict = ruling(Inquiry(story.napkin))
   (farthest, _) = story.blame[0]
   said = "{verdict.title}: {verdict.stamps.map(stamp => stamp.word).join(", ")}"

@@ -1,5 +1,5 @@
-import ../testing/answers { stories, story_of, total }
 import ../physics/wobble { Fold, Leg }
+import ../testing/answers { main_stories, stories, story_of, total }
 
 fn millimeters(napkin: Napkin?) -> List<Int> {
   Inquiry(napkin).shares.map(share => share.millimeters)
@@ -15,15 +15,14 @@ test "the shares of blame, with no napkin and with each" {
   expect Inquiry(none).shares.map(share => share.percent) == [16, 6, 41, 37]
 }
 
-test "Ramón is always the loudest, and three of the first five verdicts clear him" {
-  inquiries = stories.map(story => Inquiry(story.napkin))
-  expect inquiries.all(inquiry => inquiry.loudest().player == :ramon)
-  expect inquiries[..5].map(inquiry => inquiry.largest_share().player)
+test "Ramón is always the loudest, and three of the five main stories clear him" {
+  expect stories.all(story => Inquiry(story.napkin).loudest().player == :ramon)
+  expect main_stories.map(story => Inquiry(story.napkin).largest_share().player)
     == [:yesenia, :ramon, :yesenia, :ramon, :fello]
 }
 
 test "every story is the afternoon's game, as far as any spill" {
-  story = stories[each(0..stories.size)]
+  story = each(stories)
   inquiry = Inquiry(story.napkin)
   expect inquiry.turns == afternoon.turns[..inquiry.turns.size]
   expect inquiry.turns[inquiry.turns.size - 1].slam == inquiry.last_hop().slam
@@ -38,7 +37,7 @@ test "rounding never gives a shorter ride a larger percentage" {
 }
 
 test "each story's trail, shares and ending are as in the separate model" {
-  story = stories[each(0..stories.size)]
+  story = each(stories)
   inquiry = Inquiry(story.napkin)
   expect inquiry.hops.map(hop => (hop.to.x, hop.to.y)) == story.landings
   expect inquiry.ranking().map(share => (share.player, share.percent)) == story.blame

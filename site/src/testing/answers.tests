@@ -212,8 +212,19 @@ pub const stories: List<Story> = [
   },
 ]
 
+pub const first_story: Story =
+  stories.first_where(story => story.napkin is none) else panic("one has no napkin")
+
+pub const retrials: List<Story> = stories.filter(story => story.napkin is not none)
+
+// The five that a reader can reach without choosing another fold.
+pub const main_stories: List<Story> =
+  stories.filter(story => story.napkin is none or story.napkin?.fold == 12)
+
 // The stories in which the cup moves.
 pub const journeys: List<Story> = stories.filter(story => story.fate != :cured)
+
+expect [stories, retrials, main_stories, journeys].map(group => group.size) == [17, 16, 5, 16]
 
 pub fn story_of(leg: Leg, fold: Fold) -> Story {
   stories.first_where(story => story.napkin == Napkin(leg, fold)) else panic("each has a story")
