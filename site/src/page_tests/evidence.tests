@@ -1,11 +1,7 @@
-import test_tabs { BrowserTab, css, open_tab }
-import ../testing/helpers { tied }
+import test_tabs { css, open_tab }
+import ../testing/helpers { measures, tied }
 
 with test_tabs
-
-fn number(tab: BrowserTab, selector: Str, name: Str) -> F64? {
-  (try (try tab.attribute(css(selector), name)).to_float()).round_to(2)
-}
 
 test "force is charted against quality, with forced plays on a shelf" {
   tab = open_tab("/")
@@ -36,8 +32,8 @@ test "the four distances are drawn to scale, and add up to the journey" {
   expect tab.attribute(css(".whole .centimeters [data-words]"), "data-words") == tied("77.7 cm")
 
   // Yesenia's last hop is 63 of her 315 mm, so it's the last fifth of a bar 360 long.
-  block = tied(`.fare.by-yesenia [data-tip^="Tile 24,"]`)
-  expect number(tab, block, "x") == 288.0 and number(tab, block, "width") == 72.0
+  block = css(tied(`.fare.by-yesenia [data-tip^="Tile 24,"]`))
+  expect measures(tab, block, "x", 288.0) and measures(tab, block, "width", 72.0)
   expect tab.has_text(
     css(".exhibit-c"),
     tied("Yesenia carried it farthest, 2.7 cm more than Don Fello. Ramón gave"),
@@ -51,8 +47,8 @@ test "the last sign shows the gentle tile that sent the cup over" {
     tied("1 mm from falling when Doña Tata laid the 4‑2 with 21 newtons. It was the gentlest"),
   )
   expect tab.count(css(".tile-columns")) == 25
-  expect number(tab, tied(`.force[data-tip^="Tile 25,"]`), "height") == 7.35
-  expect number(tab, tied(`.margin[data-tip="After tile 2: 31.6 cm"]`), "height") == 110.6
+  expect measures(tab, css(tied(`.force[data-tip^="Tile 25,"]`)), "height", 7.35)
+  expect measures(tab, css(tied(`.margin[data-tip="After tile 2: 31.6 cm"]`)), "height", 110.6)
   expect tab.count(css(`.callout [data-words="21 N"], .callout [data-words="1 mm"]`)) == 2
 }
 

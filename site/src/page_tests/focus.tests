@@ -1,6 +1,7 @@
 // Checks that a reader can see whatever has the keyboard's focus.
 import test_tabs { BoundingBox, BrowserTab, css, open_tab }
-import ../testing/helpers { grown, press, scroll_to_section, wedge }
+import ../testing/boxes { covering_stages, grown, resized }
+import ../testing/helpers { press, scroll_to_section, wedge }
 
 with test_tabs
 
@@ -17,11 +18,9 @@ fn focus_mark(tab: BrowserTab) -> BoundingBox {
   grown(tab.bounding_box(css(marked)), reach)
 }
 
-// A stage that leaves part of the window free is drawn over what passes under it. A control that's
-// too tall to show whole, as the notebook is, has to fill half of the window.
-fn is_focus_in_view(tab: BrowserTab, width: Int, height: Int) -> Bool {
-  (mark, bottom) = (focus_mark(tab), F64(height))
-  covers = tab.bounding_boxes(css(".stage")).filter(stage => stage.height < bottom)
+// A control that's too tall to show whole, as the notebook is, has to fill half of the window.
+fn is_focus_in_view(tab: BrowserTab, window: BoundingBox) -> Bool {
+  (mark, bottom) = (focus_mark(tab), window.height)
   is_level = if mark.height + 16.0 > bottom {
     min(mark.y + mark.height, bottom) - max(mark.y, 0.0) >= bottom / 2.0
   } else {
@@ -29,22 +28,22 @@ fn is_focus_in_view(tab: BrowserTab, width: Int, height: Int) -> Bool {
   }
 
   is_level
-    and 0.0 <= mark.x <= F64(width) - mark.width
-    and not covers.any(stage => stage.overlaps(mark))
+    and 0.0 <= mark.x <= window.width - mark.width
+    and not covering_stages(tab, window).any(stage => stage.overlaps(mark))
 }
 
 test "tabbing back to the skip shows all of it, and it still stops before the last slam" {
   set_time_limit(5m)
   (width, height) = each((960, 1000), (390, 800))
   tab = open_tab("/")
-  tab.resize(width, height)
+  window = resized(tab, width, height)
   wedge(tab, :left, 12)
   for key in ["tab", "enter", "shift+tab"] { press(tab, key) }
-  expect tab.is_focused(skip) and is_focus_in_view(tab, width, height)
+  expect tab.is_focused(skip) and is_focus_in_view(tab, window)
 
   tab.focus(css("#retrial summary"))
   press(tab, "shift+tab")
-  expect tab.is_focused(skip) and is_focus_in_view(tab, width, height)
+  expect tab.is_focused(skip) and is_focus_in_view(tab, window)
 
   press(tab, "enter")
   expect tab.texts(css("#retrial .current .kicker")) == ["Tile 19"]
@@ -65,7 +64,7 @@ test "every control that Tab reaches comes into view with its mark, from either 
   set_time_limit(10m)
   (width, height) = each((340, 200), (340, 465), (960, 1000), (1280, 800))
   tab = open_tab("/")
-  tab.resize(width, height)
+  window = resized(tab, width, height)
   wedge(tab, :left, 12)
   for id in ["retrial", "original"] { tab.press_in(css("#{id} summary"), "enter") }
 
@@ -73,9 +72,7 @@ test "every control that Tab reaches comes into view with its mark, from either 
   for (key, last) in [("tab", ".board > :last-child"), ("shift+tab", "#original summary")] {
     for _ in 1..stop_count {
       tab.press(key)
-      if not is_focus_in_view(tab, width, height) {
-        hidden.push("{key}: {tab.name_of(css(":focus"))}")
-      }
+      if not is_focus_in_view(tab, window) { hidden.push("{key}: {tab.name_of(css(":focus"))}") }
     }
 
     expect tab.is_focused(css(last))
@@ -87,7 +84,7 @@ test "every control that Tab reaches comes into view with its mark, from either 
 test "a control that only just shows is moved until its mark does too" {
   set_time_limit(5m)
   tab = open_tab("/")
-  tab.resize(390, 800)
+  window = resized(tab, 390, 800)
   wedge(tab, :left, 12)
   for (before, control, top) in [
     ("#original + .repair .at-left", ".skip", 481.0),
@@ -97,6 +94,6 @@ test "a control that only just shows is moved until its mark does too" {
     tab.focus(css(before))
     scroll_to_section(tab, control, top)
     press(tab, "tab")
-    expect tab.is_focused(css(control)) and is_focus_in_view(tab, 390, 800)
+    expect tab.is_focused(css(control)) and is_focus_in_view(tab, window)
   }
 }

@@ -1,6 +1,7 @@
 // Reads back Don Fello's inches, and checks that they're nowhere else.
-import test_tabs { BoundingBox, BrowserTab, css }
+import test_tabs { BrowserTab, css }
 import ../testing/answers { Story, first_story, inches, journeys, story_of, total }
+import ../testing/boxes { grown, is_alone }
 import ../testing/helpers { tied, wedge }
 
 with test_tabs
@@ -70,11 +71,6 @@ test "a screen reader hears the inches, and moving the napkin leaves none of the
   expect tab.count(css("#retrial {marked_in_inches}")) == 6
 }
 
-// A box leaves out the width of the brush, which takes up to 3.5 pixels of a gap on a phone.
-fn with_brush(box: BoundingBox) -> BoundingBox {
-  BoundingBox { x: box.x - 3.5, y: box.y - 3.5, width: box.width + 7.0, height: box.height + 7.0 }
-}
-
 test "on a phone, each distance's inches are just under its centimeters, large and in the clear" {
   set_time_limit(120s)
   story = each(journeys)
@@ -101,8 +97,11 @@ test "on a phone, each distance's inches are just under its centimeters, large a
     expect box.height >= 11.0
     expect 0.0 < box.y - above[i].y - above[i].height < 8.0
     expect above[i].x < box.x < above[i].x + above[i].width - box.width
-    expect marks.count(mark => mark.overlaps(with_brush(box))) == 1
-    expect with_brush(box).y + with_brush(box).height < chart.y + chart.height
+
+    // A box leaves out the width of the brush, which takes up to 3.5 pixels of a gap on a phone.
+    brushed = grown(box, 3.5)
+    expect is_alone(brushed, marks)
+    expect brushed.y + brushed.height < chart.y + chart.height
   }
 }
 

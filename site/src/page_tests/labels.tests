@@ -2,7 +2,8 @@
 import test_tabs { BoundingBox, BrowserTab, css }
 import ../paint/spot { Spot }
 import ../testing/answers { Story, hops, journeys, story_of }
-import ../testing/helpers { grown, numbers_in, scroll_to_section }
+import ../testing/boxes { are_apart, grown, is_within, resized }
+import ../testing/helpers { numbers_in, scroll_to_section }
 
 with test_tabs
 
@@ -13,19 +14,13 @@ fn settle(tab: BrowserTab, story: Story, from_end: Int) {
   scroll_to_section(tab, step, line - 0.7 * tab.bounding_box(css(step)).height)
 }
 
-fn is_within(inner: BoundingBox, outer: BoundingBox) -> Bool {
-  0.0 <= inner.x - outer.x <= outer.width - inner.width
-    and 0.0 <= inner.y - outer.y <= outer.height - inner.height
-}
-
 test "with 12 mm under the front leg, both flags, the ruler and the seven labels are on the screen" {
   set_time_limit(120s)
   story = story_of(:front, 12)
   tab = story.open()
   for (width, height) in [(412, 915), (360, 800), (1280, 1024)] {
-    tab.resize(width, height)
+    window = resized(tab, width, height)
     settle(tab, story, 2)
-    window = BoundingBox { x: 0.0, y: 0.0, width: F64(width), height: F64(height) }
     signs = tab.bounding_boxes(story.part(":is(.flag rect, .ruler, .hop-label)"))
     expect signs.size == 2 + 1 + 7
     expect signs.filter(sign => not is_within(grown(sign, 2.0), window)) == []
@@ -47,7 +42,7 @@ fn expect_in_view_and_apart(tab: BrowserTab, story: Story, selector: Str) {
   signs = tab.bounding_boxes(story.part(":is({selector}, .ruler, .ruler + [data-words])"))
     .map(sign => grown(sign, 3.0 * side / 1000.0))
   expect signs.filter(sign => not is_within(sign, frame)) == []
-  expect signs.filter(sign => signs.count(other => other.overlaps(sign)) > 1) == []
+  expect are_apart(signs)
 }
 
 fn ends(tab: BrowserTab, line: Str) -> (Spot, Spot) {

@@ -1,6 +1,7 @@
 import test_tabs { BrowserTab, css, open_tab, wait }
 import ../physics/wobble { Leg }
 import ../testing/answers { story_of }
+import ../testing/boxes { are_apart, is_alone }
 import ../testing/helpers { scroll_to_section, scroll_to_step, tied }
 
 with test_tabs
@@ -22,8 +23,7 @@ test "each leg leads through the same game to an accident of its own" {
   plays = tab.texts(css("#retrial .turn h3"))
   expect plays == tab.texts(css("#original .turn h3"))[..plays.size]
   scroll_to_step(tab, "retrial", F64(plays.size) + 3.9)
-  labels = tab.bounding_boxes(css("#retrial .hop-label"))
-  expect labels.all(label => labels.count(other => other.overlaps(label)) == 1)
+  expect are_apart(tab.bounding_boxes(css("#retrial .hop-label")))
 
   scroll_to_step(tab, "retrial", F64(plays.size) + 4.9)
   expect tab.count(css("#retrial .hop")) == tiles and tab.count(css("#retrial .dot")) == tiles
@@ -67,7 +67,7 @@ test "in a window of any size, each leg's button is clear of the others and of t
       boxes = tab.bounding_boxes(css(".workbench button, .invitation, .ledger, .replay, footer"))
       is_clear = tab.bounding_boxes(css(".workbench button")).all(button => {
         is_inside = button.x >= 0.0 and button.x + button.width <= F64(width)
-        is_inside and boxes.count(other => other.overlaps(button)) == 1
+        is_inside and is_alone(button, boxes)
       })
 
       if not is_clear or tab.overflows_horizontally(css(".folds, .folds label")) {

@@ -1,6 +1,7 @@
 // Reads the replay by Page Down, Page Up and Space.
 import test_tabs { BrowserTab, css, open_tab }
 import ../testing/answers { story_of }
+import ../testing/boxes { covering_stages, resized }
 import ../testing/helpers { press, scroll_to_section, wedge }
 
 with test_tabs
@@ -49,12 +50,6 @@ test "in an upright window, paging shows every card under the scene" {
   ) == []
 }
 
-// The cards have the window's whole height, unless the stage leaves them a part of it.
-fn room_for_cards(tab: BrowserTab, height: Int) -> F64 {
-  stage = tab.bounding_box(css("#retrial .stage"))
-  if stage.height < F64(height) { F64(height) - stage.height } else { F64(height) }
-}
-
 // A reader may have left the focus anywhere, and Space only scrolls if that isn't on a control.
 test "in any layout, a press scrolls most of the room that the cards have, and no farther" {
   set_time_limit(10m)
@@ -69,8 +64,8 @@ test "in any layout, a press scrolls most of the room that the cards have, and n
     (1280, 800),
   )
   tab = story_of(:left, 12).open()
-  tab.resize(width, height)
-  room = room_for_cards(tab, height)
+  window = resized(tab, width, height)
+  room = window.height - (covering_stages(tab, window).last()?.height else 0.0)
   for focused in ["#retrial", ".skip", "#original summary", "#original + .repair :checked"] {
     tab.focus(css(focused))
     scroll_to_section(tab, "#retrial .steps > li:nth-child(9)", 0.0)

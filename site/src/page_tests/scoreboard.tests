@@ -1,6 +1,7 @@
 import test_tabs { BrowserTab, css, open_blank_tab, open_tab, wait }
 import ../physics/wobble { Leg }
 import ../testing/answers { Story, hops, stories }
+import ../testing/boxes { are_apart, grown, is_within }
 import ../testing/helpers { scroll_to_section, tied, wedge }
 
 with test_tabs
@@ -93,10 +94,7 @@ fn expect_room_for_words(tab: BrowserTab) {
   expect not tab.overflows_horizontally(css(".square :is(b, .summary)"))
   squares = tab.bounding_boxes(css(".square"))
   for box in tab.bounding_boxes(css(".square {words}")) {
-    expect squares.any(own => {
-      (x, y) = (box.x - own.x, box.y - own.y)
-      4.0 <= x <= own.width - box.width - 4.0 and 4.0 <= y <= own.height - box.height - 4.0
-    })
+    expect squares.any(own => is_within(grown(box, 4.0), own))
   }
 }
 
@@ -133,9 +131,9 @@ test "on a small screen, all sixteen squares can be pressed and read, and eight 
     expect not tab.overflows_horizontally(css("html, .scoreboard, .square"))
     expect_room_for_words(tab)
     squares = tab.bounding_boxes(css(".square"))
+    expect are_apart(squares)
     for box in squares {
       expect 0.0 <= box.x <= F64(width) - box.width and box.height <= F64(height)
-      expect squares.count(other => other.overlaps(box)) == 1
     }
 
     // The squares are painted a little askew, which adds up to a pixel or two to a box.

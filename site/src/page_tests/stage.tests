@@ -2,6 +2,7 @@
 import test_tabs
 import ../dominoes/players { Player }
 import ../testing/answers { Story, cm, first_story, hops, journeys, stories, story_of, total }
+import ../testing/boxes { are_apart }
 import ../testing/helpers { drawn_tile, numbers_in, scroll_to_step, tied }
 
 with test_tabs
@@ -72,8 +73,7 @@ test "the ring chart has every hop in its player's color, and labels the long on
 
   expect ["Over!", "Safe"].map(word => tab.count(story.part(".flag + [data-words='{word}']")))
     == (if story.fate == :spilled { [1, 0] } else { [0, 1] })
-  signs = tab.bounding_boxes(story.part(":is(.hop-label, .flag rect, .ruler)"))
-  expect signs.all(sign => signs.count(other => other.overlaps(sign)) == 1)
+  expect are_apart(tab.bounding_boxes(story.part(":is(.hop-label, .flag rect, .ruler)")))
 }
 
 test "the shortest trail's rings stay apart, and each stroke is as long as its hop" {

@@ -1,6 +1,7 @@
 // Tries the page in windows from the smallest up, and on both sides of each change of layout.
 import test_tabs { BoundingBox, BrowserTab, css, open_tab }
 import ../testing/answers { story_of }
+import ../testing/boxes { are_apart, covering_stages, grown, is_within, resized }
 import ../testing/helpers { scroll_to_section }
 import ../testing/snapshots { Observer }
 
@@ -9,20 +10,8 @@ with test_tabs
 const tabletop = ".top > rect:first-child"
 const tile_24 = ".steps > li:nth-child(27)"
 
-fn resized(tab: BrowserTab, width: Int, height: Int) -> BoundingBox {
-  tab.resize(width, height)
-  BoundingBox { x: 0.0, y: 0.0, width: F64(width), height: F64(height) }
-}
-
 // This allows for half a pixel of rounding.
-fn is_within(inner: BoundingBox, outer: BoundingBox) -> Bool {
-  (x, y) = (inner.x - outer.x, inner.y - outer.y)
-  -0.5 <= x <= outer.width - inner.width + 0.5 and -0.5 <= y <= outer.height - inner.height + 0.5
-}
-
-fn are_apart(boxes: [BoundingBox]) -> Bool {
-  boxes.all(box => boxes.count(other => other.overlaps(box)) == 1)
-}
+fn fits(inner: BoundingBox, outer: BoundingBox) -> Bool { is_within(inner, grown(outer, 0.5)) }
 
 // Names what's too small, cut off or covered, with the page scrolled to its top.
 fn misfits(tab: BrowserTab, window: BoundingBox) -> List<Text> {
@@ -32,15 +21,15 @@ fn misfits(tab: BrowserTab, window: BoundingBox) -> List<Text> {
   staged = tab.bounding_boxes(css("{tabletop}, .tally span, .tally b, .reminder"))
   cards = tab.bounding_boxes(css(".skip, .placard, .finding, .sign"))
   checks: List<(Text, Bool)> = [
-    ("opening", opening.all(box => is_within(box, window))),
+    ("opening", opening.all(box => fits(box, window))),
     (
       "table",
       tab.is_visible(css(tabletop))
         and tab.bounding_boxes(css(tabletop)).all(box => box.width >= 100.0),
     ),
-    ("stage", are_apart(staged) and staged.all(box => stages.any(stage => is_within(box, stage)))),
+    ("stage", are_apart(staged) and staged.all(box => stages.any(stage => fits(box, stage)))),
     ("tally", not tab.overflows_horizontally(css(".tally li"))),
-    ("cards", are_apart(cards) and cards.all(box => is_within(box, page))),
+    ("cards", are_apart(cards) and cards.all(box => fits(box, page))),
     ("figures", are_apart(tab.bounding_boxes(css(".played, .placard dd")))),
     ("width", not tab.overflows_horizontally(css("html, .placard > :not(svg), .account, .ruling"))),
   ]
@@ -71,16 +60,12 @@ test "the saved and cured endings fit the smallest window of each layout" {
   }
 }
 
-// A stage that leaves part of the window free has the cards pass under it.
-fn is_stage_on_top(tab: BrowserTab, window: BoundingBox) -> Bool {
-  tab.bounding_box(css(".stage")).height < window.height
-}
-
 fn can_watch(tab: BrowserTab, window: BoundingBox, selector: Str) -> Bool {
   if not tab.is_visible(css(selector)) { return false }
-  (is_on_top, cards) = (is_stage_on_top(tab, window), tab.bounding_boxes(css(".placard")))
+  is_on_top = not covering_stages(tab, window).is_empty()
+  cards = tab.bounding_boxes(css(".placard"))
   tab.bounding_boxes(css(selector))
-    .all(box => is_within(box, window) and (is_on_top or not cards.any(card => card.overlaps(box))))
+    .all(box => fits(box, window) and (is_on_top or not cards.any(card => card.overlaps(box))))
 }
 
 // Where a step's top is at each of `count` stops, as the step comes in below and goes out above.
@@ -107,9 +92,9 @@ test "in a small window, a slam is never covered, and each line of its card come
       tilts += tab.count(css("{tile_24}.current"))
     }
 
-    (is_on_top, stage) = (is_stage_on_top(tab, window), tab.bounding_box(css(".stage")))
+    covers = covering_stages(tab, window)
     for i, box in tab.bounding_boxes(lines) {
-      if is_within(box, window) and not (is_on_top and box.overlaps(stage)) { read.add(words[i]) }
+      if fits(box, window) and not covers.any(stage => stage.overlaps(box)) { read.add(words[i]) }
     }
   }
 

@@ -1,4 +1,4 @@
-import test_tabs { BoundingBox, BrowserTab, css, wait }
+import test_tabs { BrowserTab, css, wait }
 import ../paint/spot { Spot }
 import ../physics/wobble { Leg }
 
@@ -19,16 +19,6 @@ pub fn scroll_to_step(tab: BrowserTab, id: Str, step: F64, reading_line: F64 = 4
 pub fn press(tab: BrowserTab, key: Str) {
   tab.press(key)
   wait(100ms)
-}
-
-// A box leaves out the line or the mark that's drawn around it.
-pub fn grown(box: BoundingBox, by: F64) -> BoundingBox {
-  BoundingBox {
-    x: box.x - by,
-    y: box.y - by,
-    width: box.width + 2.0 * by,
-    height: box.height + 2.0 * by,
-  }
 }
 
 // Whether an attribute is this number, apart from rounding in its last digits.
