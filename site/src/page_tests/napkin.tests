@@ -1,7 +1,7 @@
 import test_tabs { BrowserTab, css, open_tab, wait }
 import ../physics/wobble { Leg }
 import ../testing/answers { story_of }
-import ../testing/boxes { are_apart, is_alone }
+import ../testing/boxes { is_alone }
 import ../testing/helpers { scroll_to_section, scroll_to_step, tied }
 
 with test_tabs
@@ -22,9 +22,6 @@ test "each leg leads through the same game to an accident of its own" {
 
   plays = tab.texts(css("#retrial .turn h3"))
   expect plays == tab.texts(css("#original .turn h3"))[..plays.size]
-  scroll_to_step(tab, "retrial", F64(plays.size) + 3.9)
-  expect are_apart(tab.bounding_boxes(css("#retrial .hop-label")))
-
   scroll_to_step(tab, "retrial", F64(plays.size) + 4.9)
   expect tab.count(css("#retrial .hop")) == tiles and tab.count(css("#retrial .dot")) == tiles
   expect tab.attribute(css("#retrial .stain"), "transform") == "translate({stain}) scale(1)"

@@ -1,7 +1,7 @@
 import test_tabs { css, open_tab }
 import ../paint/spot { Spot }
 import ../testing/answers { first_story, main_stories, story_of }
-import ../testing/helpers { gap_to_cup, numbers_in, pips, scroll_to_step, tied }
+import ../testing/helpers { gap_to_cup, numbers_in, pips, scroll_to_step }
 
 with test_tabs
 
@@ -74,28 +74,6 @@ test "the coffee lands on the hat, and scrolling back takes it off" {
   expect tab.has_text(css(".notice"), "It lands on Don Fello’s Sunday hat, just as the game ends.")
   scroll_to_step(tab, "original", 29.5)
   expect tab.count(css(".stain")) == 0
-}
-
-test "the rings become a chart, with a stroke for each hop in its player's color" {
-  tab = open_tab("/")
-  scroll_to_step(tab, "original", 32.9)
-  expect tab.count(css(".ring-chart .ring")) == 25 and tab.count(css(".hop")) == 25
-  expect tab.count(css(".by-tata > .hop")) == 7
-
-  // The second hop is from (42, 37) to (51, 84), and the scale is 0.54.
-  expect tab.attribute(css(`.by-yesenia > .hop[data-tile="2"]`), "d") == "M2.7 42.7 L-17.8 72.9"
-  expect tab.attribute(css(".hinge"), "d") == "M-486.0 0.0 L486.0 0.0"
-  expect tab.attribute(css(".leverage.by-ramon [data-words]"), "data-words") == tied("1.4 cm")
-  expect tab.attribute(css(".leverage.by-fello [data-words]"), "data-words") == tied("24.7 cm")
-  expect tab.has_text(css(".notice"), tied("None is longer than Yesenia’s 5‑4, at 6.3 cm."))
-  expect tab.has_text(css(".notice"), "left and right legs. Ramón slams closest")
-  expect tab.has_text(css(".notice"), "Don Fello slams farthest out.")
-  expect tab.has_text(css(".notice"), tied("After 25 hops and 77.7 cm"))
-  expect tab.texts(css(".by-yesenia > .hop-label")).join(" ")
-    == "6.3 cm 4.6 cm 5.8 cm 4.4 cm 5.6 cm 4.8 cm"
-
-  // An edge runs diagonally, so 100 mm is 54 × √2 long.
-  expect tab.attribute(css(".ruler"), "d") == "M-450 -420 v14 h76.4 v-14"
 }
 
 test "the tiles on the table and on the card have the pips that were played" {

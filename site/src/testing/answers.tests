@@ -253,6 +253,11 @@ pub fn Story.rows(self) -> List<Row> {
   })
 }
 
+// The step of the replay in which a tile is laid. There's a pass before tiles 18, 20 and 25.
+pub fn step_of_tile(number: Int) -> F64 {
+  F64(number + [18, 20, 25].count(after => after <= number))
+}
+
 pub fn hops(rows: [Row]) -> List<Row> { rows.filter(row => row.to != row.from) }
 
 pub fn total(rows: [Row]) -> Int { rows.sum(row => row.length) }
