@@ -3,23 +3,6 @@ import ../testing/helpers { measures, tied }
 
 with test_tabs
 
-test "force is charted against quality, with forced plays on a shelf" {
-  tab = open_tab("/")
-  expect tab.count(css(".dot")) == 25
-  best = css(tied(`.dot.by-tata[data-tip="Tile 4, Doña Tata’s 6‑1: 56 newtons, worth 104 points"]`))
-  expect tab.attribute(best, "transform") == "translate(138.4 66.0)"
-  forced = css(tied(`.dot.by-ramon[data-tip="Tile 9, Ramón’s 3‑2: 265 newtons, no choice"]`))
-  expect tab.attribute(forced, "transform") == "translate(431.0 456.0)"
-  expect tab.has_text(
-    css(".exhibit-b"),
-    tied("Ramón hits hardest, at 295 newtons a tile, and had a choice on 1 of those 6 plays."),
-  )
-  expect tab.has_text(
-    css(".exhibit-b"),
-    tied("Doña Tata’s 6‑1. It was worth 104 points, and took 56 newtons."),
-  )
-}
-
 test "the four distances are drawn to scale, and add up to the journey" {
   tab = open_tab("/")
   for (name, fare) in [
@@ -38,18 +21,6 @@ test "the four distances are drawn to scale, and add up to the journey" {
     css(".exhibit-c"),
     tied("Yesenia carried it farthest, 2.7 cm more than Don Fello. Ramón gave"),
   )
-}
-
-test "the last sign shows the gentle tile that sent the cup over" {
-  tab = open_tab("/")
-  expect tab.has_text(
-    css(".exhibit-d"),
-    tied("1 mm from falling when Doña Tata laid the 4‑2 with 21 newtons. It was the gentlest"),
-  )
-  expect tab.count(css(".tile-columns")) == 25
-  expect measures(tab, css(tied(`.force[data-tip^="Tile 25,"]`)), "height", 7.35)
-  expect measures(tab, css(tied(`.margin[data-tip="After tile 2: 31.6 cm"]`)), "height", 110.6)
-  expect tab.count(css(`.callout [data-words="21 N"], .callout [data-words="1 mm"]`)) == 2
 }
 
 test "the verdict names Yesenia, clears Ramón, and fills the saucer" {

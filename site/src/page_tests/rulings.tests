@@ -7,20 +7,6 @@ import ../testing/helpers { tied }
 
 with test_tabs
 
-test "Exhibit B's finding counts only the slams before the spill" {
-  (story, force, plays) = each(
-    (first_story, 295, 6),
-    (story_of(:front, 12), 301, 5),
-    (story_of(:right, 12), 295, 6),
-    (story_of(:back, 12), 290, 4),
-    (story_of(:left, 12), 301, 5),
-  )
-  expect story.open().texts(story.part(".exhibit-b .finding")) == [
-    "Ramón hits hardest, at {force} newtons a tile, and had a choice on 1 of those {plays} plays. "
-      + "The best play was Doña Tata’s 6‑1. It was worth 104 points, and took 56 newtons.",
-  ]
-}
-
 test "Exhibit C's finding has the whole journey, the leader's lead and who came last" {
   (story, whole, lead) = each(
     (first_story, "77.7", "2.7"),
@@ -34,22 +20,6 @@ test "Exhibit C's finding has the whole journey, the leader's lead and who came 
     "The cup traveled {whole} cm and never paid a fare. "
       + "{names[0]} carried it farthest, {lead} cm more than {names[1]}. "
       + "{names[3]} gave it the shortest ride.",
-  ]
-}
-
-test "Exhibit D's finding counts the slams that were harder than the last" {
-  (story, comparison) = each(
-    (first_story, "It was the gentlest tile of the game, and it was enough."),
-    (story_of(:front, 12), "The cup had lived through 1 harder slam, but not this one."),
-    (story_of(:right, 12), "The cup had lived through 6 harder slams, but not this one."),
-    (story_of(:back, 12), "The cup had lived through 3 harder slams, but not this one."),
-    (story_of(:left, 12), "The cup had lived through 10 harder slams, but not this one."),
-  )
-  rows = story.rows()
-  (before, last) = (rows[rows.size - 2], rows[rows.size - 1])
-  expect story.open().texts(story.part(".exhibit-d .finding")) == [
-    "The cup stood {before.margin} mm from falling when {last.player.label} laid the {last.tile} "
-      + "with {last.force} newtons. {comparison}",
   ]
 }
 

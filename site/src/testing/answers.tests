@@ -2,7 +2,7 @@
 // nothing here calls the page's own physics or wording, so a slip there can't change both.
 import test_tabs { BrowserTab, css, open_tab, wait }
 import ../dominoes/players { Player }
-import ./helpers { wedge }
+import ./helpers { tied, wedge }
 import ../physics/wobble { Fold, Leg, Napkin }
 
 // Who laid each tile, with how many newtons, and how many points the choice was worth.
@@ -267,6 +267,17 @@ pub fn cm(millimeters: Int) -> Text { "{(F64(millimeters) / 10.0).to_fixed(1)} c
 pub fn inches(millimeters: Int) -> Text { "{(F64(millimeters) / 25.4).to_fixed(1)} in" }
 
 pub fn both(millimeters: Int) -> Text { "{cm(millimeters)} ({inches(millimeters)})" }
+
+// What a slam's mark says when it's pointed at.
+pub fn slam_tip(row: Row) -> Text {
+  worth = match row.quality {
+    none => "no choice"
+    some(1) => "worth 1 point"
+    some(points) => "worth {points} points"
+  }
+
+  tied("Tile {row.number}, {row.player.label}’s {row.tile}: {row.force} newtons, {worth}")
+}
 
 // The inches of a sign's distances, from the top down. Those that would lose most by being rounded
 // down are rounded up, as many as it takes to make up the whole.
