@@ -1,6 +1,6 @@
 import test_tabs { BrowserTab, css, open_tab, wait }
 import ../physics/wobble { Leg }
-import ../testing/answers { story_of }
+import ../testing/answers { cm, story_of, total }
 import ../testing/boxes { is_alone }
 import ../testing/helpers { scroll_to_section, scroll_to_step, tied }
 
@@ -111,4 +111,33 @@ test "each leg's napkin can be seen under it, in the replay and on the workbench
     scroll_to_section(tab, "#retrial + .repair .workbench", 50.0)
     expect_napkin(tab, "#retrial + .repair", leg, width)
   }
+}
+
+test "moving the napkin leaves nothing of the last accident, and lists every one that was tried" {
+  set_time_limit(120s)
+  tab = open_tab("/")
+  for i, leg in Leg.all {
+    story = story_of(leg, 12)
+    tab.press_in(css("#original + .repair .at-{leg.name}"), "enter")
+    wait(100ms)
+    expect tab.count(css(".at-{leg.name}[aria-pressed=true]")) == 2
+    expect tab.count(css(".repair [aria-pressed=true]")) == 2
+    expect tab.attribute(css("#retrial + .repair .wedged"), "data-leg") == leg.name
+    expect tab.has_text(css("#retrial + .repair"), "have {15 - i} squares left")
+
+    fresh = story.open()
+    for reader in [tab, fresh] { reader.press_in(story.part(".ledger summary"), "enter") }
+    expect tab.texts(css("#retrial")) == fresh.texts(css("#retrial"))
+    expect tab.attribute(story.part(".whole .centimeters [data-words]"), "data-words")
+      == tied(cm(total(story.rows())))
+    fresh.close()
+  }
+
+  expect tab.texts(css(".square:has(.ending)")) == [
+    "No napkin Spilled Tile 25, onto Don Fello’s Sunday hat. Yesenia, 41%.",
+    "12 mm, front leg Spilled Tile 17, onto the bachata speaker. Ramón, 62%.",
+    "12 mm, right leg Spilled Tile 24, onto the dog’s water dish. Yesenia, 40%.",
+    "12 mm, back leg Spilled Tile 13, onto Yesenia’s white sneakers. Ramón, 60%.",
+    "12 mm, left leg Spilled Tile 19, onto Don Fello’s two-tone shoes. Don Fello, 44%.",
+  ]
 }

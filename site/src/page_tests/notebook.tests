@@ -1,9 +1,29 @@
-// Tries the notebook in narrow windows. signs.tests reads back all of its rows.
+// The shopkeeper's notebook: its rows, its sorting and its fit in a narrow window.
 import test_tabs { BrowserTab, css, open_blank_tab, open_tab, role }
-import ../testing/answers { story_of }
+import ../dominoes/players { Player }
+import ../testing/answers { stories, story_of }
 import ../testing/helpers { wedge }
 
 with test_tabs
+
+test "a click on its invitation opens the notebook" {
+  tab = open_tab("/")
+  expect not tab.is_visible(css(".ledger tbody"))
+  tab.click("Check the shopkeeper’s notebook")
+  expect tab.texts(css(".ledger tbody tr"))[1] == "2 Yesenia 6‑5 143 36 48"
+}
+
+test "the notebook has its own story's slams, as far as the spill" {
+  story = each(stories)
+  tab = story.open()
+  tab.press_in(story.part(".ledger summary"), "enter")
+  expect tab.texts(story.part(".ledger thead tr"))
+    == ["No. Player Tile Force (N) Quality (points) Hop (mm)"]
+  expect tab.texts(story.part(".ledger tbody tr")) == story.rows().map(row => {
+    quality = row.quality.map(points => " {points}") else ""
+    "{row.number} {row.player.label} {row.tile} {row.force}{quality} {row.length}"
+  })
+}
 
 // A slam's cells, leaving out any that a reader would have to scroll sideways to see.
 fn in_sight(tab: BrowserTab, id: Str, place: Int, width: Int) -> List<Text> {
