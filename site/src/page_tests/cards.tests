@@ -1,8 +1,8 @@
 // Reads back every card of the replay, word for word.
-import test_tabs { css }
+import test_tabs { css, open_tab }
 import ../physics/wobble { Fold, Leg }
 import ../testing/answers { Story, cm, first_story, stories, story_of, total }
-import ../testing/helpers { drawn_tile }
+import ../testing/helpers { drawn_tile, scroll_to_step }
 
 with test_tabs
 
@@ -181,4 +181,11 @@ test "the last four cards describe their own story's accident" {
     "The cup kept its own record. Each stroke is one hop, in the color of whoever slammed. None is longer than {record} cm.",
     "The table is a seesaw on its {legs} legs. {closest} slams closest to that line, where force is wasted. {farthest} slams farthest out.",
   ]
+}
+
+test "the card that's picked out is the one whose turn is playing" {
+  tab = open_tab("/")
+  scroll_to_step(tab, "original", 2.5)
+  expect tab.texts(css(".current h3")) == ["Yesenia slaps down the 6‑5."]
+  expect tab.texts(css(".current dd")) == ["143 newtons", "4.8 cm", "31.6 cm"]
 }

@@ -1,10 +1,19 @@
-// Reads back which of the table's legs are drawn on the ground.
-import test_tabs { BrowserTab }
+// How the table stands and tips, and which of its legs are drawn on the ground.
+import test_tabs { BrowserTab, css, open_tab }
 import ../physics/wobble { Leg }
 import ../testing/answers { Story, main_stories, story_of }
 import ../testing/helpers { scroll_to_step }
 
 with test_tabs
+
+test "a slam tips the top, which then comes back to rest" {
+  tab = open_tab("/")
+  resting = tab.attribute(css(".top"), "transform")
+  scroll_to_step(tab, "original", 2.45)
+  expect tab.attribute(css(".top"), "transform") != resting
+  scroll_to_step(tab, "original", 2.98)
+  expect tab.attribute(css(".top"), "transform") == resting
+}
 
 table floor_under(leg: Leg) -> F64 {
   :front          => 362.9

@@ -1,23 +1,44 @@
+// The street during a replay: the tally, the tiles, the cup and its rings, and the dog.
 import test_tabs { css, open_tab }
+import ../dominoes/players { Player }
 import ../paint/spot { Spot }
-import ../testing/answers { first_story, main_stories, story_of }
+import ../testing/answers {
+  Story, cm, first_story, hops, main_stories, step_of_tile, stories, story_of, total,
+}
 import ../testing/helpers { gap_to_cup, numbers_in, pips, scroll_to_step }
 
 with test_tabs
 
-test "a turn's card says what was played, why, and what the cup did" {
-  tab = open_tab("/")
-  scroll_to_step(tab, "original", 2.5)
-  expect tab.texts(css(".current h3")) == ["Yesenia slaps down the 6‑5."]
-  expect tab.texts(css(".current dd")) == ["143 newtons", "4.8 cm", "31.6 cm"]
+// A millimeter of x or y is drawn 0.265 lower, give or take the slope of that story's table.
+fn drops(story: Story) -> (F64, F64) {
+  napkin = story.napkin else return (0.2714, 0.2714)
+  lift = 0.0016 * F64(napkin.fold)
+  (0.2714 - lift * F64(napkin.leg.x), 0.2714 - lift * F64(napkin.leg.y))
+}
 
-  reasons = tab.texts(css(".turn .words"))
-  expect reasons.size == 28
-  expect reasons[1] == "The 6‑5 leaves a 5 and a 6 open. The 6‑3 would have ended 36 points worse."
-  expect reasons[8] == "The line wants a 6 or a 2, and no other tile will do."
-  expect reasons[16] == "That leaves Yesenia with nothing to play."
-  expect reasons[17].starts_with("The line wants a 1 or a 2, and there’s none")
-  expect reasons[27] == "It fits both ends: ¡capicúa! Doña Tata and Yesenia win 24 points."
+test "after each tile, the tally, the hands, the rings and the cup are as the game has left them" {
+  set_time_limit(120s)
+  story = each(stories)
+  (x_drop, y_drop) = drops(story)
+  (tab, rows) = (story.open(), story.rows())
+  for row in rows {
+    hand = story.part(".tally .by-{row.player.name} .hand")
+    expect tab.name_of(hand).contains(row.tile)
+    scroll_to_step(tab, story.id(), step_of_tile(row.number) + 0.98)
+    expect not tab.name_of(hand).contains(row.tile)
+
+    played = rows[..row.number]
+    expect tab.texts(story.part(".tally b"))
+      == Player.all.map(player => cm(total(played.filter(other => other.player == player))))
+    expect tab.count(story.part(".top .laid")) == row.number
+    expect tab.count(story.part(".top .ring")) == hops(played).size
+    expect tab.count(story.part(".top .ring[cx='{row.from.0}'][cy='{row.from.1}']"))
+      == Int(row.to != row.from)
+
+    (x, y) = (F64(row.to.0), F64(row.to.1))
+    place = "{(0.46 * (x - y)).to_fixed(1)} {(x_drop * x + y_drop * y).to_fixed(1)}"
+    expect tab.attribute(story.part(".cup"), "transform") == "translate({place}) rotate(0) scale(1)"
+  }
 }
 
 test "the tally counts a hop once the cup has landed, and counts back down" {
@@ -30,20 +51,6 @@ test "the tally counts a hop once the cup has landed, and counts back down" {
   expect tab.texts(css(".tally b")) == ["0.0 cm", "0.9 cm", "4.8 cm", "0.0 cm"]
   scroll_to_step(tab, "original", 2.5)
   expect tab.texts(css(".tally b")) == ["0.0 cm", "0.9 cm", "0.0 cm", "0.0 cm"]
-}
-
-test "a slam tips the top, and leaves a tile, a ring and the cup where they belong" {
-  tab = open_tab("/")
-  resting = tab.attribute(css(".top"), "transform")
-  scroll_to_step(tab, "original", 2.45)
-  expect tab.attribute(css(".top"), "transform") != resting
-  scroll_to_step(tab, "original", 2.98)
-  expect tab.attribute(css(".top"), "transform") == resting
-  expect tab.count(css(".top .laid")) == 2 and tab.count(css(".top .ring")) == 2
-  expect tab.count(css(`.top .ring[cx="42"][cy="37"]`)) == 1
-
-  // The cup is at (51, 84), so it's drawn 33 × 0.46 to the left and 135 × 0.2714 down.
-  expect tab.attribute(css(".cup"), "transform") == "translate(-15.2 36.6) rotate(0) scale(1)"
 }
 
 test "the dog jumps at a hard slam, and stays down for a pass" {
@@ -71,7 +78,6 @@ test "the coffee lands on the hat, and scrolling back takes it off" {
   tab = open_tab("/")
   scroll_to_step(tab, "original", 30.5)
   expect tab.attribute(css(".stain"), "transform") == "translate(116.0 366.0) scale(1)"
-  expect tab.has_text(css(".notice"), "It lands on Don Fello’s Sunday hat, just as the game ends.")
   scroll_to_step(tab, "original", 29.5)
   expect tab.count(css(".stain")) == 0
 }
