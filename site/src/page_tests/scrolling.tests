@@ -98,17 +98,6 @@ test "nothing moves while the reader keeps still, even with the cup in the air" 
   expect observer.snapshot(".replay").changes_since(before) == []
 }
 
-test "a napkin leaves the first story as it was" {
-  set_time_limit(120s)
-  tab = open_tab("/")
-  var observer = Observer(tab)
-  scroll_to_step(tab, "original", 31.25)
-  before = observer.snapshot("#original")
-  tab.click(css(".at-back"))
-  scroll_to_step(tab, "original", 31.25)
-  expect observer.snapshot("#original").changes_since(before) == []
-}
-
 test "with reduced motion, each step is a still picture" {
   set_time_limit(120s)
   tab = open_blank_tab()

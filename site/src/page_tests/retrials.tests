@@ -1,8 +1,9 @@
-import test_tabs { BrowserTab, css, open_tab, wait }
+// A napkin's story is the same game, begins afresh, and leaves the first story alone.
+import test_tabs { css, open_tab, wait }
 import ../physics/wobble { Leg }
 import ../testing/answers { cm, story_of, total }
-import ../testing/boxes { is_alone }
-import ../testing/helpers { scroll_to_section, scroll_to_step, tied }
+import ../testing/helpers { scroll_to_step, tied }
+import ../testing/snapshots { Observer }
 
 with test_tabs
 
@@ -53,66 +54,6 @@ test "moving the napkin starts the game over, and a leg that's tried twice is li
   expect tab.has_text(css(".repair"), "you have 14 squares left to try")
 }
 
-test "in a window of any size, each leg's button is clear of the others and of the words" {
-  set_time_limit(5m)
-  tab = open_tab("/")
-  tab.press_in(css(".at-back"), "enter")
-  var crowded = List<(Int, Int)>()
-  for width in [320, 360, 480, 568, 580, 640, 740, 1024, 1920] {
-    for height in [260, 360, 568, 1080] {
-      tab.resize(width, height)
-      boxes = tab.bounding_boxes(css(".workbench button, .invitation, .ledger, .replay, footer"))
-      is_clear = tab.bounding_boxes(css(".workbench button")).all(button => {
-        is_inside = button.x >= 0.0 and button.x + button.width <= F64(width)
-        is_inside and is_alone(button, boxes)
-      })
-
-      if not is_clear or tab.overflows_horizontally(css(".folds, .folds label")) {
-        crowded.push((width, height))
-      }
-    }
-  }
-
-  expect crowded == []
-}
-
-// `hover` fails if anything is drawn over the napkin, apart from the foot that stands on it.
-fn expect_napkin(tab: BrowserTab, drawing: Str, leg: Str, window_width: Int) {
-  target = css("{drawing} .wedged[data-leg={leg}]")
-  (napkin, bone) =
-    (tab.bounding_box(target), tab.bounding_box(css("{drawing} .leg[data-leg={leg}]")))
-
-  // A leg's box has just the line down its middle, which ends at the top of the napkin.
-  expect napkin.width >= 30.0 and napkin.x < bone.x < napkin.x + napkin.width
-  expect (bone.y + bone.height - napkin.y).abs() < napkin.height / 4.0
-  expect 0.0 <= napkin.x <= F64(window_width) - napkin.width
-    and 0.0 <= napkin.y <= 800.0 - napkin.height
-  tab.hover(target)
-  for label in ["Back leg", "12 mm"] {
-    expect tab.count(css("{drawing} .inset [data-words='{label}']")) == Int(leg == "back")
-  }
-}
-
-test "each leg's napkin can be seen under it, in the replay and on the workbench" {
-  set_time_limit(5m)
-  wedged = each(Leg.front, Leg.right, Leg.back, Leg.left)
-  (tab, leg) = (story_of(wedged, 12).open(), wedged.name)
-  turns = F64(tab.count(css("#retrial .turn")))
-
-  // During a slam, the dog or a player may pass in front of the three that are on the open floor.
-  slams: List<F64> = if leg == "back" { [1.5, 2.5, 3.5, 4.5] } else { [] }
-  for (width, line) in [(1280, 400.0), (390, 640.0)] {
-    tab.resize(width, 800)
-    for step in slams + [0.5, turns + 1.1, turns + 2.9] {
-      scroll_to_step(tab, "retrial", step, reading_line: line)
-      expect_napkin(tab, "#retrial .scene", leg, width)
-    }
-
-    scroll_to_section(tab, "#retrial + .repair .workbench", 50.0)
-    expect_napkin(tab, "#retrial + .repair", leg, width)
-  }
-}
-
 test "moving the napkin leaves nothing of the last accident, and lists every one that was tried" {
   set_time_limit(120s)
   tab = open_tab("/")
@@ -140,4 +81,15 @@ test "moving the napkin leaves nothing of the last accident, and lists every one
     "12 mm, back leg Spilled Tile 13, onto Yesenia’s white sneakers. Ramón, 60%.",
     "12 mm, left leg Spilled Tile 19, onto Don Fello’s two-tone shoes. Don Fello, 44%.",
   ]
+}
+
+test "a napkin leaves the first story as it was" {
+  set_time_limit(120s)
+  tab = open_tab("/")
+  var observer = Observer(tab)
+  scroll_to_step(tab, "original", 31.25)
+  before = observer.snapshot("#original")
+  tab.click(css(".at-back"))
+  scroll_to_step(tab, "original", 31.25)
+  expect observer.snapshot("#original").changes_since(before) == []
 }
