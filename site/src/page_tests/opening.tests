@@ -1,3 +1,4 @@
+// The first screen, and the neighbors' introductions.
 import test_tabs { css, open_tab, wait }
 import ../testing/helpers { tied }
 

@@ -1,3 +1,4 @@
+// The scoreboard's count, and each square's words, trail and fit.
 import test_tabs { BrowserTab, css, open_blank_tab, open_tab, wait }
 import ../physics/wobble { Leg }
 import ../testing/answers { Story, hops, stories }

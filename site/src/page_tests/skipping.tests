@@ -1,3 +1,4 @@
+// Where "Skip to the ending" stops, and that it does nothing but scroll.
 import test_tabs { BrowserTab, css, open_blank_tab, wait }
 import ../dominoes/players { Player }
 import ../testing/answers { Story, cm, story_of, total }

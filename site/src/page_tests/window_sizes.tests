@@ -1,5 +1,5 @@
 // Tries the page in windows from the smallest up, and on both sides of each change of layout.
-import test_tabs { BoundingBox, BrowserTab, css, open_tab }
+import test_tabs { BoundingBox, BrowserTab, css, open_tab, wait }
 import ../testing/answers { story_of }
 import ../testing/boxes { are_apart, covering_stages, grown, is_within, resized }
 import ../testing/helpers { scroll_to_section }
@@ -145,4 +145,17 @@ test "scrolling back undoes everything in the smallest window too" {
     scroll_exactly(tab, step, top)
     expect observer.snapshot(".replay").changes_since(seen[i]) == []
   }
+}
+
+test "on a phone, the card that's playing shows under the stage" {
+  tab = open_tab("/")
+  tab.resize(360, 700)
+  card = tab.bounding_box(css(".steps > li:nth-child(27)"))
+  tab.scroll_by(css("html"), 0.0, card.y + card.height / 2.0 - 560.0)
+  wait(100ms)
+  expect tab.texts(css(".current h3")) == ["Yesenia slaps down the 5‑4."]
+  placard = tab.bounding_box(css(".current .placard"))
+  expect not placard.overlaps(tab.bounding_box(css(".stage")))
+    and placard.y + placard.height <= 700.0
+  expect not tab.overflows_horizontally(css("html"))
 }
