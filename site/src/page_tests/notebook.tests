@@ -91,3 +91,20 @@ test "in the narrowest window, a tap on any heading sorts by it, and a second tu
     }
   }
 }
+
+fn first_row(tab: BrowserTab, id: Str) -> Text { tab.texts(css("#{id} .ledger tbody tr"))[0] }
+
+test "each notebook has its own order, and a new napkin's starts closed and unsorted" {
+  set_time_limit(120s)
+  tab = story_of(:back, 12).open()
+  for id in ["original", "retrial"] { tab.press_in(css("#{id} summary"), "enter") }
+  tab.press_in(css("#retrial th button", text: "Force (N)"), "enter")
+  expect first_row(tab, "retrial") == "4 Doña Tata 6‑1 56 104 38"
+  expect first_row(tab, "original") == "1 Ramón 6‑6 366 9"
+
+  wedge(tab, :left, 12)
+  expect tab.is_visible(css("#original .ledger tbody"))
+  expect not tab.is_visible(css("#retrial .ledger tbody"))
+  tab.press_in(css("#retrial summary"), "enter")
+  expect first_row(tab, "retrial") == "1 Ramón 6‑6 366 4"
+}

@@ -102,3 +102,39 @@ test "a tile is drawn clear of the cup on its way to the line" {
     expect gap_to_cup(middle, along, Spot(F64(x), F64(y))) > 0.0
   }
 }
+
+test "a slam's noise and its card's verb go by its force, and a pass makes no noise" {
+  set_time_limit(120s)
+  (tab, burst) = (open_tab("/"), css(".scene > [class^=by-] > [data-words]"))
+  for (number, noise, verb) in [
+    (1, "¡pum!", "thunders down"),
+    (2, "¡plaf!", "slaps down"),
+    (3, "¡tac!", "raps down"),
+    (4, "toc", "sets down"),
+    (25, "tic", "eases in"),
+  ] {
+    scroll_to_step(tab, "original", step_of_tile(number) + 0.5)
+    expect tab.attribute(burst, "data-words") == noise and tab.bounding_box(burst).width > 0.0
+    expect tab.has_text(css(".current h3"), verb)
+  }
+
+  scroll_to_step(tab, "original", 18.5)
+  expect tab.texts(css(".current h3")) == ["Yesenia knocks."] and tab.count(burst) == 0
+}
+
+test "a screen reader hears the scene as the street, except while it shows Exhibit A" {
+  set_time_limit(120s)
+  street = "Four neighbors play dominoes outside a colmado"
+  trail = "The cup’s trail, seen from above"
+
+  // After tile 25 come the fall, the damage, the rings and the seesaw, or the cure and the party.
+  (story, names) = each(
+    (first_story, [(0, street), (30, street), (31, trail), (32, trail), (30, street)]),
+    (story_of(:front, 4), [(0, street), (29, street), (30, street), (31, street), (32, street)]),
+  )
+  tab = story.open()
+  for (step, name) in names {
+    scroll_to_step(tab, story.id(), F64(step) + 0.5)
+    expect tab.name_of(story.part(".scene")) == name
+  }
+}

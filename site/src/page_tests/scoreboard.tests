@@ -1,7 +1,7 @@
 // The scoreboard's count, and each square's words, trail and fit.
 import test_tabs { BrowserTab, css, open_blank_tab, open_tab, wait }
-import ../physics/wobble { Leg }
-import ../testing/answers { Story, hops, stories }
+import ../physics/wobble { Leg, Napkin }
+import ../testing/answers { Story, hops, retrials, stories }
 import ../testing/boxes { are_apart, grown, is_within }
 import ../testing/helpers { scroll_to_section, tied, wedge }
 
@@ -116,7 +116,15 @@ test "on a small screen, all sixteen squares can be pressed and read, and eight 
   tab.resize(320, 200)
   tab.visit("/")
   wedge(tab, :front, 12)
-  for i, napkin in stories.filter_map(story => story.napkin) {
+  last = Napkin(:left, 6)
+  others = retrials.filter_map(story => story.napkin).filter(napkin => napkin != last)
+  for i, napkin in others + [last] {
+    if napkin == last {
+      expect score(tab) == "15 of 16 tried, of which 8 kept the coffee."
+      expect tab.texts(css("#retrial + .repair p"))
+        == ["There’s more coffee, and you have 1 square left to try on the board below."]
+    }
+
     target = css(square(napkin.leg, napkin.fold))
     if i % 3 == 0 { tab.press_in(target, "enter") } else { tab.tap(target) }
     expect tab.texts(css(".reminder")) == ["{napkin.fold} mm under the {napkin.leg.name} leg"]

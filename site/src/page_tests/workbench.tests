@@ -116,3 +116,27 @@ test "each leg's napkin can be seen under it, in the replay and on the workbench
     expect_napkin(tab, "#retrial + .repair", leg, width)
   }
 }
+
+test "the table tries on the napkin while a leg is pointed at or has the focus, and that's all" {
+  set_time_limit(120s)
+  tab = open_tab("/")
+  napkin = css(".workbench .wedged")
+  tab.click(css(".folds label", text: "6 mm"))
+  expect tab.count(napkin) == 0
+
+  tab.hover(css(".at-back"))
+  expect tab.attribute(napkin, "data-leg") == "back"
+  for label in ["Back leg", "6 mm"] {
+    expect tab.count(css(".workbench .inset [data-words='{label}']")) == 1
+  }
+
+  expect tab.count(css("#retrial, .scoreboard, {pressed}")) == 0
+  tab.hover(css(".invitation h2"))
+  expect tab.count(napkin) == 0 and tab.count(css(".inset")) == 0
+
+  tab.focus(css(".at-left"))
+  expect tab.attribute(napkin, "data-leg") == "left"
+  expect tab.count(css("#retrial, .scoreboard, {pressed}")) == 0
+  tab.focus(css("summary"))
+  expect tab.count(napkin) == 0
+}
