@@ -1,6 +1,7 @@
 // Divides the cup's journey among the four players.
 import ../dominoes/players { Player }
 import ../physics/journey { Hop }
+import ./rounding
 import ./tape { Reading }
 
 // `tenths` are tenths of an inch.
@@ -38,7 +39,7 @@ pub fn shares(hops: [Hop]) -> List<Share> {
 
   // No millimeter, tenth of an inch or percentage point is lost or counted twice.
   claim result.sum(share => share.millimeters) == hops.sum(hop => hop.length)
-  claim -127 < 254 * result.sum(share => share.tenths) - 100 * hops.sum(hop => hop.length) < 127
+  claim result.sum(share => share.tenths) == tape.nearest_tenth(distance(hops))
   claim if distance(hops) > 0 {
     result.sum(share => share.percent) == 100
   } else {
@@ -71,35 +72,20 @@ pub fn shares(hops: [Hop]) -> List<Share> {
   })
 }
 
-// Hands out a hundred points, each to whichever part is still owed the most.
-fn percentages(parts: [Int], whole: Int) -> List<Int> {
-  require parts.size == 4 and parts.all(part => part >= 0)
-  require whole == parts.sum() and whole > 0
+// Unlike a spare tenth of an inch, a spare point goes to the earlier part in a tie.
+fn percentages(parts: [Size], whole: Size) -> List<Int> {
+  require parts.size == 4 and whole == parts.sum() and whole > 0
   claim result.size == 4 and result.sum() == 100
   claim every i in 0..4 { -whole < result[i] * whole - 100 * parts[i] < whole }
   claim every i in 0..4 {
     every j in 0..4 {
-      (result[i] - result[j] - 1) * whole <= 100 * (parts[i] - parts[j])
+      lost_more = 100 * (parts[i] - parts[j]) - whole * (result[i] - result[j])
+      lost_more < whole or (lost_more == whole and i > j)
     }
   }
 
-  var points = List.filled(4, 0), owed = parts.map(part => 100 * part)
-  for given in 0..100 {
-    invariant points.sum() == given and owed.sum() == (100 - given) * whole
-    invariant every i in 0..4 {
-      owed[i] == 100 * parts[i] - points[i] * whole and owed[i] > -whole
-    }
-
-    invariant every i in 0..4 {
-      every j in 0..4 { owed[i] >= 0 or owed[j] - owed[i] <= whole }
-    }
-
-    neediest = [0, 1, 2, 3].max_by(i => owed[i]) else panic("there are four parts")
-    points[neediest] += 1
-    owed[neediest] -= whole
-  }
-
-  points
+  amounts: List<Size> = List.filled_by(4, i => 100 * parts[i])
+  rounding.to_total(amounts, whole, 100, :to_earlier)
 }
 
 // A tie goes to whoever comes first in the list.

@@ -63,15 +63,15 @@ pub type Inquiry {
   }
 
   // The shares' inches add up to the journey's, and each is under a tenth from exact.
-  claim -127 < 254 * @shares.sum(share => share.tenths) - 100 * @hops.sum(hop => hop.length) < 127
-  claim every share in @shares { -254 < loss(share) < 254 }
+  claim is_nearest(@shares.sum(share => share.tenths), @hops.sum(hop => hop.length))
+  claim every share in @shares { -tenth < loss(share) < tenth }
 
   // Those that are rounded up would have lost most by being rounded down. In a tie, they're the
   // higher on the sign.
   claim every up in @shares {
     every down in @shares {
       if loss(up) < 0 <= loss(down) {
-        loss(up) + 254 > loss(down) or (loss(up) + 254 == loss(down) and is_above(up, down))
+        loss(up) + tenth > loss(down) or (loss(up) + tenth == loss(down) and is_above(up, down))
       }
     }
   }
@@ -88,8 +88,16 @@ spec fn moved_by(hops: [Hop], player: Player) -> Int {
   hops.sum(hop => if hop.slam.player == player { hop.length } else { 0 })
 }
 
-// What a share has lost by rounding, in hundredths of a millimeter. A tenth of an inch is 254.
-spec fn loss(share: Share) -> Int { 100 * share.millimeters - 254 * share.tenths }
+// A tenth of an inch, in hundredths of a millimeter. This too is only for the claims, and is kept
+// apart from the tape's.
+const tenth = 254
+
+spec fn is_nearest(tenths: Int, millimeters: Int) -> Bool {
+  -tenth < 2 * (tenth * tenths - 100 * millimeters) < tenth
+}
+
+// What a share has lost by rounding, in hundredths of a millimeter.
+spec fn loss(share: Share) -> Int { 100 * share.millimeters - tenth * share.tenths }
 
 // The order on Exhibit C's sign.
 spec fn is_above(one: Share, other: Share) -> Bool {
