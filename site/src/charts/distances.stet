@@ -10,9 +10,8 @@ import ../story/tape { Reading }
 const longest_bar = 360.0
 
 pub view Distances(inquiry: Inquiry) {
-  live scale = longest_bar / F64(inquiry.largest_share().millimeters)
-  live fares =
-    inquiry.ranking().map(share => "{share.player.label} {in_both_units(share.reading())}")
+  live scale = longest_bar / F64(inquiry.largest_share().length.millimeters)
+  live fares = inquiry.ranking().map(share => "{share.player.label} {in_both_units(share.length)}")
 
   <svg
     viewBox="0 0 640 500"
@@ -38,7 +37,7 @@ pub view Distances(inquiry: Inquiry) {
             data-tip="{numbered("Tile", hop.slam.number)}, the {hop.slam.tile.label()}: {centimeters(hop.length)}"
           />
         }
-        <Price length={share.reading()} x={452.0} y={1.0} face="var(--own)"/>
+        <Price length={share.length} x={452.0} y={1.0} face="var(--own)"/>
       </g>
     }
     <path class="inked" d="M20 396 Q320 390 626 395 M30 403 Q320 398 616 402" fill="none"/>

@@ -4,14 +4,7 @@ import ../physics/journey { Hop }
 import ./rounding
 import ./tape { Reading }
 
-// `tenths` are tenths of an inch.
-pub data Share { key player: Player, millimeters: Int, tenths: Int, percent: Int }
-
-pub fn Share.reading(self) -> Reading {
-  claim result.millimeters == @millimeters and result.tenths == @tenths
-
-  Reading { millimeters: @millimeters, tenths: @tenths }
-}
+pub data Share { key player: Player, length: Reading, percent: Int }
 
 pub fn distance(hops: [Hop]) -> Int { hops.sum(hop => hop.length) }
 
@@ -34,12 +27,12 @@ pub fn shares(hops: [Hop]) -> List<Share> {
   // Each player is charged for their own hops and for nobody else's.
   claim result.size == 4
   claim every i, share in result {
-    share.player == Player.all[i] and share.millimeters == distance_by(hops, share.player)
+    share.player == Player.all[i] and share.length.millimeters == distance_by(hops, share.player)
   }
 
   // No millimeter, tenth of an inch or percentage point is lost or counted twice.
-  claim result.sum(share => share.millimeters) == hops.sum(hop => hop.length)
-  claim result.sum(share => share.tenths) == tape.nearest_tenth(distance(hops))
+  claim result.sum(share => share.length.millimeters) == hops.sum(hop => hop.length)
+  claim result.sum(share => share.length.tenths) == tape.nearest_tenth(distance(hops))
   claim if distance(hops) > 0 {
     result.sum(share => share.percent) == 100
   } else {
@@ -49,14 +42,14 @@ pub fn shares(hops: [Hop]) -> List<Share> {
   // Rounding never changes anyone's share by a whole point.
   claim every share in result {
     whole = distance(hops)
-    whole == 0 or -whole < share.percent * whole - 100 * share.millimeters < whole
+    whole == 0 or -whole < share.percent * whole - 100 * share.length.millimeters < whole
   }
 
   // Moving a point from one player to another wouldn't bring their percentages nearer the truth.
   claim every one in result {
     every other in result {
       (one.percent - other.percent - 1) * distance(hops)
-        <= 100 * (one.millimeters - other.millimeters)
+        <= 100 * (one.length.millimeters - other.length.millimeters)
     }
   }
 
@@ -66,8 +59,7 @@ pub fn shares(hops: [Hop]) -> List<Share> {
   tenths = tape.split(rides)
   List.filled_by(4, i => Share {
     player: Player.all[i],
-    millimeters: rides[i],
-    tenths: tenths[i],
+    length: Reading { millimeters: rides[i], tenths: tenths[i] },
     percent: percents[i],
   })
 }
@@ -92,7 +84,7 @@ fn percentages(parts: [Size], whole: Size) -> List<Int> {
 pub fn largest(among: [Share]) -> Share {
   require among.size > 0
   claim among.has(result)
-  claim every share in among { share.millimeters <= result.millimeters }
+  claim every share in among { share.length.millimeters <= result.length.millimeters }
 
-  among.max_by(share => share.millimeters) else panic("the list isn't empty")
+  among.max_by(share => share.length.millimeters) else panic("the list isn't empty")
 }

@@ -23,5 +23,5 @@ test "in a tie, the spare point goes to the earlier player, and the spare tenth 
   // The journey is just 10 inches, so a point is a tenth, and the first two tie in both.
   lengths: List<Size> = [21, 148, 26, 59]
   expect percents(lengths) == [9, 58, 10, 23]
-  expect shares_of(lengths).map(share => share.tenths) == [8, 59, 10, 23]
+  expect shares_of(lengths).map(share => share.length.tenths) == [8, 59, 10, 23]
 }

@@ -107,12 +107,13 @@ pub fn about_hop(inquiry: Inquiry, hop: Hop) -> Text? {
   none
 }
 
-fn whole_journey(inquiry: Inquiry) -> Text {
+// As in "25 hops and 77.7 cm".
+fn hops_and_distance(inquiry: Inquiry) -> Text {
   "{counted(journey.trail(inquiry.hops).size, "hop")} and {centimeters(inquiry.distance())}"
 }
 
 pub fn fall(inquiry: Inquiry) -> Text {
-  "After {whole_journey(inquiry)}, the cup steps off. The table looks the other way."
+  "After {hops_and_distance(inquiry)}, the cup steps off. The table looks the other way."
 }
 
 pub fn splash(inquiry: Inquiry) -> Text {
@@ -127,7 +128,7 @@ pub fn splash(inquiry: Inquiry) -> Text {
 }
 
 pub fn relief(inquiry: Inquiry) -> Text {
-  "After {whole_journey(inquiry)}, the cup stops {centimeters(inquiry.last_hop().to.margin())} from the edge. “I can breathe again,” says Ramón. “The patient will live,” says Yesenia."
+  "After {hops_and_distance(inquiry)}, the cup stops {centimeters(inquiry.last_hop().to.margin())} from the edge. “I can breathe again,” says Ramón. “The patient will live,” says Yesenia."
 }
 
 pub const thanks = "“Cold, but all there,” says Doña Tata. “Who’ll share it?” “After you, old friend,” says Don Fello. The table takes all the credit."

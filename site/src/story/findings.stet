@@ -22,7 +22,7 @@ pub fn about_slam(slam: Slam) -> Text {
 
 pub fn distances(inquiry: Inquiry) -> Text {
   ranked = inquiry.ranking()
-  lead = centimeters(ranked[0].millimeters - ranked[1].millimeters)
+  lead = centimeters(ranked[0].length.millimeters - ranked[1].length.millimeters)
   "The cup traveled {centimeters(inquiry.distance())} and never paid a fare. "
     + "{ranked[0].player.label} carried it farthest, {lead} more than {ranked[1].player.label}. "
     + "{ranked[3].player.label} gave it the shortest ride."
@@ -73,7 +73,7 @@ fn on_spill(inquiry: Inquiry, culprit: Share) -> Ruling {
   word = if inquiry.clears_loudest() { "Cleared" } else { "Caught" }
   Ruling {
     title: "It was {culprit.player.label}",
-    sentence: "{culprit.player.label} moved the cup {in_both_units(culprit.reading())} of its {in_both_units(inquiry.whole_journey())}, and accepts with good grace the duty of buying the next pot.",
+    sentence: "{culprit.player.label} moved the cup {in_both_units(culprit.length)} of its {in_both_units(inquiry.whole_journey())}, and accepts with good grace the duty of buying the next pot.",
     stamps: [Stamp { word, reason: about_loudest(inquiry) }, at_large],
   }
 }
@@ -83,7 +83,7 @@ fn on_save(inquiry: Inquiry) -> Ruling {
   reason = "The coffee is still on the table, and all four are still friends."
   Ruling {
     title: "No harm done",
-    sentence: "{share.player.label} moved the cup farthest, {in_both_units(share.reading())} of its {in_both_units(inquiry.whole_journey())}, or {share.percent}%, and owes nobody a pot.",
+    sentence: "{share.player.label} moved the cup farthest, {in_both_units(share.length)} of its {in_both_units(inquiry.whole_journey())}, or {share.percent}%, and owes nobody a pot.",
     stamps: [Stamp { word: "No case", reason }, at_large],
   }
 }

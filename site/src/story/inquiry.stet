@@ -36,14 +36,14 @@ pub type Inquiry {
   // Each player has one share, which is made of their own hops and nobody else's.
   claim @shares.size == 4
   claim every i, share in @shares { share.player == Player.all[i] }
-  claim every share in @shares { share.millimeters == moved_by(@hops, share.player) }
+  claim every share in @shares { share.length.millimeters == moved_by(@hops, share.player) }
 
   // The shares add up to the journey, and each percentage is within a point of exact.
-  claim @shares.sum(share => share.millimeters) == @hops.sum(hop => hop.length)
+  claim @shares.sum(share => share.length.millimeters) == @hops.sum(hop => hop.length)
   claim @hops.sum(hop => hop.length) == 0 or @shares.sum(share => share.percent) == 100
   claim every share in @shares {
     whole = @hops.sum(hop => hop.length)
-    error = share.percent * whole - 100 * share.millimeters
+    error = share.percent * whole - 100 * share.length.millimeters
     if whole == 0 { share.percent == 0 } else { -whole < error < whole }
   }
 
@@ -51,19 +51,19 @@ pub type Inquiry {
   claim every one in @shares {
     every other in @shares {
       (one.percent - other.percent - 1) * @hops.sum(hop => hop.length)
-        <= 100 * (one.millimeters - other.millimeters)
+        <= 100 * (one.length.millimeters - other.length.millimeters)
     }
   }
 
   // Nobody is shown with more of the blame than someone who moved the cup farther.
   claim every one in @shares {
     every other in @shares {
-      one.millimeters >= other.millimeters or one.percent <= other.percent
+      one.length.millimeters >= other.length.millimeters or one.percent <= other.percent
     }
   }
 
   // The shares' inches add up to the journey's, and each is under a tenth from exact.
-  claim is_nearest(@shares.sum(share => share.tenths), @hops.sum(hop => hop.length))
+  claim is_nearest(@shares.sum(share => share.length.tenths), @hops.sum(hop => hop.length))
   claim every share in @shares { -tenth < loss(share) < tenth }
 
   // Those that are rounded up would have lost most by being rounded down. In a tie, they're the
@@ -79,7 +79,7 @@ pub type Inquiry {
   // Nobody is shown with more inches than someone who moved the cup farther.
   claim every one in @shares {
     every other in @shares {
-      one.millimeters >= other.millimeters or one.tenths <= other.tenths
+      one.length.millimeters >= other.length.millimeters or one.length.tenths <= other.length.tenths
     }
   }
 
@@ -97,12 +97,12 @@ spec fn is_nearest(tenths: Int, millimeters: Int) -> Bool {
 }
 
 // What a share has lost by rounding, in hundredths of a millimeter.
-spec fn loss(share: Share) -> Int { 100 * share.millimeters - tenth * share.tenths }
+spec fn loss(share: Share) -> Int { 100 * share.length.millimeters - tenth * share.length.tenths }
 
 // The order on Exhibit C's sign.
 spec fn is_above(one: Share, other: Share) -> Bool {
-  one.millimeters > other.millimeters
-    or (one.millimeters == other.millimeters and Int(one.player) < Int(other.player))
+  one.length.millimeters > other.length.millimeters
+    or (one.length.millimeters == other.length.millimeters and Int(one.player) < Int(other.player))
 }
 
 pub fn Inquiry.new(napkin: Napkin?) -> Inquiry {
@@ -131,15 +131,15 @@ pub fn Inquiry.hops_by(self, player: Player) -> List<Hop> {
 }
 
 pub fn Inquiry.distance(self) -> Int {
-  claim result == @shares.sum(share => share.millimeters)
+  claim result == @shares.sum(share => share.length.millimeters)
 
   blame.distance(@hops)
 }
 
 pub fn Inquiry.whole_journey(self) -> Reading {
   // The bill adds up in both units.
-  claim result.millimeters == @shares.sum(share => share.millimeters)
-  claim result.tenths == @shares.sum(share => share.tenths)
+  claim result.millimeters == @shares.sum(share => share.length.millimeters)
+  claim result.tenths == @shares.sum(share => share.length.tenths)
 
   Reading { millimeters: @distance(), tenths: tape.nearest_tenth(@distance()) }
 }
@@ -147,11 +147,11 @@ pub fn Inquiry.whole_journey(self) -> Reading {
 pub fn Inquiry.victim(self) -> Victim { journey.victim_under(@last_hop().to) }
 
 pub fn Inquiry.largest_share(self) -> Share {
-  claim @shares.has(result) and result.millimeters == moved_by(@hops, result.player)
+  claim @shares.has(result) and result.length.millimeters == moved_by(@hops, result.player)
 
   // Nobody is named while someone else moved the cup farther.
-  claim every player: Player { moved_by(@hops, player) <= result.millimeters }
-  claim (result.millimeters > 0) == (@distance() > 0)
+  claim every player: Player { moved_by(@hops, player) <= result.length.millimeters }
+  claim (result.length.millimeters > 0) == (@distance() > 0)
 
   blame.largest(@shares)
 }
@@ -161,7 +161,9 @@ pub fn Inquiry.ending(self) -> Ending {
   claim (result is :cured) == @hops.all(hop => hop.to == cup_start)
 
   // Nobody is convicted while someone else moved the cup farther, or for a cup they never moved.
-  claim if result is :spilled(culprit) { culprit == @largest_share() and culprit.millimeters > 0 }
+  claim if result is :spilled(culprit) {
+    culprit == @largest_share() and culprit.length.millimeters > 0
+  }
 
   // The coffee isn't called safe until it has lasted the whole game.
   claim result is :spilled(_) or @hops.size == afternoon.slams.size
@@ -219,16 +221,17 @@ pub fn Inquiry.ranking(self) -> List<Share> {
   // Even in a tie, the charts don't put one player first while the verdict names another.
   claim result[0] == @largest_share()
 
-  @shares.sorted_by(share => -share.millimeters)
+  @shares.sorted_by(share => -share.length.millimeters)
 }
 
 pub fn Inquiry.clears_loudest(self) -> Bool {
   // The loudest is cleared if someone moved the cup farther, and not if everyone moved it less.
   spec suspect = @loudest()
-  claim if @shares.any(share => share.millimeters > suspect.millimeters) { result }
+  claim if @shares.any(share => share.length.millimeters > suspect.length.millimeters) { result }
   claim if result {
     @shares.any(
-      share => share.player != suspect.player and share.millimeters >= suspect.millimeters
+      share => share.player != suspect.player
+        and share.length.millimeters >= suspect.length.millimeters
     )
   }
 

@@ -2,7 +2,7 @@ import ../physics/wobble { Fold, Leg }
 import ../testing/answers { main_stories, stories, story_of, total }
 
 fn millimeters(napkin: Napkin?) -> List<Int> {
-  Inquiry(napkin).shares.map(share => share.millimeters)
+  Inquiry(napkin).shares.map(share => share.length.millimeters)
 }
 
 // These figures come from a separate model of the table.
