@@ -18,9 +18,6 @@
 
   --font-sans: "Trebuchet MS", "Avenir Next", "Segoe UI", "Liberation Sans", sans-serif;
   --font-story: "Iowan Old Style", Charter, Georgia, "Liberation Serif", serif;
-
-  /* The replay's tallest card fits in this, along with the tile that sticks out of it. */
-  --card-room: clamp(20rem, 25vw, 23rem);
 }
 
 /* The scroll position is the story's only clock, so nothing may adjust it. */
@@ -44,27 +41,6 @@ svg text { fill: var(--ink); font-family: var(--font-sans); font-weight: 700 }
 .by-ramon { --own: #d43d16; --skin: #8d5533; --trousers: #34507a; --shoes: #6b4226 }
 .by-yesenia { --own: #0a8058; --skin: #9c5f38; --trousers: #0a6446; --shoes: white }
 .by-fello { --own: #1f66d1; --skin: #b97d50; --trousers: #e6d5ae; --shoes: white; --toecaps: #2b1712 }
-
-/* A step of the replay plays while it lies across the whole of this line. */
-#reading-line { position: fixed; top: var(--reading-line) }
-:root { --reading-line: 50svh; --covered: 0px }
-@media (max-aspect-ratio: 1/1) { :root { --reading-line: 80svh; --covered: 60svh } }
-
-/* In a small window the line is so thick that a step's card has gone by before it plays. */
-@media (max-width: 39rem) and (min-aspect-ratio: 1/1), (max-width: 39rem) and (max-height: 29rem) {
-  #reading-line { top: calc(-1 * var(--card-room)); height: calc(var(--card-room) + 100svh) }
-  :root { --covered: 0px }
-}
-
-/* When the browser scrolls by a page or to a control, it keeps clear of what a stage covers, and
-   leaves room for the focus's mark. A scroll to an exact place has to take --clearance off again. */
-:root { --mark-room: 12px; --clearance: calc(var(--covered) + var(--mark-room)) }
-html { scroll-padding-block: var(--clearance) var(--mark-room) }
-article { scroll-margin-top: calc(-1 * var(--clearance)) }
-
-/* No stage covers these, so the page needn't move when they're used. A reader may still page away
-   from them, into a replay. */
-html:has(main:not(.paging) :is(.ledger, .repair, .scoreboard):focus-within) { scroll-padding-top: var(--mark-room) }
 
 footer { padding: 1.4rem 5vw; background: var(--ink); color: var(--paper); font: .9rem/1.4 var(--font-sans); text-align: center }
 article:focus { outline: none }

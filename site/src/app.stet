@@ -5,7 +5,7 @@ import ./chapters/evidence { Evidence }
 import ./chapters/ledger { Ledger }
 import ./chapters/opening { Opening }
 import ./chapters/repair { Repair }
-import ./chapters/replay { Replay }
+import ./chapters/replay { Replay, ReplayFrame, jump_to }
 import ./chapters/scoreboard { Scoreboard, square_count }
 import ./chapters/verdict { Verdict }
 import ./physics/wobble { Fold, Napkin, first_fold, shortfall }
@@ -31,20 +31,11 @@ fn wedge(chosen: Napkin) {
   @fold = chosen.fold
   @napkin = chosen
   if not @tried.has(chosen) { @tried.push(chosen) }
-  Window.focus("retrial")
-  Window.scroll_to("retrial")
+  jump_to("retrial")
 }
 
 view Page() {
-  // style.css goes by this to keep a press from scrolling past a card.
-  var is_paging = false
-
-  <main
-    class="light"
-    class.paging={@is_paging}
-    on.keydown={@is_paging = event.key is "PageDown" | "PageUp" | " "}
-    on.keyup={@is_paging = false}
-  >
+  <ReplayFrame class="light">
     <Opening inquiry={@original}/>
     <Cast dealt={@original.turns[0].before}/>
     <Investigation id="original" inquiry={@original}/>
@@ -73,8 +64,7 @@ view Page() {
       "The neighbors, the game and the physics are made up. Every figure is worked out from them."
     </footer>
     <tooltips.Tooltips delay={80ms}/>
-    <div id="reading-line"></div>
-  </main>
+  </ReplayFrame>
 }
 
 view Investigation(id: Literal, inquiry: Inquiry) {

@@ -14,6 +14,28 @@ import ../story/inquiry { Inquiry }
 import ../story/playhead { Playhead }
 import ../story/script { Beat }
 
+// Goes around the whole page, for the two things that its replays share: the reading line, and
+// whether a key is paging. replay.css goes by that to keep a press from scrolling past a card.
+pub view ReplayFrame(children: view(), ...main) {
+  var is_paging = false
+
+  <main
+    ...
+    class.paging={@is_paging}
+    on.keydown={@is_paging = event.key is "PageDown" | "PageUp" | " "}
+    on.keyup={@is_paging = false}
+  >
+    children()
+    <div id="reading-line"></div>
+  </main>
+}
+
+// This only scrolls, and the replay follows as it always does. replay.css says where it stops.
+pub fn jump_to(id: Literal) {
+  Window.focus(id)
+  Window.scroll_to(id)
+}
+
 pub view Replay(id: Literal, inquiry: Inquiry) {
   var now = Playhead {}
   live step = @now.step()
@@ -70,19 +92,13 @@ view Tally(inquiry: Inquiry, now: Playhead) {
   </ul>
 }
 
-// This only scrolls, and the replay follows as it always does. replay.css says where it stops.
-fn skip_to_ending() {
-  Window.focus("last-tile")
-  Window.scroll_to("last-tile")
-}
-
 view Steps(inquiry: Inquiry, step: Int) {
   live is_retrial = inquiry.table.napkin is not none
 
   <ol class="steps">
     <li class="notice">
       if @is_retrial {
-        <button class="plain skip" on.click={skip_to_ending()}>"Skip to the ending"</button>
+        <button class="plain skip" on.click={jump_to("last-tile")}>"Skip to the ending"</button>
       }
       <Notice kicker="And introducing" title="The table" words={captions.setting(inquiry.table)}/>
     </li>
