@@ -36,6 +36,17 @@ svg text { fill: var(--ink); font-family: var(--font-sans); font-weight: 700 }
 
 .standfirst { max-width: 36em; font-size: clamp(1.1rem, 2vw, 1.35rem); text-align: center }
 
+/* The skip, the folds and the legs. One that's been chosen is navy. */
+.yellow-button {
+  border: 3px solid var(--ink);
+  border-radius: 8px;
+  background: var(--yellow);
+  box-shadow: 4px 4px 0 var(--ink);
+  color: var(--ink);
+}
+.yellow-button:is(:hover, :focus-visible) { background: var(--paper) }
+.yellow-button:is([aria-pressed="true"], :has(:checked)) { background: var(--navy); color: white }
+
 /* A player's color is the same on their shirt and in every chart. */
 .by-tata { --own: #9a34a8; --skin: #a9693f; --trousers: #5b2470; --shoes: #e9b13a }
 .by-ramon { --own: #d43d16; --skin: #8d5533; --trousers: #34507a; --shoes: #6b4226 }

@@ -23,16 +23,9 @@ legend { margin-bottom: .5rem; padding: 0; color: inherit }
   width: auto;
   margin: 0;
   padding: .3em 0;
-  border: 3px solid var(--ink);
-  border-radius: 8px;
-  background: var(--yellow);
-  box-shadow: 4px 4px 0 var(--ink);
-  color: var(--ink);
   font: 700 clamp(.8rem, 1.3vw, 1.05rem) var(--font-sans);
   white-space: nowrap;
 }
-.folds label:hover { background: var(--paper) }
-.folds label:has(:checked) { background: var(--navy); color: white }
 .folds label:has(:focus-visible) { outline: 3px solid var(--ink); outline-offset: 4px }
 .folds input { position: absolute; inset: 0; width: 100%; height: 100%; margin: 0; border-radius: 0; opacity: 0; cursor: pointer }
 .folds svg { width: 3em }
@@ -45,19 +38,12 @@ button {
   gap: .4em;
   min-height: 44px;
   padding: .25em .7em;
-  border: 3px solid var(--ink);
-  border-radius: 8px;
-  background: var(--yellow);
-  box-shadow: 4px 4px 0 var(--ink);
-  color: var(--ink);
   font: 700 clamp(.75rem, 1.3vw, 1.05rem)/1 var(--font-sans);
   text-align: start;
   text-transform: uppercase;
   white-space: nowrap;
   cursor: pointer;
 }
-button:hover, button:focus-visible { background: var(--paper) }
-button[aria-pressed="true"] { background: var(--navy); color: white }
 button small { display: block; color: inherit; font-size: max(.8em, .7rem); line-height: 1; text-transform: none }
 button svg { width: 2.2em; height: auto }
 /* On a small workbench, this one hangs below it to stay clear of the two at the sides. */

@@ -30,7 +30,7 @@ pub view Repair(
       />
       for leg in Leg.all {
         <button
-          class="plain at-{leg.name}"
+          class="plain yellow-button at-{leg.name}"
           aria-pressed={napkin == Napkin(leg, @fold)}
           on.click={on.wedge(Napkin(leg, @fold))}
           on.pointerenter={@considered = leg}
@@ -54,7 +54,7 @@ view FoldChooser(group: Literal, edit fold: Fold) {
   <fieldset class="folds">
     <legend class="kicker">"Fold the napkin to"</legend>
     for choice in folds {
-      <label>
+      <label class="yellow-button">
         <input
           type="radio"
           name={group}

@@ -55,15 +55,9 @@
   min-height: 44px;
   margin-bottom: .6rem;
   padding: 0 .9em;
-  border: 3px solid var(--ink);
-  border-radius: 8px;
-  background: var(--yellow);
-  box-shadow: 4px 4px 0 var(--ink);
-  color: var(--ink);
   font: 700 1rem var(--font-sans);
   cursor: pointer;
 }
-.skip:hover, .skip:focus-visible { background: var(--paper) }
 
 .placard {
   position: relative;

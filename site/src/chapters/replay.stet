@@ -98,7 +98,9 @@ view Steps(inquiry: Inquiry, step: Int) {
   <ol class="steps">
     <li class="notice">
       if @is_retrial {
-        <button class="plain skip" on.click={jump_to("last-tile")}>"Skip to the ending"</button>
+        <button class="plain yellow-button skip" on.click={jump_to("last-tile")}>
+          "Skip to the ending"
+        </button>
       }
       <Notice kicker="And introducing" title="The table" words={captions.setting(inquiry.table)}/>
     </li>
