@@ -1,8 +1,9 @@
 // The rest of the evidence, as shop signs on painted walls.
 import ../charts/distances { Distances }
 import ../charts/force_and_quality { ForceAndQuality }
-import ../charts/last_tile { LastTile }
+import ../charts/tile_columns { SavedChart, SpilledChart }
 import ../paint/lettering { Lettered }
+import ../physics/journey { Hop }
 import ../story/findings
 import ../story/inquiry { Inquiry }
 
@@ -17,8 +18,22 @@ pub view Evidence(inquiry: Inquiry) {
     <ForceAndQuality inquiry={inquiry}/>
   </Exhibit>
 
-  // The other two are about a cup that has moved.
-  if inquiry.ending() is :cured { return }
+  match inquiry.ending() {
+    :spilled(_) => {
+      <WhoMovedIt inquiry={inquiry}/>
+      <LastTile inquiry={inquiry}/>
+    }
+    :saved(closest) => {
+      <WhoMovedIt inquiry={inquiry}/>
+      <ClosestCall inquiry={inquiry} closest={closest}/>
+    }
+
+    // The other exhibits are about a cup that has moved.
+    :cured => {}
+  }
+}
+
+view WhoMovedIt(inquiry: Inquiry) {
   <Exhibit
     letter="c"
     title="Who moved it?"
@@ -28,27 +43,30 @@ pub view Evidence(inquiry: Inquiry) {
   >
     <Distances inquiry={inquiry}/>
   </Exhibit>
-  if inquiry.ending() is :saved(closest) {
-    <Exhibit
-      letter="d"
-      title="The closest call"
-      slogan="Casi no cuenta"
-      finding={findings.closest_call(inquiry, closest)}
-      footnote="The sign says that almost doesn’t count. The distance to the edge is measured from the middle of the cup."
-    >
-      <LastTile inquiry={inquiry}/>
-    </Exhibit>
-  } else {
-    <Exhibit
-      letter="d"
-      title="The last tile"
-      slogan="La última y nos vamos"
-      finding={findings.last_tile(inquiry)}
-      footnote="The sign says one more and we’ll go. The cup falls as soon as its middle is past the edge."
-    >
-      <LastTile inquiry={inquiry}/>
-    </Exhibit>
-  }
+}
+
+view LastTile(inquiry: Inquiry) {
+  <Exhibit
+    letter="d"
+    title="The last tile"
+    slogan="La última y nos vamos"
+    finding={findings.last_tile(inquiry)}
+    footnote="The sign says one more and we’ll go. The cup falls as soon as its middle is past the edge."
+  >
+    <SpilledChart inquiry={inquiry}/>
+  </Exhibit>
+}
+
+view ClosestCall(inquiry: Inquiry, closest: Hop) {
+  <Exhibit
+    letter="d"
+    title="The closest call"
+    slogan="Casi no cuenta"
+    finding={findings.closest_call(inquiry, closest)}
+    footnote="The sign says that almost doesn’t count. The distance to the edge is measured from the middle of the cup."
+  >
+    <SavedChart inquiry={inquiry} closest={closest}/>
+  </Exhibit>
 }
 
 view Exhibit(
