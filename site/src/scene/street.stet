@@ -6,6 +6,7 @@ import ../paint/easing { arc, shudder }
 import ../paint/spot { Spot }
 import ../physics/line { Placed }
 import ../story/inquiry { Inquiry }
+import ../story/loudness { loudness_of }
 import ../story/playhead { Playhead }
 import ../story/script { impact, joining }
 import ./burst { Burst }
@@ -62,14 +63,6 @@ pub view Street(inquiry: Inquiry, now: Playhead) {
   </g>
 }
 
-table noise(force: Int) -> Str {
-  0..=29    => "tic"
-  30..=74   => "toc"
-  75..=119  => "¡tac!"
-  120..=219 => "¡plaf!"
-  else      => "¡pum!"
-}
-
 // The sound of a slam, which bursts out over the far corner of the table.
 view Bang(inquiry: Inquiry, now: Playhead) {
   slam = script.current_turn(inquiry, now)?.slam else return
@@ -79,7 +72,7 @@ view Bang(inquiry: Inquiry, now: Playhead) {
     class="by-{slam.player.name}"
     transform="translate(0 -282) rotate({slam.number % 3 * 6 - 7}) scale({size})"
   >
-    <Burst words={noise(slam.force)} face="var(--own)"/>
+    <Burst words={loudness_of(slam.force).noise} face="var(--own)"/>
   </g>
 }
 

@@ -7,6 +7,7 @@ import ../physics/journey { Hop, cup_radius }
 import ../physics/wobble { Table, short_leg, shortfall }
 import ./figures { centimeters, counted, mm }
 import ./inquiry { Inquiry }
+import ./loudness { loudness_of }
 
 pub fn setting(table: Table) -> Text {
   napkin = table.napkin
@@ -23,15 +24,7 @@ fn posture(table: Table) -> Text {
 
 pub fn headline(turn: Turn) -> Text {
   slam = turn.slam else return "{turn.before.turn.label} knocks."
-  "{slam.player.label} {verb(slam.force)} the {slam.tile.label()}."
-}
-
-pub table verb(force: Int) -> Str {
-  0..=29    => "eases in"
-  30..=74   => "sets down"
-  75..=119  => "raps down"
-  120..=219 => "slaps down"
-  else      => "thunders down"
+  "{slam.player.label} {loudness_of(slam.force).verb} the {slam.tile.label()}."
 }
 
 // Why the player did it.
