@@ -1,7 +1,7 @@
 // The shares of blame, as the pattern on a saucer.
 import ../paint/lettering { Painted }
 import ../paint/spot { Spot }
-import ../scene/faces { Head }
+import ../scene/faces { Medallion }
 import ../story/blame { Share }
 import ../story/figures { centimeters }
 import ../story/inquiry { Inquiry }
@@ -51,8 +51,7 @@ view Slice(share: Share, before: Int) {
       class="inked"
       transform="translate({outward.times(278.0).pair()}) scale({-0.62 * outward.x.sign()} .62)"
     >
-      <circle cy="-10" r="82" fill="var(--paper)" stroke="var(--own)" stroke-width="9"/>
-      <Head player={share.player} mood={:laughing}/>
+      <Medallion player={share.player}/>
     </g>
     <Painted
       words="{share.percent}%"

@@ -5,7 +5,7 @@ import ../paint/cup { Cup }
 import ../paint/domino { Domino }
 import ../paint/lettering { Painted }
 import ../physics/journey { Hop }
-import ../story/figures { centimeters, numbered }
+import ../story/figures { centimeters, mm, numbered }
 import ../story/findings
 import ../story/inquiry { Inquiry }
 
@@ -103,7 +103,7 @@ view SpilledCallout(last: Hop) {
     <CalloutForce slam={last.slam} x={590.0} y={top}/>
     <Leader from={534.0} to={512.0} y={top}/>
     <g transform="translate(530 420) rotate(38)"><Cup/></g>
-    <Painted words="{-last.to.margin()} mm" x={570.0} y={316.0} size={24.0} face="var(--coffee)"/>
+    <Painted words={mm(-last.to.margin())} x={570.0} y={316.0} size={24.0} face="var(--coffee)"/>
     <text x="568" y="354" text-anchor="middle">"too far"</text>
   </g>
 }

@@ -78,7 +78,7 @@ test "Exhibit D says how near the edge the cup stood, and paints how far past it
   painted = [1, 2].map(
     n => tab.attribute(story.part("{callout} > :nth-child({n} of [data-words])"), "data-words")
   )
-  expect painted == ["{last.force} N", "{overshot} mm"]
+  expect painted == ["{last.force} N", tied("{overshot} mm")]
   expect drawn_tile(tab, "#{story.id()} {callout}") == last.tile
 }
 

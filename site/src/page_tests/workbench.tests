@@ -49,7 +49,7 @@ test "by touch, each fold goes under the same leg in turn, and looks thicker tha
     wait(100ms)
     expect tab.bounding_box(css("#retrial")).y.abs() < 1.0
     expect tab.texts(css(".reminder")) == ["{fold} mm under the back leg"]
-    expect tab.count(css(".inset [data-words='{fold} mm']")) == 3
+    expect tab.count(css(".inset [data-words='{tied("{fold} mm")}']")) == 3
 
     height = tab.bounding_box(css("#retrial .wedged")).height
     expect height > last_height + 1.5
@@ -92,7 +92,7 @@ fn expect_napkin(tab: BrowserTab, drawing: Str, leg: Str, window_width: Int) {
   expect 0.0 <= napkin.x <= F64(window_width) - napkin.width
     and 0.0 <= napkin.y <= 800.0 - napkin.height
   tab.hover(target)
-  for label in ["Back leg", "12 mm"] {
+  for label in ["Back leg", tied("12 mm")] {
     expect tab.count(css("{drawing} .inset [data-words='{label}']")) == Int(leg == "back")
   }
 }
@@ -126,7 +126,7 @@ test "the table tries on the napkin while a leg is pointed at or has the focus, 
 
   tab.hover(css(".at-back"))
   expect tab.attribute(napkin, "data-leg") == "back"
-  for label in ["Back leg", "6 mm"] {
+  for label in ["Back leg", tied("6 mm")] {
     expect tab.count(css(".workbench .inset [data-words='{label}']")) == 1
   }
 

@@ -23,6 +23,12 @@ pub view Head(player: Player, mood: Mood) {
   <Trimmings player={player}/>
 }
 
+// A laughing head, on a disc with a rim of the player's color.
+pub view Medallion(player: Player) {
+  <circle cy="-10" r="82" fill="var(--paper)" stroke="var(--own)" stroke-width="9"/>
+  <Head player={player} mood={:laughing}/>
+}
+
 view Eyes(mood: Mood) {
   for x in [-7, 28] {
     <g transform="translate({x} -4)" fill="none">

@@ -4,6 +4,7 @@ import ../paint/spot { Spot }
 import ../physics/journey { Hop, cup_radius }
 import ../physics/plane { Point, half_table }
 import ../physics/wobble { Fold, Leg, Table, short_leg }
+import ../story/figures { mm }
 import ./camera { Camera }
 import ./motion
 
@@ -93,7 +94,7 @@ view BackLegInset(middle: Spot, fold: Fold, children: view()) {
     <svg x="-68" y="-50" width="136" height="152" viewBox="-59 -106 118 132">children()</svg>
     <rect x="-68" y="-92" width="136" height="62" rx="8" fill="var(--navy)"/>
     <Painted words="Back leg" x={1.0} y={-74.0} size={18.0} face="white"/>
-    <Painted words="{fold} mm" x={1.0} y={-47.0} size={18.0} face="var(--yellow)"/>
+    <Painted words={mm(fold)} x={1.0} y={-47.0} size={18.0} face="var(--yellow)"/>
   </g>
 }
 

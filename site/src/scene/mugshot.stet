@@ -1,7 +1,7 @@
 // The table's portrait, for when it's under suspicion and for when it's convicted.
 import ../dominoes/players { Player }
 import ../paint/lettering { Painted }
-import ./faces { Head }
+import ./faces { Medallion }
 
 pub view GuiltyTable(flight: F64) {
   <g class="inked" style.--line="6" transform="translate(230 600) rotate({flight * 7.0})">
@@ -40,8 +40,7 @@ pub view Mugshot() {
     </g>
     for i, player in Player.all key i {
       <g class="inked by-{player.name}" transform="translate({i * 148 + 78} 564) scale(.8)">
-        <circle cy="-10" r="82" fill="var(--paper)" stroke="var(--own)" stroke-width="9"/>
-        <Head player={player} mood={:laughing}/>
+        <Medallion player={player}/>
       </g>
     }
   </svg>

@@ -10,7 +10,8 @@ pub fn force_and_quality(inquiry: Inquiry) -> Text {
   loudest = inquiry.loudest().player
   own = inquiry.hops_by(loudest)
   choices = own.count(hop => hop.slam.quality is not none)
-  best = inquiry.hops.max_by(hop => hop.slam.quality else 0)?.slam else panic("the cup has moved")
+  best =
+    inquiry.hops.max_by(hop => hop.slam.quality else 0)?.slam else panic("a tile has been laid")
   "{loudest.label} hits hardest, at {counted(inquiry.average_force(loudest), "newton")} a tile, and had a choice on {choices} of those {own.size} plays. "
     + "The best play was {best.player.label}’s {best.tile.label()}. It was worth {counted(best.quality else 0, "point")}, and took {counted(best.force, "newton")}."
 }
