@@ -127,7 +127,7 @@ test "a screen reader hears the scene as the street, except while it shows Exhib
   street = "Four neighbors play dominoes outside a colmado"
   trail = "The cup’s trail, seen from above"
 
-  // After tile 25 come the fall, the damage, the rings and the seesaw, or the cure and the party.
+  // Step 30 is "The damage", 31 "The rings" and 32 "The seesaw". The cured story ends at 30.
   (story, names) = each(
     (first_story, [(0, street), (30, street), (31, trail), (32, trail), (30, street)]),
     (story_of(:front, 4), [(0, street), (29, street), (30, street), (31, street), (32, street)]),
