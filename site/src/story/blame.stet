@@ -57,11 +57,15 @@ pub fn shares(hops: [Hop]) -> List<Share> {
   proof every_hop_has_one_owner(hops)
   percents = if distance(hops) > 0 { percentages(rides, distance(hops)) } else { List.filled(4, 0) }
   tenths = tape.split(rides)
-  List.filled_by(4, i => Share {
+  divided = List.filled_by(4, i => Share {
     player: Player.all[i],
     length: Reading { millimeters: rides[i], tenths: tenths[i] },
     percent: percents[i],
   })
+
+  // Without this, the proof that the percentages make 100 takes a long search.
+  prove divided.sum(share => share.percent) == percents[0] + percents[1] + percents[2] + percents[3]
+  divided
 }
 
 // Unlike a spare tenth of an inch, a spare point goes to the earlier part in a tie.
